@@ -1,0 +1,161 @@
+// An object's stored track: straight pieces that stay within a tolerance of its nightly positions.
+import ./calendar { Night, max_nights }
+import ./chart { Coordinate, Length, Point, edge, is_no_longer }
+
+// Where one piece ends and the next begins.
+pub data Knot { night: Night, point: Point }
+
+pub data Track { knots: List<Knot> }
+  where knots.size >= 2,
+    knots[0].night == 0,
+    every i in 1..knots.size { knots[i - 1].night < knots[i].night }
+
+pub fn Track.last_night(self) -> Night { @knots[@knots.size - 1].night }
+
+// Returns the track's position on each night from `first` to `last`, inclusive.
+pub fn Track.path(self, first: Night, last: Night) -> List<Point> {
+  require first <= last <= @last_night()
+  claim result.size == last - first + 1
+  claim every i in 0..result.size { passes(@knots, first + i, result[i]) }
+
+  var points = List<Point>(), piece = 1
+  points.reserve(last - first + 1)
+  for night in first..last + 1 {
+    invariant 1 <= piece < @knots.size and @knots[piece - 1].night <= night
+    invariant points.size == night - first
+    invariant every i in 0..points.size { passes(@knots, first + i, points[i]) }
+
+    while @knots[piece].night < night {
+      invariant 1 <= piece < @knots.size and @knots[piece - 1].night <= night
+
+      piece += 1
+    }
+
+    points.push(on_piece(@knots[piece - 1], @knots[piece], night))
+  }
+
+  points
+}
+
+// Whether one of the pieces is at this point on this night.
+pub spec fn passes(knots: [Knot], night: Int, point: Point) -> Bool {
+  any i in 1..knots.size { piece_passes(knots[i - 1], knots[i], night, point) }
+}
+
+spec fn piece_passes(start: Knot, end: Knot, night: Int, point: Point) -> Bool {
+  start.night <= night <= end.night
+    and start.night < end.night
+    and point == on_piece(start, end, night)
+}
+
+fn on_piece(start: Knot, end: Knot, night: Night) -> Point {
+  require start.night <= night <= end.night, start.night < end.night
+
+  start.point.toward(end.point, night - start.night, end.night - start.night)
+}
+
+// Knots lie on a grid with this spacing. That uses up a little of the tolerance, and lets most
+// coordinates be stored in one byte.
+pub fn grid_spacing(tolerance: Length) -> Length { max(tolerance / 4, 1) }
+
+// Replaces a position for each night with a few straight pieces.
+pub fn simplify(positions: [Point], tolerance: Length) -> Track {
+  require 2 <= positions.size <= max_nights
+  claim result.last_night() == positions.size - 1
+  claim every i in 1..result.knots.size {
+    follows(result.knots[i - 1], result.knots[i], positions, tolerance)
+  }
+
+  var start = knot_near(positions, 0, tolerance)
+  var knots: List<Knot> = [start]
+  while start.night < positions.size - 1 {
+    invariant knots.size >= 1 and knots[0].night == 0 and knots[knots.size - 1] == start
+    invariant start.night < positions.size
+      and is_near(start.point, positions[start.night], tolerance)
+    invariant every i in 1..knots.size { follows(knots[i - 1], knots[i], positions, tolerance) }
+
+    start = end_of_piece(start, positions, tolerance)
+    knots.push(start)
+  }
+
+  Track { knots }
+}
+
+// Rule 1: every supplied position lies within the tolerance of its stored track.
+pub proof fn stays_within_tolerance(
+  positions: [Point],
+  tolerance: Length,
+  first: Night,
+  night: Night,
+  last: Night,
+) {
+  require 2 <= positions.size <= max_nights, first <= night <= last < positions.size
+  claim is_near(
+    simplify(positions, tolerance).path(first, last)[night - first],
+    positions[night],
+    tolerance,
+  )
+}
+
+pub spec fn is_near(stored: Point, supplied: Point, tolerance: Int) -> Bool {
+  is_no_longer(stored.x - supplied.x, stored.y - supplied.y, tolerance)
+}
+
+// Whether a piece is within the tolerance of the position for each of its nights.
+pub spec fn follows(start: Knot, end: Knot, positions: [Point], tolerance: Int) -> Bool {
+  start.night < end.night < positions.size and every night in start.night..end.night + 1 {
+    is_near(on_piece(start, end, night), positions[night], tolerance)
+  }
+}
+
+// Finds a long piece by doubling its length until it strays, and then bisecting. Adding a night at
+// a time would take quadratic time on a straight track.
+fn end_of_piece(start: Knot, positions: [Point], tolerance: Length) -> Knot {
+  require start.night + 1 < positions.size <= max_nights
+  proved require is_near(start.point, positions[start.night], tolerance)
+  claim follows(start, result, positions, tolerance)
+  claim is_near(result.point, positions[result.night], tolerance)
+
+  var best = knot_near(positions, start.night + 1, tolerance), too_far = positions.size
+  while best.night + 1 < too_far {
+    invariant too_far <= positions.size and follows(start, best, positions, tolerance)
+    invariant is_near(best.point, positions[best.night], tolerance)
+
+    night = min(2 * best.night - start.night, (best.night + too_far) / 2)
+    end = knot_near(positions, night, tolerance)
+    if fits(start, end, positions, tolerance) { best = end } else { too_far = night }
+  }
+
+  best
+}
+
+fn fits(start: Knot, end: Knot, positions: [Point], tolerance: Length) -> Bool {
+  require start.night < end.night < positions.size
+  claim result == follows(start, end, positions, tolerance)
+
+  for night in start.night..end.night + 1 {
+    if not on_piece(start, end, night).is_within(tolerance, positions[night]) { return false }
+  }
+
+  true
+}
+
+fn knot_near(positions: [Point], night: Night, tolerance: Length) -> Knot {
+  require night < positions.size
+  claim result.night == night and is_near(result.point, positions[night], tolerance)
+
+  spacing = grid_spacing(tolerance)
+  supplied = positions[night]
+  Knot { night, point: Point { x: snap(supplied.x, spacing), y: snap(supplied.y, spacing) } }
+}
+
+// Returns the nearest grid line that's on the chart.
+fn snap(coordinate: Coordinate, spacing: Length) -> Coordinate {
+  require spacing >= 1
+  claim result % spacing == 0 and -spacing < result - coordinate < spacing
+
+  nearest = (coordinate + spacing / 2).floor_div(spacing) * spacing
+  if nearest > edge { return nearest - spacing }
+  if nearest < -edge { return nearest + spacing }
+  nearest
+}
