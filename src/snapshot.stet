@@ -1,0 +1,179 @@
+// A snapshot files every object by the cell that it's in on one night.
+//
+// Objects are first grouped by speed, so that one fast object doesn't widen the search for all the
+// slow ones. Each group has its own speed limit and its own size of cell. Its objects are sorted by
+// cell, row by row, and cut into blocks. Both kinds of record are varints:
+//
+//   a directory   for each block, its speed limit, and the left, right, bottom and top of its cells
+//   a block       for each object, how far its key is above the one before
+//
+// A key is the cell's number times the number of objects, plus the object's number.
+import ./calendar { Night }
+import ./chart { Point, arcsecond, edge }
+import ./fields { Damaged, Reader }
+
+const objects_per_block = 256
+const min_cell_side = 60 * arcsecond
+const max_grid_width = 2 * edge / min_cell_side + 1
+
+// This keeps a key within an Int.
+pub const max_objects = 1 << 32
+
+pub type ObjectCount = Int where 1 <= it <= max_objects
+
+// How far something moves in a day, along whichever axis it moves further.
+pub type Speed = Int where 0 <= it <= 2 * edge
+
+// Where an object is in a snapshot, and its top speed over the nights that the snapshot serves.
+pub data Filing { point: Point, speed: Speed }
+
+pub fn top_speed(path: [Point]) -> Speed {
+  claim keeps_to(path, result)
+
+  var speed: Speed = 0
+  for i in 1..path.size {
+    speed = max(speed, max((path[i].x - path[i - 1].x).abs(), (path[i].y - path[i - 1].y).abs()))
+  }
+
+  speed
+}
+
+pub spec fn keeps_to(path: [Point], speed_limit: Int) -> Bool {
+  every i in 1..path.size { is_in_square(path[i], path[i - 1], speed_limit) }
+}
+
+pub spec fn is_in_square(point: Point, center: Point, half_side: Int) -> Bool {
+  (point.x - center.x).abs() <= half_side and (point.y - center.y).abs() <= half_side
+}
+
+// Asks for the objects that could be within `reach` of a place, up to `days` from the snapshot.
+pub data Probe { place: Point, reach: Size, days: Night }
+
+// A rectangle of cells, which includes its sides.
+data Area { left: Int, right: Int, bottom: Int, top: Int }
+
+fn Area.overlaps(self, other: Area) -> Bool {
+  @left <= other.right and other.left <= @right and @bottom <= other.top and other.bottom <= @top
+}
+
+fn Area.joined(self, other: Area) -> Area {
+  Area {
+    left: min(@left, other.left),
+    right: max(@right, other.right),
+    bottom: min(@bottom, other.bottom),
+    top: max(@top, other.top),
+  }
+}
+
+// The cells for one group of objects. A cell is about a day's travel wide.
+data Grid { speed_limit: Speed }
+
+fn Grid.cell_side(self) -> Int { max(@speed_limit, min_cell_side) }
+
+// Returns the column for an x, or the row for a y. It may be off the chart.
+fn Grid.line(self, coordinate: Int) -> Int { (coordinate + edge).floor_div(@cell_side()) }
+
+fn Grid.width(self) -> Int { @line(edge) + 1 }
+
+fn Grid.key(self, point: Point, object: Size, objects: ObjectCount) -> Int {
+  (@line(point.y) * @width() + @line(point.x)) * objects + object
+}
+
+fn Grid.cell(self, key: Int, objects: ObjectCount) -> Area {
+  (row, column) = (key / objects / @width(), key / objects % @width())
+  Area { left: column, right: column, bottom: row, top: row }
+}
+
+// Returns the cells from which an object could get to the probe without breaking the speed limit.
+fn Grid.window(self, probe: Probe) -> Area {
+  range = probe.reach + @speed_limit * probe.days
+  Area {
+    left: @line(probe.place.x - range),
+    right: @line(probe.place.x + range),
+    bottom: @line(probe.place.y - range),
+    top: @line(probe.place.y + range),
+  }
+}
+
+pub data Encoded { directory: List<u8> = [], blocks: List<List<u8>> = [] }
+
+// An object's number is its position in `filings`.
+pub fn encode(filings: [Filing]) -> Encoded {
+  require 1 <= filings.size <= max_objects
+
+  var encoded = Encoded {}
+  for group in speed_groups(filings) {
+    speed_limit = group.map(object => filings[object].speed).max() else continue
+    grid = Grid { speed_limit }
+    var keys = group.map(object => grid.key(filings[object].point, object, filings.size))
+    keys.sort_by_int(key => key)
+    for block in keys.chunks(objects_per_block) { encoded.add_block(grid, block, filings.size) }
+  }
+
+  encoded
+}
+
+// Apart from the slowest group, the speeds in each are within a factor of two. Some are empty.
+fn speed_groups(filings: [Filing]) -> List<List<Size>> {
+  var groups = List.filled(u64(max_grid_width).bit_width() + 1, List<Size>())
+  for object, filing in filings {
+    groups[u64(filing.speed / min_cell_side).bit_width()].push(object)
+  }
+
+  groups
+}
+
+fn Encoded.add_block(edit self, grid: Grid, keys: [Int], objects: ObjectCount) {
+  var block = List<u8>(), previous = 0, area = grid.cell(keys[0], objects)
+  for key in keys {
+    fields.put(edit block, key - previous)
+    previous = key
+    area = area.joined(grid.cell(key, objects))
+  }
+
+  @blocks.push(block)
+  fields.put(edit @directory, grid.speed_limit)
+  for side in [area.left, area.right, area.bottom, area.top] { fields.put(edit @directory, side) }
+}
+
+// Returns the numbers of the objects in the probe's windows. It asks for only the blocks that
+// overlap those, by their positions in the directory.
+pub fn find<E>(
+  directory: [u8],
+  objects: ObjectCount,
+  probe: Probe,
+  read_block: fn(Size) -> List<u8> fails E,
+) -> List<Size> {
+  var entries = Reader(directory), found = List<Size>(), position: Size = 0
+  while not entries.rest.is_empty() {
+    (grid, area) = read_entry(edit entries)
+    window = grid.window(probe)
+    if area.overlaps(window) {
+      found.append(scan_block(read_block(position), grid, objects, window))
+    }
+
+    position += 1
+  }
+
+  found
+}
+
+fn read_entry(edit entries: Reader) -> (Grid, Area) {
+  grid = Grid { speed_limit: entries.number(0, 2 * edge) }
+  last = grid.width() - 1
+  left = entries.number(0, last)
+  right = entries.number(left, last)
+  bottom = entries.number(0, last)
+  (grid, Area { left, right, bottom, top: entries.number(bottom, last) })
+}
+
+fn scan_block(block: [u8], grid: Grid, objects: ObjectCount, window: Area) -> List<Size> {
+  max_key = grid.width() * grid.width() * objects - 1
+  var keys = Reader(block), key = 0, found = List<Size>()
+  while not keys.rest.is_empty() {
+    key += keys.number(0, max_key - key)
+    if grid.cell(key, objects).overlaps(window) { found.push(key % objects) }
+  }
+
+  found
+}

@@ -1,0 +1,86 @@
+import random
+import ./chart { degree }
+
+const origin = Point { x: 0, y: 0 }
+
+fn found_by(probe: Probe, filings: [Filing]) -> List<Size> {
+  encoded = encode(filings)
+  find(encoded.directory, filings.size, probe, position => encoded.blocks[position]).sorted()
+}
+
+fn could_reach(filing: Filing, probe: Probe) -> Bool {
+  gap = max((filing.point.x - probe.place.x).abs(), (filing.point.y - probe.place.y).abs())
+  gap <= probe.reach + filing.speed * probe.days
+}
+
+fn expect_none_missed(probe: Probe, filings: [Filing]) {
+  found = found_by(probe, filings)
+  distinct_found = Set.of(found)
+  expect distinct_found.size == found.size
+  for object, filing in filings {
+    if could_reach(filing, probe) { expect distinct_found.has(object) }
+  }
+}
+
+fn scattered(seed: Int, count: Size) -> List<Filing> {
+  var rng = random.new(seed)
+  List.filled_by(count, _ => Filing {
+    point: Point { x: rng.between(-edge, edge), y: rng.between(-edge, edge) },
+    speed: rng.below(degree),
+  })
+}
+
+expect top_speed([origin, Point { x: 3, y: 1 }, Point { x: 4, y: -4 }, origin]) == 5
+
+test "a fast object is found from afar, and a slow one beside it isn't" {
+  point = Point { x: 80 * degree, y: 0 }
+  filings = [Filing { point, speed: degree }, Filing { point, speed: 10 * degree }]
+  expect found_by(Probe { place: origin, reach: 0, days: 8 }, filings) == [1]
+  expect found_by(Probe { place: origin, reach: 0, days: 7 }, filings).is_empty()
+}
+
+test "every object that could reach the probe is found once" (
+  first: Filing,
+  rest: List<Filing>,
+  probe: Probe,
+) {
+  expect_none_missed(probe, [first] + rest)
+}
+
+test "none is missed among many blocks" (seed: u32, place: Point, days: u8) {
+  expect_none_missed(Probe { place, reach: 20 * degree, days }, scattered(seed, 2000))
+}
+
+test "the largest key fits" {
+  grid = Grid { speed_limit: 0 }
+  key = grid.key(Point { x: edge, y: edge }, max_objects - 1, max_objects)
+  expect grid.cell(key, max_objects).top == max_grid_width - 1
+}
+
+test "a small probe reads few of the blocks" {
+  encoded = encode(scattered(1, 50_000))
+  var blocks_read = 0
+  found = find(encoded.directory, 50_000, Probe { place: origin, reach: 0, days: 8 }, position => {
+    blocks_read += 1
+    encoded.blocks[position]
+  })
+
+  expect blocks_read < encoded.blocks.size / 10 and 0 < found.size < 50
+}
+
+test "a key that's off the chart is refused" {
+  directory = encode([Filing { point: origin, speed: edge }]).directory  // It has 3 by 3 cells.
+  probe = Probe { place: origin, reach: 0, days: 1 }
+  expect find(directory, 1, probe, _ => [8]) == [0]
+  expect find(directory, 1, probe, _ => [9]) fails Damaged {}
+}
+
+test "any bytes are refused, or name objects that exist" (
+  directory: List<u8>,
+  block: List<u8>,
+  objects: ObjectCount,
+  probe: Probe,
+) {
+  found = find(directory, objects, probe, _ => block) catch _ { return }
+  expect found.all(object => object < objects)
+}
