@@ -3,8 +3,9 @@ import time { Date }
 
 pub const ms_per_day = 86_400_000
 
-// The number of dates in the years 0 to 9999.
-pub const max_nights = 3_652_425
+pub const first_day: Int = Date { year: 0, month: 1, day: 1 }.day_number()
+pub const last_day: Int = Date { year: 9999, month: 12, day: 31 }.day_number()
+pub const max_nights = last_day - first_day + 1
 
 // A night's number in its catalog. The first is 0.
 pub type Night = Int where 0 <= it < max_nights

@@ -12,8 +12,10 @@ pub const edge = 360 * degree
 
 pub type Coordinate = Int where -edge <= it <= edge
 
-// The longest is more than the chart's diagonal.
-pub type Length = Int where 0 <= it <= 3 * edge
+// This is more than the chart's diagonal.
+pub const max_length = 3 * edge
+
+pub type Length = Int where 0 <= it <= max_length
 
 pub data Point { x: Coordinate, y: Coordinate }
 

@@ -1,0 +1,40 @@
+import system { FakeDisk }
+import ./chart { degree }
+import ./fixtures { index_of }
+import ./sky
+
+with Fs, Disk, FileInfo, FileControl = FakeDisk.new()
+
+test "periods share their ends, and the last may be short" {
+  layout = index_of([sky.object(1, 1, 9)], 0, 4).layout
+  periods = List.filled_by(layout.snapshot_count(), number => layout.period(number))
+  expect periods.map(period => (period.first, period.last)) == [(0, 4), (4, 8), (8, 9)]
+}
+
+test "every supplied position is within the tolerance of the track in the file" (
+  seed: u32,
+  tolerance: Length,
+) {
+  rows = List.filled_by(10, number => sky.object(seed, number, 40))
+  built = index_of(rows, tolerance, 16)
+  expect built.object_count == 10 and built.layout.tolerance == tolerance
+  for number, row in rows {
+    object = built.object(number)
+    expect object.name == row.name
+    for night, stored in object.track.path(0, 40) {
+      expect stored.is_within(tolerance, row.positions[night])
+    }
+  }
+}
+
+test "an object that sits still and then bolts is near wherever it gets to" {
+  bolt_night = each(0..12)
+  positions =
+    List.filled_by(13, night => Point { x: 25 * degree * max(night - bolt_night, 0), y: 0 })
+  built = index_of([Row { name: "Bolt", positions }], 0, each(1, 5, 12, 100))
+  for night in 0..12 {
+    expect built.near(night, positions[night], 0) == [0]
+    expect built.near(night, positions[night + 1], 0) == [0]
+    expect built.near(night, Point { x: 0, y: 300 * degree }, 0).is_empty()
+  }
+}
