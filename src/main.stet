@@ -2,17 +2,20 @@
 import cli
 import io
 import system
+import ./commands/build
 import ./commands/generate
 
 // Tells an observer which known object a smudge could be.
 type Command =
   | generate(generate.Options)  // make up a catalog of nightly positions
+  | build(build.Options)        // turn a catalog into an index
 
 Command is cli.Cli
 
 fn run(command: Command) -> u8 {
   match command {
     :generate(options) => generate.run(options)
+    :build(options) => build.run(options)
   }
 
   0

@@ -1,0 +1,58 @@
+// Reads a catalog a batch of rows at a time, since a year of one can be most of a gigabyte.
+import io
+import parallel
+import ./calendar { Calendar }
+import ./catalog { Problem, Row }
+
+const bytes_per_batch = 4 << 20
+
+pub data BadLine { number: Size, problem: Problem }
+
+pub BadLine is Shown {
+  fn text(self) -> Text { "line {@number} of the catalog: {@problem}" }
+}
+
+data Line { number: Size, bytes: List<u8> }
+
+pub type CatalogFile { reader: io.Reader, lines_read: Size, pub readonly nights: Calendar }
+
+// Reads standard input if there's no path.
+pub fn CatalogFile.open(path: Path?) -> CatalogFile {
+  var reader = io.reader_or_stdin(path)
+  header = reader.read_line() else fail BadLine { number: 1, problem: :bad_header }
+  nights = catalog.parse_header(header) catch problem { fail BadLine { number: 1, problem } }
+  CatalogFile { reader, lines_read: 1, nights }
+}
+
+// Parses the rows and calls `work` on each, on all cores. `collect` gets the results in order.
+pub fn CatalogFile.each_row<T: Owned, E>(
+  edit self,
+  work: pure fn(Row) -> T,
+  collect: fn(T) fails E,
+) {
+  var batch = @read_batch()
+  if batch.is_empty() {
+    fail BadLine { number: @lines_read + 1, problem: :no_objects }
+  }
+
+  while not batch.is_empty() {
+    for outcome in parallel.map(batch, line => work(line.parse(@nights))) { collect(outcome) }
+    batch = @read_batch()
+  }
+}
+
+fn CatalogFile.read_batch(edit self) -> List<Line> {
+  var batch = List<Line>(), size = 0
+  while size < bytes_per_batch {
+    bytes = @reader.read_line() else break
+    @lines_read += 1
+    size += bytes.size
+    if not bytes.is_empty() { batch.push(Line { number: @lines_read, bytes }) }
+  }
+
+  batch
+}
+
+fn Line.parse(self, nights: Calendar) -> Row {
+  catalog.parse_row(@bytes, nights) catch problem { fail BadLine { number: @number, problem } }
+}

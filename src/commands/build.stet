@@ -1,0 +1,47 @@
+import cli
+import error
+import io
+import /src/catalog_file { CatalogFile }
+import /src/index { Builder, Interval, Layout }
+import /src/snapshot
+import ./arguments { Distance }
+
+pub data Options {
+  catalog: cli.FileOrDash,        // the nightly positions, or - for standard input
+  out: cli.File,                  // where to save the index
+  tolerance: Distance = 30,       // how far a stored track may be from a position
+  snapshot_every: Interval = 16,  // fewer days make a larger index, and quicker checks
+}
+
+pub Options is cli.Cli {
+  catalog as "CATALOG",
+  out as "-o --out INDEX",
+  tolerance as "--tolerance ARCSEC",
+  snapshot_every as "--snapshot-every DAYS"
+}
+
+pub fn run(options: Options) {
+  if options.catalog.path() is some(path) and io.is_same_file(path, options.out.path()) {
+    fail error.other("the index would overwrite the catalog")
+  }
+
+  var input = CatalogFile.open(options.catalog.path())
+  layout = Layout {
+    nights: input.nights,
+    tolerance: options.tolerance.units,
+    interval: options.snapshot_every,
+  }
+
+  var builder = Builder(layout)
+  input.each_row(row => index.prepare(row, layout), object => builder.add(object))
+  objects = builder.object_count()
+  if objects > snapshot.max_objects { fail error.other("the catalog has too many objects") }
+
+  contents = builder.finish()
+  io.save(options.out.path(), contents)
+  Console.print(
+    "Indexed {objects.with_noun("object", "objects")} from {layout.nights.first} to "
+      + "{layout.nights.last}: {layout.snapshot_count().with_noun("snapshot", "snapshots")}, "
+      + "{contents.size.with_commas()} bytes."
+  )
+}
