@@ -19,6 +19,11 @@ pub type Length = Int where 0 <= it <= max_length
 
 pub data Point { x: Coordinate, y: Coordinate }
 
+// The way from one point to another.
+pub data Step { x: Offset, y: Offset }
+
+pub type Offset = Int where -2 * edge <= it <= 2 * edge
+
 // Whether the vector (x, y) is no longer than the limit.
 pub spec fn is_no_longer(x: Int, y: Int, limit: Int) -> Bool {
   limit >= 0 and x * x + y * y <= limit * limit
@@ -29,6 +34,9 @@ pub fn Point.is_within(self, limit: Size, other: Point) -> Bool {
 
   square(@x - other.x) + square(@y - other.y) <= square(limit)
 }
+
+// This isn't exact, so it's only for ranking and showing.
+pub fn Point.distance(self, other: Point) -> F64 { F64(@x - other.x).hypot(F64(@y - other.y)) }
 
 pub fn square(n: Int) -> i128 { i128(n) * i128(n) }
 

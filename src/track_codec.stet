@@ -7,16 +7,15 @@
 // A piece ends about when the track has bent by the tolerance, so it usually takes three bytes,
 // however fast the object is.
 import ./calendar { Night }
-import ./chart { Coordinate, Length, Point, edge }
+import ./chart { Coordinate, Length, Offset, Point, edge }
 import ./fields { Damaged, Reader }
 import ./track { Knot, Track, grid_spacing }
 
 type Spacing = Length where it >= 1
 type PieceNights = Night where it >= 1
-type Move = Int where -2 * edge <= it <= 2 * edge
 
 // The latest piece's end and its motion, along one axis and in grid steps.
-type Axis { spacing: Spacing, end: Coordinate = 0, move: Move = 0, nights: PieceNights = 1 }
+type Axis { spacing: Spacing, end: Coordinate = 0, move: Offset = 0, nights: PieceNights = 1 }
 
 fn Axis.predict(self, nights: PieceNights) -> Int { @end + @move * nights / @nights }
 

@@ -1,0 +1,95 @@
+import random
+import system { FakeDisk }
+import ./catalog { Row }
+import ./chart { arcsecond, degree }
+import ./fixtures { index_of }
+import ./sky
+
+with Fs, Disk, FileInfo, FileControl = FakeDisk.new()
+
+// The plain version, which looks only at the supplied positions.
+fn was_within(row: Row, unix_ms: Int, place: Point, radius: Int) -> Bool {
+  before = row.positions[unix_ms / 86_400_000]
+  after = row.positions[unix_ms.ceil_div(86_400_000)]
+  gone = i128(unix_ms % 86_400_000)
+  x = (before.x - place.x) * (86_400_000 - gone) + (after.x - place.x) * gone
+  y = (before.y - place.y) * (86_400_000 - gone) + (after.y - place.y) * gone
+  limit = i128(radius) * 86_400_000
+  x * x + y * y <= limit * limit
+}
+
+fn findings(known: Index, sighting: Sighting) -> Findings {
+  identify(known, sighting) else panic("the time is inside the catalog")
+}
+
+fn expect_plain_answer(known: Index, rows: [Row], sighting: Sighting) {
+  names = findings(known, sighting).candidates.map(candidate => candidate.name)
+  furthest = sighting.radius + 2 * known.layout.tolerance + 4
+  for row in rows {
+    listed = names.count(name => name == row.name)
+    if was_within(row, sighting.unix_ms, sighting.place, sighting.radius) { expect listed == 1 }
+    if not was_within(row, sighting.unix_ms, sighting.place, furthest) { expect listed == 0 }
+  }
+}
+
+type ShortInterval = Int where 1 <= it <= 50
+type FourDays = Int where 0 <= it <= 4 * ms_per_day
+
+test "objects that jump about match the plain version" (
+  tracks: List<[Point; 5]>,
+  tolerance: Length,
+  interval: ShortInterval,
+  unix_ms: FourDays,
+  sighting: Sighting,
+) {
+  if tracks.is_empty() { return }
+  rows = List.filled_by(tracks.size, i => Row { name: "{i}", positions: tracks[i][..] })
+  expect_plain_answer(index_of(rows, tolerance, interval), rows, Sighting { ..sighting, unix_ms })
+}
+
+test "each object of a made-up sky is found where it was, with its own drift" {
+  rows = List.filled_by(600, number => sky.object(7, number, 40))
+  known = index_of(rows, each(0, 30 * arcsecond, degree), each(1, 7, 50))
+  var rng = random.new(1)
+  for row in rows {
+    night = rng.below(40)
+    leg = Leg { start: row.positions[night], end: row.positions[night + 1] }
+    ms = if rng.chance(0.3) { 0 } else { rng.below(ms_per_day) }
+    sighting = Sighting {
+      unix_ms: night * ms_per_day + ms,
+      place: leg.position(Instant { night, ms }),
+      radius: if ms == 0 { 0 } else { 2 },
+      drift: Drift { step: leg.step(), error: 0 },
+    }
+
+    found = findings(known, sighting)
+    expect found.candidates.any(candidate => candidate.name == row.name and candidate.drift_agrees)
+    if rng.chance(0.05) {
+      expect_plain_answer(known, rows, Sighting { ..sighting, radius: 15 * degree })
+    }
+  }
+}
+
+test "drift changes the order, and leaves nothing out" {
+  rows = [
+    Row { name: "Still", positions: [Point { x: 0, y: 0 }, Point { x: 0, y: 0 }] },
+    Row { name: "Further", positions: [Point { x: 0, y: 20 }, Point { x: 505, y: 20 }] },
+    Row { name: "Nearer", positions: [Point { x: 0, y: 10 }, Point { x: 500, y: 10 }] },
+    Row { name: "Too quick", positions: [Point { x: 0, y: 5 }, Point { x: 506, y: 5 }] },
+  ]
+
+  drift = Drift { step: Step { x: 500, y: 0 }, error: 5 }
+  sighting = Sighting { unix_ms: 0, place: Point { x: 0, y: 0 }, radius: 20, drift }
+  found = findings(index_of(rows, 0, 16), sighting)
+  expect found.candidates.map(candidate => "{candidate.name} {candidate.drift_agrees}").join(", ")
+    == "Nearer true, Further true, Still false, Too quick false"
+}
+
+test "a check decodes few of the tracks, even with fast objects about" {
+  rows = List.filled_by(3000, number => sky.object(1, number, 16))
+  known = index_of(rows, 30 * arcsecond, 16)
+  for row in rows[..50] {
+    sighting = Sighting { unix_ms: 0, place: row.positions[0], radius: degree / 4, drift: none }
+    expect findings(known, sighting).tracks_decoded < rows.size / 20
+  }
+}
