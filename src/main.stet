@@ -3,25 +3,33 @@ import cli
 import io
 import system
 import ./commands/build
+import ./commands/check
 import ./commands/generate
+import ./commands/outcome { Outcome }
 
 // Tells an observer which known object a smudge could be.
 type Command =
   | generate(generate.Options)  // make up a catalog of nightly positions
   | build(build.Options)        // turn a catalog into an index
+  | check(check.Options)        // list the known objects that a smudge could be
 
 Command is cli.Cli
 
-fn run(command: Command) -> u8 {
+fn run(command: Command) -> Outcome {
   match command {
     :generate(options) => generate.run(options)
     :build(options) => build.run(options)
+    :check(options) => return check.run(options)
   }
 
-  0
+  :success
 }
 
 fn main() -> u8 {
   command = cli.read<Command>("comet") catch e { return cli.report(e) }
-  run(command) catch e { io.report(2, "comet: {system.unquoted_line("{e}")}") }
+  ending = run(command) catch e {
+    return io.report(Outcome.error.exit_code, "comet: {system.unquoted_line("{e}")}")
+  }
+
+  ending.exit_code
 }

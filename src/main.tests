@@ -1,6 +1,6 @@
 // These tests run the real main on a simulated machine.
 import server/scenarios {
-  CommandResult, check_all_or_nothing, read_file, read_file_bytes, run_command,
+  CommandResult, check_all_or_nothing, read_file, read_file_bytes, run_command, write_file,
 }
 
 // At noon on the 2nd, Slow and Fast are both at (360, 0), and Backward is 100 above them.
@@ -72,4 +72,79 @@ test "a refused build says why, and changes no file" with scenarios {
 
 test "whatever fails, the index is the old one or the new one" with scenarios {
   with_index(() => check_all_or_nothing("build sky.csv -o index --tolerance 60"))
+}
+
+const at_noon = "check index --time 2027-01-02T12:00:00Z"
+
+test "check lists what was nearby, with the agreeing drift first" with scenarios {
+  with_index(() => {
+    expect run_command("{at_noon} --place 360 0 --drift -10 0") == CommandResult {
+      stdout: """
+        3 known objects nearby, 1 with that drift.
+        object    distance      x      y   dx/h     dy/h  drift
+        Backward     100.0  360.0  100.0  -10.0      0.0  agrees
+        Fast           0.0  360.0    0.0    0.0  10000.0  differs
+        Slow           0.0  360.0    0.0   10.0      0.0  differs
+        Decoded 3 of 4 tracks.
+
+        """,
+    }
+  })
+}
+
+test "the drift's error is by the hour, and a wrong drift clears nothing" with scenarios {
+  with_index(() => {
+    far = "{at_noon} --place 900000 36 --drift 0 -9"
+    expect run_command("{far} --drift-error 10").stdout.contains("1 with that drift")
+    result = run_command("{far} --drift-error 9")
+    expect result.exit_code == 0 and result.stdout.starts_with("1 known object nearby, 0 with")
+  })
+}
+
+test "the radius is widened by the tolerance, and an empty field exits with 1" with scenarios {
+  with_index(() => {
+    below = "{at_noon} --place 360 -50"
+    expect run_command("{below} --radius 46").stdout.starts_with("2 known objects nearby.\n")
+    result = run_command("{below} --radius 45.99")
+    expect result.exit_code == 1 and result.stdout.starts_with("No known object")
+  })
+}
+
+test "only a time inside the catalog gets a verdict" with scenarios {
+  with_index(() => {
+    for inside in ["2027-01-01", "2027-01-03", "2027-01-03T02:00:00+02:00"] {
+      expect run_command("check index --place 0 0 --time {inside}").exit_code == 0
+    }
+
+    for outside in ["0000-01-01", "2026-12-31T23:59:59.999Z", "2027-01-03T00:00:00.001Z"] {
+      result = run_command("check index --place 0 0 --time {outside}")
+      expect result.exit_code == 3 and result.stdout.starts_with("No verdict")
+      expect result.stdout.lines().size == 1
+    }
+  })
+}
+
+test "check refuses what it would have to round or guess" with scenarios {
+  with_index(() => {
+    expect is_refused(run_command("{at_noon} --place 0 1296001"), "--place")
+    expect is_refused(run_command("{at_noon} --place 0 0 --radius -1"), "--radius")
+    expect is_refused(run_command("{at_noon} --place 0 0 --drift 108001 0"), "--drift")
+    for bad in ["2027-02-30", "2027-01-02T12:00:00", "2027-01-03T00:00:00.0001Z"] {
+      expect is_refused(run_command("check index --place 0 0 --time {bad}"), "--time")
+    }
+  })
+}
+
+test "a damaged index gets no verdict" with scenarios {
+  with_index(() => {
+    whole_chart = "--time 2027-01-02 --place 0 0 --radius 3888000"
+    expect is_refused(run_command("check sky.csv {whole_chart}"), "isn't an index")
+    sound = read_file_bytes("index") else panic("it was just built")
+    for at in 0..sound.size {
+      var bytes = copy sound
+      bytes[at] ^= 1
+      write_file("damaged", bytes)
+      expect is_refused(run_command("check damaged {whole_chart}"), "index")
+    }
+  })
 }

@@ -1,4 +1,33 @@
 // The values that options take.
-import /src/chart { Arcseconds, max_length }
+import time { Date, Timestamp }
+import /src/chart { Arcseconds, edge, max_length }
+
+pub const hours_per_day = 24
 
 pub type Distance = Arcseconds where 0 <= it.units <= max_length, "has to be from 0 to 3888000"
+
+pub type Position = Arcseconds where -edge <= it.units <= edge, "has to be from -1296000 to 1296000"
+
+// In arcseconds an hour. Nothing can cross more than the whole chart in a day.
+pub type Rate = Arcseconds
+  where -max_rate <= it.units <= max_rate, "has to be from -108000 to 108000"
+
+const max_rate = 2 * edge / hours_per_day
+
+pub data Time { moment: Moment }
+
+pub Time is Shown {
+  fn text(self) -> Text { time.format(@moment) }
+}
+
+pub Time is FromText {
+  misfit = "has to be like 2027-03-04T21:30:00Z or 2027-03-04, with at most 3 decimals"
+
+  fn read(text: Str) -> Time? {
+    if Date.parse(text) is some(date) { return Time { moment: date.start_of_day() } }
+    timestamp = Timestamp.parse(text) catch _ { return none }
+    (_, nanoseconds) = timestamp.to_parts()
+    if nanoseconds % 1_000_000 != 0 { return none }
+    Time { moment: timestamp.moment() }
+  }
+}
