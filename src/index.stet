@@ -6,10 +6,11 @@
 //                            the number of objects, and the number of each directory's record
 import parallel
 import time { Date }
-import ./calendar { Calendar, Night }
+import ./calendar { Calendar, Instant, Night, ms_per_day }
 import ./catalog { Row }
 import ./chart { Length, Point, max_length }
 import ./fields { Damaged, Reader }
+import ./proofs/lengths
 import ./records { RecordFile }
 import ./snapshot { Filing, ObjectCount, Probe }
 import ./track { Track }
@@ -160,4 +161,32 @@ pub fn Index.near(self, night: Night, place: Point, reach: Size) -> List<Size> {
   snapshot.find(@file.read(directory), @object_count, probe, block => {
     @file.read(directory + 1 + block)
   })
+}
+
+// Rule 2, for speed limits: if a stored track comes within reach of a place at any time in a
+// period, it's filed in range of that place, however fast it is.
+pub proof fn is_filed_in_range(
+  period: Period,
+  path: [Point],
+  instant: Instant,
+  place: Point,
+  reach: Size,
+) {
+  require period.first <= instant.night < period.last, path.size == period.last - period.first + 1
+
+  spec today = instant.night - period.first
+  spec position = path[today].toward(path[today + 1], instant.ms, ms_per_day)
+
+  require position.is_within(reach, place)
+
+  claim snapshot.is_in_range(period.filing(path), period.probe(instant.night, place, reach))
+
+  speed = snapshot.top_speed(path)
+  filed = period.snapshot_night() - period.first
+  days = period.probe(instant.night, place, reach).days
+  snapshot.speed_bounds_straying(path, speed, min(today, filed), max(today, filed))
+  snapshot.speed_bounds_straying(path, speed, min(today + 1, filed), max(today + 1, filed))
+  mul_monotonic((today - filed).abs(), days, speed)
+  mul_monotonic((today + 1 - filed).abs(), days, speed)
+  lengths.bounds_each_axis(position.x - place.x, position.y - place.y, reach)
 }

@@ -177,3 +177,51 @@ fn scan_block(block: [u8], grid: Grid, objects: ObjectCount, window: Area) -> Li
 
   found
 }
+
+// Whether the object is fast enough to get from where it's filed to the probe.
+pub spec fn is_in_range(filing: Filing, probe: Probe) -> Bool {
+  is_in_square(filing.point, probe.place, probe.reach + filing.speed * probe.days)
+}
+
+// Rule 2, for cells: the key of an object that's in range names it, and a cell in the window.
+pub proof fn window_covers_range(
+  filing: Filing,
+  speed_limit: Speed,
+  probe: Probe,
+  object: Size,
+  objects: ObjectCount,
+) {
+  require is_in_range(filing, probe), filing.speed <= speed_limit, object < objects
+
+  spec grid = Grid { speed_limit }
+  spec key = grid.key(filing.point, object, objects)
+  claim key % objects == object and grid.cell(key, objects).overlaps(grid.window(probe))
+
+  (column, row) = (grid.line(filing.point.x), grid.line(filing.point.y))
+  lines_keep_order(grid, -edge, filing.point.x, edge)
+  lines_keep_order(grid, -edge, filing.point.y, edge)
+  division_unpacks(row * grid.width() + column, object, objects)
+  division_unpacks(row, column, grid.width())
+
+  range = probe.reach + speed_limit * probe.days
+  mul_monotonic(filing.speed, speed_limit, probe.days)
+  lines_keep_order(grid, probe.place.x - range, filing.point.x, probe.place.x + range)
+  lines_keep_order(grid, probe.place.y - range, filing.point.y, probe.place.y + range)
+}
+
+proof fn lines_keep_order(grid: Grid, low: Int, middle: Int, high: Int) {
+  require -(1 << 60) <= low <= middle <= high <= 1 << 60
+  claim grid.line(low) <= grid.line(middle) <= grid.line(high)
+}
+
+proof fn division_unpacks(high: Int, low: Int, base: Int) {
+  require high >= 0, 0 <= low < base
+  claim (high * base + low) / base == high and (high * base + low) % base == low
+}
+
+pub proof fn speed_bounds_straying(path: [Point], speed: Int, from: Int, to: Int) {
+  require keeps_to(path, speed), 0 <= from <= to < path.size
+  claim is_in_square(path[to], path[from], speed * (to - from))
+
+  if from < to { speed_bounds_straying(path, speed, from, to - 1) }
+}
