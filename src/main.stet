@@ -6,12 +6,14 @@ import ./commands/build
 import ./commands/check
 import ./commands/generate
 import ./commands/outcome { Outcome }
+import ./commands/verify
 
 // Tells an observer which known object a smudge could be.
 type Command =
   | generate(generate.Options)  // make up a catalog of nightly positions
   | build(build.Options)        // turn a catalog into an index
   | check(check.Options)        // list the known objects that a smudge could be
+  | verify(verify.Options)      // compare every stored track with its catalog
 
 Command is cli.Cli
 
@@ -20,6 +22,7 @@ fn run(command: Command) -> Outcome {
     :generate(options) => generate.run(options)
     :build(options) => build.run(options)
     :check(options) => return check.run(options)
+    :verify(options) => return verify.run(options)
   }
 
   :success

@@ -148,3 +148,21 @@ test "a damaged index gets no verdict" with scenarios {
     }
   })
 }
+
+test "verify accepts the index's own catalog, and says how another differs" with scenarios {
+  with_index(() => {
+    expect run_command("verify index sky.csv")
+      == CommandResult { stdout: "All 12 positions are within 4\" of their tracks.\n" }
+    expect run_command("verify index -", input: sample.replace("240 0", "244 0")).exit_code == 0
+    for (other, reason) in [
+      (sample.replace("240 0", "244.001 0"), "Slow is beyond the tolerance on 2027-01-02"),
+      (sample.replace("2027", "2028"), "different nights"),
+      (sample.replace("Far", "Remote"), "Remote isn't in the index"),
+      (sample + "New,0 0,0 0,0 0\n", "New isn't in the index"),
+      (sample.lines()[..4].join("\n"), "more objects"),
+    ] {
+      result = run_command("verify index -", input: other)
+      expect result.exit_code == 1 and result.stdout.contains(reason)
+    }
+  })
+}

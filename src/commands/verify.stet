@@ -1,0 +1,65 @@
+import cli
+import time { Date }
+import /src/catalog { Row }
+import /src/catalog_file { CatalogFile }
+import /src/chart { Arcseconds }
+import /src/index { Index }
+import ./outcome { Outcome }
+
+pub data Options {
+  index: cli.File,          // made by comet build
+  catalog: cli.FileOrDash,  // the nightly positions, or - for standard input
+}
+
+pub Options is cli.Cli { index as "INDEX", catalog as "CATALOG" }
+
+type Mismatch = other_nights | missing(Text) | strays(Text, Date) | extra_objects
+
+Mismatch is Shown {
+  fn text(self) -> Text {
+    match self {
+      :other_nights => "they cover different nights"
+      :missing(name) => "{name} isn't in the index, or isn't in the same order"
+      :strays(name, date) => "{name} is beyond the tolerance on {date}"
+      :extra_objects => "the index has more objects"
+    }
+  }
+}
+
+pub fn run(options: Options) -> Outcome {
+  known = Index.open(options.index.path())
+  compare(known, CatalogFile.open(options.catalog.path())) catch Mismatch(mismatch) {
+    Console.print("The index doesn't match the catalog: {mismatch}.")
+    return :mismatch
+  }
+
+  positions = known.object_count * (known.layout.nights.last_night() + 1)
+  tolerance = Arcseconds.units(known.layout.tolerance).text().without_trailing_zeros()
+  Console.print("All {positions.with_commas()} positions are within {tolerance}\" of their tracks.")
+  :success
+}
+
+fn compare(known: Index, take input: CatalogFile) {
+  if input.nights != known.layout.nights { fail Mismatch.other_nights }
+  var compared: Size = 0
+  input.each_row(
+    row => row,
+    row => {
+      compare_object(known, compared, row)
+      compared += 1
+    },
+  )
+
+  if compared < known.object_count { fail Mismatch.extra_objects }
+}
+
+fn compare_object(known: Index, number: Size, row: Row) {
+  if number >= known.object_count { fail Mismatch.missing(row.name) }
+  object = known.object(number)
+  if object.name != row.name { fail Mismatch.missing(row.name) }
+  for night, stored in object.track.path(0, object.track.last_night()) {
+    if not stored.is_within(known.layout.tolerance, row.positions[night]) {
+      fail Mismatch.strays(row.name, known.layout.nights.date(night))
+    }
+  }
+}
