@@ -1,10 +1,43 @@
 #!/bin/sh
-# Runs the built program, $PROGRAM, on a hundred thousand objects.
+# Runs the built program, $PROGRAM, on a year of a hundred thousand objects, and compares its
+# answers with a scan of the catalog by awk. The catalog is piped, since it takes 786 MB.
 set -eu
+export LC_ALL=C
 
-"$PROGRAM" generate --objects 100000 --nights 120 > sky.csv
-[ "$(wc -l < sky.csv)" -eq 100001 ]
-"$PROGRAM" build sky.csv -o sky.index
+fail() {
+  echo "$1"
+  exit 1
+}
 
-# The index takes under a sixteenth of the catalog's space.
-[ "$(wc -c < sky.index)" -lt "$(($(wc -c < sky.csv) / 16))" ]
+"$PROGRAM" generate | "$PROGRAM" build - -o sky.index
+[ "$(wc -c < sky.index)" -lt 36500000 ] || fail "the index takes over a byte for each position"
+
+"$PROGRAM" generate | "$PROGRAM" verify sky.index - > verified
+grep -q '^All 36,500,000 positions' verified || fail "verify didn't see every position"
+
+# Columns 66 and 67 are March 6 and 7, and March 6 is as far from a snapshot as a night can be.
+# Each line of `truth` has an object's name, its position at 03:00, and its hourly drift and speed.
+"$PROGRAM" generate | cut -d, -f1,66,67 | awk -F, 'NR > 1 {
+  split($2, from, " "); split($3, to, " ")
+  dx = (to[1] - from[1]) / 24; dy = (to[2] - from[2]) / 24
+  printf "%s,%.3f,%.3f,", $1, from[1] + 3 * dx, from[2] + 3 * dy
+  printf "%.3f,%.3f,%.3f\n", dx, dy, sqrt(dx * dx + dy * dy)
+}' | sort -t, -k6,6nr > truth
+
+# Look at the ten fastest objects, and at twenty more from all the speeds.
+awk 'NR <= 10 || NR % 5000 == 0' truth > targets
+[ "$(wc -l < targets)" -eq 30 ] || fail "the catalog is short"
+
+while IFS=, read -r name x y dx dy _; do
+  "$PROGRAM" check sky.index --time 2027-03-06T03:00:00Z --place "$x" "$y" --radius 3600 \
+    --drift "$dx" "$dy" --drift-error 0.001 > found || fail "nothing was found at $name"
+  grep -q "^$name .* agrees$" found || fail "$name wasn't found with its own drift"
+
+  awk -F, -v x="$x" -v y="$y" '($2 - x) ^ 2 + ($3 - y) ^ 2 <= 3600 ^ 2 { print $1 }' truth |
+    sort > expected
+  missed=$(awk '{ print $1, $2 }' found | sort | comm -13 - expected)
+  [ -z "$missed" ] || fail "near $name, it missed $missed"
+
+  decoded=$(awk '/^Decoded/ { print $2 }' found | tr -d ,)
+  [ "$decoded" -lt 3000 ] || fail "near $name, it decoded $decoded tracks"
+done < targets
