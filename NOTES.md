@@ -12,3 +12,17 @@
 4. I'm never told that an object's drift differs when it moved as I saw.
 5. A damaged index is refused. It never tells me that my smudge is new.
 6. A check decodes only the tracks that could have been nearby.
+
+## Other rules
+- A catalog covers 00:00 UTC on its first date to 00:00 UTC on its last, inclusive. Later on the last date there's no verdict.
+- A time needs a zone, and is exact to the millisecond. A date by itself means 00:00 UTC.
+- A catalog needs at least one object and two nights, and its dates have to be consecutive. One bad line refuses it all. Empty lines are skipped.
+- A name is any text without commas or control characters. Two rows with one name are two objects.
+- A number with too many decimals is refused, and never rounded.
+- An object is listed if its stored track is within the radius plus the tolerance, plus 0.002″ for rounding.
+- An object's drift is its average from the midnight at or before the time to the next one. At the catalog's last midnight, it's that of the day before.
+- A drift agrees if it's within `--drift-error` plus twice the tolerance a day, which is 2.5″ an hour by default.
+- Objects are listed with the agreeing drifts first, then by distance, and then by name.
+- `verify` expects the same objects in the same order.
+- `build` replaces its output file, unless that's the catalog that it was told to read by name.
+- An index holds at most 2³² objects.
