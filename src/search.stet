@@ -126,7 +126,7 @@ proof fn stays_near_all_day(stored: Leg, supplied: Leg, instant: Instant, tolera
   (start_x, start_y) = (stored.start.x - supplied.start.x, stored.start.y - supplied.start.y)
   (end_x, end_y) = (stored.end.x - supplied.end.x, stored.end.y - supplied.end.y)
   lengths.scale(start_x, start_y, tolerance, left)
-  lengths.scale(end_x, end_y, tolerance, gone)
+  lengths.scale(end_x, end_y, tolerance, gone)  // The two weights add up to one day.
   lengths.triangle(
     start_x * left,
     start_y * left,

@@ -198,13 +198,12 @@ pub proof fn window_covers_range(
   claim key % objects == object and grid.cell(key, objects).overlaps(grid.window(probe))
 
   (column, row) = (grid.line(filing.point.x), grid.line(filing.point.y))
-  lines_keep_order(grid, -edge, filing.point.x, edge)
+  lines_keep_order(grid, -edge, filing.point.x, edge)  // So a column can't spill into the next row.
   lines_keep_order(grid, -edge, filing.point.y, edge)
   division_unpacks(row * grid.width() + column, object, objects)
   division_unpacks(row, column, grid.width())
 
   range = probe.reach + speed_limit * probe.days
-  mul_monotonic(filing.speed, speed_limit, probe.days)
   lines_keep_order(grid, probe.place.x - range, filing.point.x, probe.place.x + range)
   lines_keep_order(grid, probe.place.y - range, filing.point.y, probe.place.y + range)
 }

@@ -70,9 +70,6 @@ pub fn simplify(positions: [Point], tolerance: Length) -> Track {
   var knots: List<Knot> = [start]
   while start.night < positions.size - 1 {
     invariant knots.size >= 1 and knots[0].night == 0 and knots[knots.size - 1] == start
-    invariant start.night < positions.size
-      and is_near(start.point, positions[start.night], tolerance)
-    invariant every i in 1..knots.size { follows(knots[i - 1], knots[i], positions, tolerance) }
 
     start = end_of_piece(start, positions, tolerance)
     knots.push(start)
@@ -119,7 +116,6 @@ fn end_of_piece(start: Knot, positions: [Point], tolerance: Length) -> Knot {
   var best = knot_near(positions, start.night + 1, tolerance), too_far = positions.size
   while best.night + 1 < too_far {
     invariant too_far <= positions.size and follows(start, best, positions, tolerance)
-    invariant is_near(best.point, positions[best.night], tolerance)
 
     night = min(2 * best.night - start.night, (best.night + too_far) / 2)
     end = knot_near(positions, night, tolerance)

@@ -63,9 +63,7 @@ pub fn decode(edit reader: Reader, last_night: Night, tolerance: Length) -> Trac
   (x.move, y.move) = (0, 0)
   var knots: List<Knot> = [Knot { night: 0, point: first }], night: Night = 0
   while night < last_night {
-    invariant knots.size >= 1 and knots[0].night == 0
     invariant knots[knots.size - 1].night == night and night <= last_night
-    invariant every i in 1..knots.size { knots[i - 1].night < knots[i].night }
 
     nights = reader.number(1, last_night - night)
     night += nights

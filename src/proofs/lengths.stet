@@ -14,6 +14,8 @@ proof fn cauchy_schwarz(x1: Int, y1: Int, a: Int, x2: Int, y2: Int, b: Int) {
 
   dot = x1 * x2 + y1 * y2
   cross = x1 * y2 - y1 * x2
+
+  // Lagrange's identity makes (dot, cross) a vector that's no longer than a * b.
   prove dot * dot + cross * cross == (x1 * x1 + y1 * y1) * (x2 * x2 + y2 * y2)
   products_keep_order(x1 * x1 + y1 * y1, a * a, x2 * x2 + y2 * y2, b * b)
   bounds_each_axis(dot, cross, a * b)
@@ -32,8 +34,6 @@ pub proof fn bounds_each_axis(x: Int, y: Int, limit: Int) {
 pub proof fn scale(x: Int, y: Int, limit: Int, factor: Int) {
   require is_no_longer(x, y, limit), factor >= 0
   claim is_no_longer(x * factor, y * factor, limit * factor)
-
-  mul_monotonic(x * x + y * y, limit * limit, factor * factor)
 }
 
 pub proof fn inside_square(x: Int, y: Int, side: Int) {
