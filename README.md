@@ -57,4 +57,4 @@ These hold for every input, of each call that returns.
 - That the index is small, and that a check decodes few tracks.
 - That an interrupted build leaves the old index or the new one.
 
-Damage is checked at run time, by a CRC-32 on each record that's read. Damage elsewhere in the file goes unnoticed, and can't change that answer.
+Damage is checked at run time, by a CRC-32 on each record that's read. `verify` reads them all. `check` doesn't notice damage in the records that it doesn't need, which can't change its answer.

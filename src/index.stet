@@ -140,6 +140,10 @@ pub fn Index.open(path: Path) -> Index {
   Index { file, directories, layout, object_count }
 }
 
+// Reads the whole file, apart from the first objects if the caller has read those already. Other
+// calls notice only the damage in the records that they need.
+pub fn Index.check_for_damage(self, objects_read: Size = 0) { @file.check_from(objects_read) }
+
 pub fn Index.object(self, number: Size) -> Object {
   require number < @object_count
 

@@ -13,7 +13,7 @@ type Command =
   | generate(generate.Options)  // make up a catalog of nightly positions
   | build(build.Options)        // turn a catalog into an index
   | check(check.Options)        // list the known objects that a smudge could be
-  | verify(verify.Options)      // compare every stored track with its catalog
+  | verify(verify.Options)      // look for damage in an index, and compare it with its catalog
 
 Command is cli.Cli
 

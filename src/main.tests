@@ -166,3 +166,18 @@ test "verify accepts the index's own catalog, and says how another differs" with
     }
   })
 }
+
+test "verify refuses damage anywhere, even if the catalog differs too" with scenarios {
+  with_tool(() => {
+    expect run_command("build sky.csv -o index --snapshot-every 1").exit_code == 0
+    write_file("other.csv", sample.replace("Slow", "Other"))
+    sound = read_file_bytes("index") else panic("it was just built")
+    for at in 0..sound.size {
+      var bytes = copy sound
+      bytes[at] ^= 1
+      write_file("damaged", bytes)
+      expect is_refused(run_command("verify damaged sky.csv"), "index")
+      expect is_refused(run_command("verify damaged other.csv"), "index")
+    }
+  })
+}

@@ -82,3 +82,9 @@ pub fn RecordFile.read(self, number: Int) -> List<u8> {
   if checksum(@stamp, @count, number, record) != entry.load_le32(8) { fail Damaged {} }
   record
 }
+
+// Fails if this record or any later one is damaged. Between them, the records' checksums cover
+// every byte of the file.
+pub fn RecordFile.check_from(self, first: Size) {
+  for number in first..@count { _ = @read(number) }
+}

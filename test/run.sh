@@ -41,3 +41,18 @@ while IFS=, read -r name x y dx dy _; do
   decoded=$(awk '/^Decoded/ { print $2 }' found | tr -d ,)
   [ "$decoded" -lt 3000 ] || fail "near $name, it decoded $decoded tracks"
 done < targets
+
+# Zero most of the last snapshots, and leave every track and the header as they are.
+cp sky.index damaged.index
+dd if=/dev/zero of=damaged.index bs=1000 seek=$(($(wc -c < sky.index) / 1000 - 400)) count=399 \
+  conv=notrunc 2> /dev/null
+
+expect_refusal() {
+  code=0
+  "$PROGRAM" "$@" > printed 2> reason || code=$?
+  [ "$code" -eq 2 ] && [ ! -s printed ] && grep -q 'is damaged' reason ||
+    fail "$1 didn't refuse a damaged snapshot"
+}
+
+expect_refusal check damaged.index --time 2027-12-25 --place 0 0
+"$PROGRAM" generate 2> /dev/null | expect_refusal verify damaged.index -

@@ -29,10 +29,12 @@ Mismatch is Shown {
 pub fn run(options: Options) -> Outcome {
   known = Index.open(options.index.path())
   compare(known, CatalogFile.open(options.catalog.path())) catch Mismatch(mismatch) {
+    known.check_for_damage()
     Console.print("The index doesn't match the catalog: {mismatch}.")
     return :mismatch
   }
 
+  known.check_for_damage(objects_read: known.object_count)
   positions = known.object_count * (known.layout.nights.last_night() + 1)
   tolerance = Arcseconds.units(known.layout.tolerance).text().without_trailing_zeros()
   Console.print("All {positions.with_commas()} positions are within {tolerance}\" of their tracks.")
