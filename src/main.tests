@@ -129,9 +129,17 @@ test "check refuses what it would have to round or guess" with scenarios {
     expect is_refused(run_command("{at_noon} --place 0 1296001"), "--place")
     expect is_refused(run_command("{at_noon} --place 0 0 --radius -1"), "--radius")
     expect is_refused(run_command("{at_noon} --place 0 0 --drift 108001 0"), "--drift")
-    for bad in ["2027-02-30", "2027-01-02T12:00:00", "2027-01-03T00:00:00.0001Z"] {
+    for bad in [
+      "2027-02-30",
+      "2027-01-02T12:00:00",
+      "2027-01-03T00:00:00.0001Z",
+      "2027-01-03T00:00:00.0000000001Z",
+    ] {
       expect is_refused(run_command("check index --place 0 0 --time {bad}"), "--time")
     }
+
+    exact = "2027-01-02T00:00:00.0010000000+01:00"
+    expect run_command("check index --place 0 0 --time {exact}").exit_code == 0
   })
 }
 

@@ -26,8 +26,16 @@ pub Time is FromText {
   fn read(text: Str) -> Time? {
     if Date.parse(text) is some(date) { return Time { moment: date.start_of_day() } }
     timestamp = Timestamp.parse(text) catch _ { return none }
-    (_, nanoseconds) = timestamp.to_parts()
-    if nanoseconds % 1_000_000 != 0 { return none }
+    if is_finer_than_ms(text) { return none }
     Time { moment: timestamp.moment() }
   }
 }
+
+// This looks at the text, since `Timestamp.parse` drops any digits after the ninth.
+fn is_finer_than_ms(text: Str) -> Bool {
+  fraction = text.cut('.').1 else return false
+  digits = fraction.bytes[..fraction.skip(0, ascii_digits)]
+  any i in 3..digits.size { digits[i] != '0' }
+}
+
+const ascii_digits = ascii_set("0123456789")
