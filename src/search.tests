@@ -85,6 +85,35 @@ test "drift changes the order, and leaves nothing out" {
     == "Nearer true, Further true, Still false, Too quick false"
 }
 
+test "a true drift agrees even if the track is off in opposite ways on the two nights" {
+  // No piece is tried that ends on night 5 or 6, so the wobble is dropped.
+  positions = [0, 0, 0, 0, 0, -400, 400, 0, 0, 0, 0, 0].map(x => Point { x, y: 0 })
+  known = index_of([Row { name: "Wobbler", positions }], 400, 16)
+  drift = Drift { step: Step { x: 800, y: 0 }, error: 0 }
+  sighting = Sighting { unix_ms: 5 * ms_per_day, place: positions[5], radius: 0, drift }
+  [candidate] = findings(known, sighting).candidates else panic("it was at that place")
+  expect candidate.step == Step { x: 0, y: 0 } and candidate.drift_agrees
+}
+
+test "a drift agrees up to its error plus twice the tolerance, and no further" {
+  origin = Point { x: 0, y: 0 }
+  known = index_of([Row { name: "Still", positions: [origin, origin] }], 200, 16)
+  for (x, y, agrees) in [(500, 0, true), (501, 0, false), (-300, 400, true), (-300, 401, false)] {
+    drift = Drift { step: Step { x, y }, error: 100 }
+    sighting = Sighting { unix_ms: 0, place: origin, radius: 0, drift }
+    expect findings(known, sighting).candidates[0].drift_agrees == agrees
+  }
+}
+
+test "midnight has the drift of the day after it, unless it's the last" {
+  positions = [0, 100, 300].map(x => Point { x, y: 0 })
+  known = index_of([Row { name: "Quickening", positions }], 0, each(1, 16))
+  for (unix_ms, x) in [(ms_per_day - 1, 100), (ms_per_day, 200), (2 * ms_per_day, 200)] {
+    sighting = Sighting { unix_ms, place: positions[0], radius: 300, drift: none }
+    expect findings(known, sighting).candidates[0].step == Step { x, y: 0 }
+  }
+}
+
 test "a check decodes few of the tracks, even with fast objects about" {
   rows = List.filled_by(3000, number => sky.object(1, number, 16))
   known = index_of(rows, 30 * arcsecond, 16)
