@@ -110,6 +110,46 @@ test "the radius is widened by the tolerance, and an empty field exits with 1" w
   })
 }
 
+test "by default, the radius is 900 and the drift may be off by 5" with scenarios {
+  with_tool(() => {
+    expect run_command("build sky.csv -o index --tolerance 0").exit_code == 0
+    expect run_command("{at_noon} --place 900900 36").exit_code == 0
+    expect run_command("{at_noon} --place 900900.003 36").exit_code == 1
+    expect run_command("{at_noon} --place 900000 36 --drift 5 1").stdout.contains("agrees")
+    expect run_command("{at_noon} --place 900000 36 --drift 5.001 1").stdout.contains("differs")
+  })
+}
+
+test "by default, the tolerance is 30 and a snapshot serves 16 days" with scenarios {
+  with_tool(() => {
+    for (nights, snapshots) in [(17, ": 1 snapshot,"), (18, ": 2 snapshots,")] {
+      write_file("made.csv", run_command("generate --objects 1 --nights {nights}").stdout)
+      expect run_command("build made.csv -o index").stdout.contains(snapshots)
+      expect run_command("verify index made.csv").stdout.contains("within 30\"")
+    }
+  })
+}
+
+test "every object in a crowded field is printed, with its own drift" with scenarios {
+  with_tool(() => {
+    // Object n starts n arcseconds away, and only the odd ones move.
+    numbers = List.filled_by(600, n => n)
+    rows = numbers.map(n => "N{n},{n} 0,{n} {n % 2 * 2400}\n").join("")
+    write_file("crowd.csv", "object,2027-01-01,2027-01-02\n{rows}")
+    expect run_command("build crowd.csv -o index --tolerance 0").exit_code == 0
+
+    result = run_command("check index --time 2027-01-01 --place 0 0 --drift 0 100")
+    var expected: List<Text> = [
+      "600 known objects nearby, 300 with that drift.",
+      "object distance x y dx/h dy/h drift",
+    ]
+    for n in 1..600 by 2 { expected.push("N{n} {n}.0 {n}.0 0.0 0.0 100.0 agrees") }
+    for n in 0..600 by 2 { expected.push("N{n} {n}.0 {n}.0 0.0 0.0 0.0 differs") }
+    expected.push("Decoded 600 of 600 tracks.")
+    expect result.stdout.lines().map(line => line.words().list().join(" ")) == expected
+  })
+}
+
 test "only a time inside the catalog gets a verdict" with scenarios {
   with_index(() => {
     for inside in ["2027-01-01", "2027-01-03", "2027-01-03T02:00:00+02:00"] {

@@ -42,6 +42,12 @@ while IFS=, read -r name x y dx dy _; do
   [ "$decoded" -lt 3000 ] || fail "near $name, it decoded $decoded tracks"
 done < targets
 
+# A radius that takes in the whole chart has to print every object, once.
+"$PROGRAM" check sky.index --time 2027-03-06 --place 0 0 --radius 3888000 > found
+cut -d, -f1 truth | sort > expected
+sed '1,2d;$d' found | awk '{ print $1, $2 }' | sort | cmp -s - expected ||
+  fail "a search of the whole chart didn't print each object once"
+
 # Zero most of the last snapshots, and leave every track and the header as they are.
 cp sky.index damaged.index
 dd if=/dev/zero of=damaged.index bs=1000 seek=$(($(wc -c < sky.index) / 1000 - 400)) count=399 \
