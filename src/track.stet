@@ -58,10 +58,15 @@ fn on_piece(start: Knot, end: Knot, night: Night) -> Point {
 // coordinates be stored in one byte.
 pub fn grid_spacing(tolerance: Length) -> Length { max(tolerance / 4, 1) }
 
+pub spec fn is_on_grid(knot: Knot, tolerance: Length) -> Bool {
+  knot.point.x % grid_spacing(tolerance) == 0 and knot.point.y % grid_spacing(tolerance) == 0
+}
+
 // Replaces a position for each night with a few straight pieces.
 pub fn simplify(positions: [Point], tolerance: Length) -> Track {
   require 2 <= positions.size <= max_nights
   claim result.last_night() == positions.size - 1
+  claim every knot in result.knots { is_on_grid(knot, tolerance) }
   claim every i in 1..result.knots.size {
     follows(result.knots[i - 1], result.knots[i], positions, tolerance)
   }
@@ -110,12 +115,13 @@ pub spec fn follows(start: Knot, end: Knot, positions: [Point], tolerance: Int) 
 fn end_of_piece(start: Knot, positions: [Point], tolerance: Length) -> Knot {
   require start.night + 1 < positions.size <= max_nights
   proved require is_near(start.point, positions[start.night], tolerance)
-  claim follows(start, result, positions, tolerance)
+  claim follows(start, result, positions, tolerance) and is_on_grid(result, tolerance)
   claim is_near(result.point, positions[result.night], tolerance)
 
   var best = knot_near(positions, start.night + 1, tolerance), too_far = positions.size
   while best.night + 1 < too_far {
     invariant too_far <= positions.size and follows(start, best, positions, tolerance)
+    invariant is_on_grid(best, tolerance)
 
     night = min(2 * best.night - start.night, (best.night + too_far) / 2)
     end = knot_near(positions, night, tolerance)
@@ -139,6 +145,7 @@ fn fits(start: Knot, end: Knot, positions: [Point], tolerance: Length) -> Bool {
 fn knot_near(positions: [Point], night: Night, tolerance: Length) -> Knot {
   require night < positions.size
   claim result.night == night and is_near(result.point, positions[night], tolerance)
+  claim is_on_grid(result, tolerance)
 
   spacing = grid_spacing(tolerance)
   supplied = positions[night]
