@@ -162,9 +162,12 @@ pub fn Index.near(self, night: Night, place: Point, reach: Size) -> List<Size> {
   number = night / @layout.interval
   probe = @layout.period(number).probe(night, place, reach)
   directory = @directories[number]
-  snapshot.find(@file.read(directory), @object_count, probe, block => {
-    @file.read(directory + 1 + block)
-  })
+  var found = List<Size>()
+  for visit in snapshot.find(@file.read(directory), probe) {
+    found.append(visit.scan(@file.read(directory + 1 + visit.position), @object_count))
+  }
+
+  found
 }
 
 // Rule 2, for speed limits: if a stored track comes within reach of a place at any time in a

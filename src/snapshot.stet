@@ -79,6 +79,8 @@ fn Grid.key(self, point: Point, object: Size, objects: ObjectCount) -> Int {
   (@line(point.y) * @width() + @line(point.x)) * objects + object
 }
 
+fn Grid.max_key(self, objects: ObjectCount) -> Int { @width() * @width() * objects - 1 }
+
 fn Grid.cell(self, key: Int, objects: ObjectCount) -> Area {
   (row, column) = (key / objects / @width(), key / objects % @width())
   Area { left: column, right: column, bottom: row, top: row }
@@ -136,26 +138,20 @@ fn Encoded.add_block(edit self, grid: Grid, keys: [Int], objects: ObjectCount) {
   for side in [area.left, area.right, area.bottom, area.top] { fields.put(edit @directory, side) }
 }
 
-// Returns the numbers of the objects in the probe's windows. It asks for only the blocks that
-// overlap those, by their positions in the directory.
-pub fn find<E>(
-  directory: [u8],
-  objects: ObjectCount,
-  probe: Probe,
-  read_block: fn(Size) -> List<u8> fails E,
-) -> List<Size> {
-  var entries = Reader(directory), found = List<Size>(), position: Size = 0
+// A block that has to be read, by its position in the directory, and the cells to look for in it.
+pub type Visit { pub readonly position: Size, grid: Grid, window: Area }
+
+// Returns the blocks that overlap the probe's windows.
+pub fn find(directory: [u8], probe: Probe) -> List<Visit> {
+  var entries = Reader(directory), visits = List<Visit>(), position: Size = 0
   while not entries.rest.is_empty() {
     (grid, area) = read_entry(edit entries)
     window = grid.window(probe)
-    if area.overlaps(window) {
-      found.append(scan_block(read_block(position), grid, objects, window))
-    }
-
+    if area.overlaps(window) { visits.push(Visit { position, grid, window }) }
     position += 1
   }
 
-  found
+  visits
 }
 
 fn read_entry(edit entries: Reader) -> (Grid, Area) {
@@ -167,12 +163,13 @@ fn read_entry(edit entries: Reader) -> (Grid, Area) {
   (grid, Area { left, right, bottom, top: entries.number(bottom, last) })
 }
 
-fn scan_block(block: [u8], grid: Grid, objects: ObjectCount, window: Area) -> List<Size> {
-  max_key = grid.width() * grid.width() * objects - 1
+// Returns the numbers of the block's objects that are in the window.
+pub fn Visit.scan(self, block: [u8], objects: ObjectCount) -> List<Size> {
+  max_key = @grid.max_key(objects)
   var keys = Reader(block), key = 0, found = List<Size>()
   while not keys.rest.is_empty() {
     key += keys.number(0, max_key - key)
-    if grid.cell(key, objects).overlaps(window) { found.push(key % objects) }
+    if @grid.cell(key, objects).overlaps(@window) { found.push(key % objects) }
   }
 
   found

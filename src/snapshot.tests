@@ -5,7 +5,8 @@ const origin = Point { x: 0, y: 0 }
 
 fn found_by(probe: Probe, filings: [Filing]) -> List<Size> {
   encoded = encode(filings)
-  find(encoded.directory, filings.size, probe, position => encoded.blocks[position]).sorted()
+  visits = find(encoded.directory, probe)
+  visits.flat_map(visit => visit.scan(encoded.blocks[visit.position], filings.size)).sorted()
 }
 
 fn could_reach(filing: Filing, probe: Probe) -> Bool {
@@ -58,21 +59,18 @@ test "the largest key fits" {
 }
 
 test "a small probe reads few of the blocks" {
-  encoded = encode(scattered(1, 50_000))
-  var blocks_read = 0
-  found = find(encoded.directory, 50_000, Probe { place: origin, reach: 0, days: 8 }, position => {
-    blocks_read += 1
-    encoded.blocks[position]
-  })
-
-  expect blocks_read < encoded.blocks.size / 10 and 0 < found.size < 50
+  filings = scattered(1, 50_000)
+  encoded = encode(filings)
+  probe = Probe { place: origin, reach: 0, days: 8 }
+  expect find(encoded.directory, probe).size < encoded.blocks.size / 10
+  expect 0 < found_by(probe, filings).size < 50
 }
 
 test "a key that's off the chart is refused" {
   directory = encode([Filing { point: origin, speed: edge }]).directory  // It has 3 by 3 cells.
-  probe = Probe { place: origin, reach: 0, days: 1 }
-  expect find(directory, 1, probe, _ => [8]) == [0]
-  expect find(directory, 1, probe, _ => [9]) fails Damaged {}
+  visit = find(directory, Probe { place: origin, reach: 0, days: 1 })[0]
+  expect visit.scan([8], 1) == [0]
+  expect visit.scan([9], 1) fails Damaged {}
 }
 
 test "any bytes are refused, or name objects that exist" (
@@ -81,6 +79,6 @@ test "any bytes are refused, or name objects that exist" (
   objects: ObjectCount,
   probe: Probe,
 ) {
-  found = find(directory, objects, probe, _ => block) catch _ { return }
+  found = find(directory, probe).flat_map(visit => visit.scan(block, objects)) catch _ { return }
   expect found.all(object => object < objects)
 }
