@@ -8,6 +8,8 @@
 //   a block       for each object, how far its key is above the one before
 //
 // A key is the cell's number times the number of objects, plus the object's number.
+part proofs/filed
+
 import ./calendar { Night }
 import ./chart { Point, arcsecond, edge }
 import ./fields { Damaged, Reader }
@@ -56,6 +58,10 @@ fn Area.overlaps(self, other: Area) -> Bool {
   @left <= other.right and other.left <= @right and @bottom <= other.top and other.bottom <= @top
 }
 
+spec fn Area.contains(self, other: Area) -> Bool {
+  @left <= other.left and other.right <= @right and @bottom <= other.bottom and other.top <= @top
+}
+
 fn Area.joined(self, other: Area) -> Area {
   Area {
     left: min(@left, other.left),
@@ -81,7 +87,13 @@ fn Grid.key(self, point: Point, object: Size, objects: ObjectCount) -> Int {
 
 fn Grid.max_key(self, objects: ObjectCount) -> Int { @width() * @width() * objects - 1 }
 
+spec fn Grid.has(self, area: Area) -> Bool {
+  0 <= area.left <= area.right < @width() and 0 <= area.bottom <= area.top < @width()
+}
+
 fn Grid.cell(self, key: Int, objects: ObjectCount) -> Area {
+  claim if 0 <= key <= @max_key(objects) { @has(result) }
+
   (row, column) = (key / objects / @width(), key / objects % @width())
   Area { left: column, right: column, bottom: row, top: row }
 }
@@ -97,19 +109,73 @@ fn Grid.window(self, probe: Probe) -> Area {
   }
 }
 
-pub data Encoded { directory: List<u8> = [], blocks: List<List<u8>> = [] }
+// What a block and its entry in the directory stand for.
+spec data Block { grid: Grid, area: Area, keys: List<Int> }
+
+spec fn entry_bytes(grid: Grid, area: Area) -> List<u8> {
+  fields.bytes_of(grid.speed_limit)
+    + fields.bytes_of(area.left)
+    + fields.bytes_of(area.right)
+    + fields.bytes_of(area.bottom)
+    + fields.bytes_of(area.top)
+}
+
+spec fn directory_bytes(blocks: [Block]) -> List<u8> {
+  blocks.flat_map(block => entry_bytes(block.grid, block.area))
+}
+
+// The bytes for key `i` of a block, and for those after it.
+spec fn key_bytes(keys: [Int], i: Int) -> List<u8> {
+  decreases keys.size - i
+  claim result.is_empty() == not 0 <= i < keys.size
+
+  if not 0 <= i < keys.size { return [] }
+  fields.bytes_of(keys[i] - key_before(keys, i)) + key_bytes(keys, i + 1)
+}
+
+spec fn key_before(keys: [Int], i: Int) -> Int { keys.get(i - 1) else 0 }
+
+spec fn Block.is_sound(self, objects: ObjectCount) -> Bool {
+  @grid.has(@area) and every i, key in @keys {
+    0 <= key_before(@keys, i) <= key <= @grid.max_key(objects)
+      and @area.contains(@grid.cell(key, objects))
+  }
+}
+
+// Whether the block has the object under its own cell, and a speed limit that it keeps to.
+spec fn Block.files(self, filing: Filing, object: Size, objects: ObjectCount) -> Bool {
+  filing.speed <= @grid.speed_limit and @keys.has(@grid.key(filing.point, object, objects))
+}
+
+pub type Encoded {
+  pub readonly objects: ObjectCount,
+  pub readonly directory: List<u8> = [],
+  pub readonly blocks: List<List<u8>> = [],
+  meaning: ProofOnly<List<Block>> = proof_only([]),
+}
+  claim @directory == directory_bytes(@meaning) and @blocks.size == @meaning.size
+  claim every i, block in @meaning { @blocks[i] == key_bytes(block.keys, 0) }
+  claim every block in @meaning { block.is_sound(@objects) }
+
+pub spec fn Encoded.files(self, filing: Filing, object: Int) -> Bool {
+  0 <= object < @objects and any block in @meaning { block.files(filing, object, @objects) }
+}
 
 // An object's number is its position in `filings`.
 pub fn encode(filings: [Filing]) -> Encoded {
   require 1 <= filings.size <= max_objects
+  claim result.objects == filings.size
+  claim every object, filing in filings { result.files(filing, object) }
 
-  var encoded = Encoded {}
-  for group in speed_groups(filings) {
-    speed_limit = group.map(object => filings[object].speed).max() else continue
-    grid = Grid { speed_limit }
-    var keys = group.map(object => grid.key(filings[object].point, object, filings.size))
-    keys.sort_by_int(key => key)
-    for block in keys.chunks(objects_per_block) { encoded.add_block(grid, block, filings.size) }
+  var encoded = Encoded { objects: filings.size }
+  groups = speed_groups(filings)
+  for done, group in groups {
+    invariant encoded.objects == filings.size
+    invariant every earlier in groups[..done] {
+      every object in earlier { encoded.files(filings[object], object) }
+    }
+
+    encoded.add_group(group, filings)
   }
 
   encoded
@@ -117,6 +183,14 @@ pub fn encode(filings: [Filing]) -> Encoded {
 
 // Apart from the slowest group, the speeds in each are within a factor of two. Some are empty.
 fn speed_groups(filings: [Filing]) -> List<List<Size>> {
+  claim every object in 0..filings.size {
+    any group in result { group.has(object) }
+  }
+
+  claim every group in result {
+    every object in group { object < filings.size }
+  }
+
   var groups = List.filled(u64(max_grid_width).bit_width() + 1, List<Size>())
   for object, filing in filings {
     groups[u64(filing.speed / min_cell_side).bit_width()].push(object)
@@ -125,27 +199,156 @@ fn speed_groups(filings: [Filing]) -> List<List<Size>> {
   groups
 }
 
-fn Encoded.add_block(edit self, grid: Grid, keys: [Int], objects: ObjectCount) {
-  var block = List<u8>(), previous = 0, area = grid.cell(keys[0], objects)
-  for key in keys {
+fn Encoded.add_group(edit self, group: [Size], filings: [Filing]) {
+  proved require filings.size == @objects, every object in group { object < filings.size }
+  claim @objects == old @objects and (old @meaning).is_prefix_of(@meaning)
+  claim every object in group { @files(filings[object], object) }
+
+  speed_limit = group.map(object => filings[object].speed).max() else return
+  grid = Grid { speed_limit }
+  var keys = group.map(object => grid.key(filings[object].point, object, @objects))
+  prove every object in group {
+    0 <= grid.key(filings[object].point, object, @objects) <= grid.max_key(@objects)
+  } by {
+    key_is_on_chart(grid, filings[object].point, object, @objects)
+  }
+
+  keys.sort_by_int(key => key)
+  @add_blocks(grid, keys)
+}
+
+spec fn Grid.can_store(self, keys: [Int], objects: ObjectCount) -> Bool {
+  every i, key in keys { 0 <= key_before(keys, i) <= key <= @max_key(objects) }
+}
+
+spec fn has_key(blocks: [Block], grid: Grid, key: Int) -> Bool {
+  any block in blocks { block.grid == grid and block.keys.has(key) }
+}
+
+fn Encoded.add_blocks(edit self, grid: Grid, keys: [Int]) {
+  proved require grid.can_store(keys, @objects)
+  claim @objects == old @objects and (old @meaning).is_prefix_of(@meaning)
+  claim every key in keys { has_key(@meaning, grid, key) }
+
+  var start: Size = 0
+  while start < keys.size {
+    invariant start <= keys.size
+      and @objects == old @objects
+      and (old @meaning).is_prefix_of(@meaning)
+    invariant every i in 0..start { has_key(@meaning, grid, keys[i]) }
+
+    end = min(start + objects_per_block, keys.size)
+    @add_block(grid, keys[start..end])
+    prove every i in start..end { @meaning[@meaning.size - 1].keys[i - start] == keys[i] }
+    prove every i in start..end { has_key(@meaning, grid, keys[i]) }
+    start = end
+  }
+}
+
+fn Encoded.add_block(edit self, grid: Grid, keys: [Int]) {
+  proved require keys.size > 0, grid.can_store(keys, @objects)
+  claim @objects == old @objects
+  claim @meaning.last() is some(added)
+    and @meaning == old @meaning + [added]
+    and added.grid == grid
+    and added.keys == keys
+
+  var block = List<u8>(), previous = 0, area = grid.cell(keys[0], @objects)
+  for i, key in keys {
+    invariant previous == key_before(keys, i) and block + key_bytes(keys, i) == key_bytes(keys, 0)
+    invariant grid.has(area) and every j in 0..i { area.contains(grid.cell(keys[j], @objects)) }
+
     fields.put(edit block, key - previous)
     previous = key
-    area = area.joined(grid.cell(key, objects))
+    area = area.joined(grid.cell(key, @objects))
   }
 
   @blocks.push(block)
-  fields.put(edit @directory, grid.speed_limit)
-  for side in [area.left, area.right, area.bottom, area.top] { fields.put(edit @directory, side) }
+  put_entry(edit @directory, grid, area)
+  @meaning = proof_only(@meaning + [Block { grid, area, keys }])
+}
+
+fn put_entry(edit directory: List<u8>, grid: Grid, area: Area) {
+  claim directory == old directory + entry_bytes(grid, area)
+
+  fields.put(edit directory, grid.speed_limit)
+  for side in [area.left, area.right, area.bottom, area.top] { fields.put(edit directory, side) }
 }
 
 // A block that has to be read, by its position in the directory, and the cells to look for in it.
 pub type Visit { pub readonly position: Size, grid: Grid, window: Area }
 
+pub spec fn Visit.is_to(self, encoded: Encoded) -> Bool {
+  @position < encoded.meaning.size and encoded.meaning[@position].grid == @grid
+}
+
+pub spec fn Visit.finds(self, encoded: Encoded, object: Int) -> Bool {
+  @is_to(encoded)
+    and any key in encoded.meaning[@position].keys { @matches(key, object, encoded.objects) }
+}
+
+spec fn Visit.matches(self, key: Int, object: Int, objects: ObjectCount) -> Bool {
+  0 <= key <= Int.max_value()
+    and key % objects == object
+    and @grid.cell(key, objects).overlaps(@window)
+}
+
 // Returns the blocks that overlap the probe's windows.
 pub fn find(directory: [u8], probe: Probe) -> List<Visit> {
+  claim every encoded: Encoded {
+    if directory == encoded.directory {
+      succeeds and every visit in result { visit.is_to(encoded) }
+    }
+  }
+
+  // Rule 2, for a snapshot: each object that's in range is found by one of the visits.
+  claim every encoded: Encoded, filing: Filing, object: Size {
+    if succeeds
+        and directory == encoded.directory
+        and encoded.files(filing, object)
+        and is_in_range(filing, probe) {
+      any visit in result { visit.finds(encoded, object) }
+    }
+  } by {
+    is_visited(encoded, filing, object, probe, result)
+  }
+
   var entries = Reader(directory), visits = List<Visit>(), position: Size = 0
   while not entries.rest.is_empty() {
+    invariant every encoded: Encoded {
+      if directory == encoded.directory {
+        position <= encoded.meaning.size
+          and entries.rest == directory_bytes(encoded.meaning[position..])
+      }
+    }
+
+    invariant every encoded: Encoded {
+      if directory == encoded.directory {
+        every visit in visits { visit.is_to(encoded) }
+      }
+    }
+
+    invariant every encoded: Encoded, i: Size {
+      if directory == encoded.directory and i < position {
+        is_dealt_with(encoded.meaning[i], i, probe, visits)
+      }
+    }
+
+    prove every encoded: Encoded {
+      if directory == encoded.directory {
+        encoded.meaning.get(position) is some(block)
+          and block.grid.has(block.area)
+          and entries.rest.starts_with(entry_bytes(block.grid, block.area))
+      }
+    }
+
     (grid, area) = read_entry(edit entries)
+    prove every encoded: Encoded {
+      if directory == encoded.directory {
+        encoded.meaning.get(position) is some(block) and block.grid == grid and block.area == area
+      }
+    }
+
     window = grid.window(probe)
     if area.overlaps(window) { visits.push(Visit { position, grid, window }) }
     position += 1
@@ -155,6 +358,13 @@ pub fn find(directory: [u8], probe: Probe) -> List<Visit> {
 }
 
 fn read_entry(edit entries: Reader) -> (Grid, Area) {
+  claim every grid: Grid, area: Area {
+    written = entry_bytes(grid, area)
+    if grid.has(area) and (old entries.rest).starts_with(written) {
+      succeeds and result == (grid, area) and old entries.rest == written + entries.rest
+    }
+  }
+
   grid = Grid { speed_limit: entries.number(0, 2 * edge) }
   last = grid.width() - 1
   left = entries.number(0, last)
@@ -165,9 +375,33 @@ fn read_entry(edit entries: Reader) -> (Grid, Area) {
 
 // Returns the numbers of the block's objects that are in the window.
 pub fn Visit.scan(self, block: [u8], objects: ObjectCount) -> List<Size> {
+  claim if succeeds {
+    every object in result { object < objects }
+  }
+
+  claim every encoded: Encoded {
+    if @is_to(encoded) and block == encoded.blocks[@position] and objects == encoded.objects {
+      succeeds and every object in 0..objects { result.has(object) == @finds(encoded, object) }
+    }
+  }
+
   max_key = @grid.max_key(objects)
   var keys = Reader(block), key = 0, found = List<Size>()
+  spec var done = 0
   while not keys.rest.is_empty() {
+    invariant every encoded: Encoded {
+      if @is_to(encoded) and block == encoded.blocks[@position] and objects == encoded.objects {
+        written = encoded.meaning[@position].keys
+        0 <= done <= written.size
+          and keys.rest == key_bytes(written, done)
+          and key == key_before(written, done)
+          and every object in 0..objects {
+            found.has(object) == any i in 0..done { @matches(written[i], object, objects) }
+          }
+      }
+    }
+
+    spec done += 1
     key += keys.number(0, max_key - key)
     if @grid.cell(key, objects).overlaps(@window) { found.push(key % objects) }
   }
@@ -178,41 +412,6 @@ pub fn Visit.scan(self, block: [u8], objects: ObjectCount) -> List<Size> {
 // Whether the object is fast enough to get from where it's filed to the probe.
 pub spec fn is_in_range(filing: Filing, probe: Probe) -> Bool {
   is_in_square(filing.point, probe.place, probe.reach + filing.speed * probe.days)
-}
-
-// Rule 2, for cells: the key of an object that's in range names it, and a cell in the window.
-pub proof fn window_covers_range(
-  filing: Filing,
-  speed_limit: Speed,
-  probe: Probe,
-  object: Size,
-  objects: ObjectCount,
-) {
-  require is_in_range(filing, probe), filing.speed <= speed_limit, object < objects
-
-  spec grid = Grid { speed_limit }
-  spec key = grid.key(filing.point, object, objects)
-  claim key % objects == object and grid.cell(key, objects).overlaps(grid.window(probe))
-
-  (column, row) = (grid.line(filing.point.x), grid.line(filing.point.y))
-  lines_keep_order(grid, -edge, filing.point.x, edge)  // So a column can't spill into the next row.
-  lines_keep_order(grid, -edge, filing.point.y, edge)
-  division_unpacks(row * grid.width() + column, object, objects)
-  division_unpacks(row, column, grid.width())
-
-  range = probe.reach + speed_limit * probe.days
-  lines_keep_order(grid, probe.place.x - range, filing.point.x, probe.place.x + range)
-  lines_keep_order(grid, probe.place.y - range, filing.point.y, probe.place.y + range)
-}
-
-proof fn lines_keep_order(grid: Grid, low: Int, middle: Int, high: Int) {
-  require -(1 << 60) <= low <= middle <= high <= 1 << 60
-  claim grid.line(low) <= grid.line(middle) <= grid.line(high)
-}
-
-proof fn division_unpacks(high: Int, low: Int, base: Int) {
-  require high >= 0, 0 <= low < base
-  claim (high * base + low) / base == high and (high * base + low) % base == low
 }
 
 pub proof fn speed_bounds_straying(path: [Point], speed: Int, from: Int, to: Int) {
