@@ -4,6 +4,8 @@
 //   some for each snapshot   its directory, and then its blocks
 //   the header               the first and last dates, the tolerance, the snapshot interval,
 //                            the number of objects, and the number of each directory's record
+part proofs/tether
+
 import parallel
 import time { Date }
 import ./calendar { Calendar, Instant, Night, ms_per_day }
@@ -43,6 +45,14 @@ fn Period.filing(self, path: [Point]) -> Filing {
   Filing { point: path[@snapshot_night() - @first], speed: snapshot.top_speed(path) }
 }
 
+// Whether the track never gets further from where it's filed than its filed speed allows.
+spec fn Period.is_tethered(self, stored: Track, filing: Filing) -> Bool {
+  every night in @first..@last + 1 {
+    days = (night - @snapshot_night()).abs()
+    snapshot.is_in_square(stored.at(night), filing.point, filing.speed * days)
+  }
+}
+
 // The probe covers the whole day from `night` to the next.
 fn Period.probe(self, night: Night, place: Point, reach: Size) -> Probe {
   require @first <= night < @last
@@ -51,24 +61,46 @@ fn Period.probe(self, night: Night, place: Point, reach: Size) -> Probe {
 }
 
 // All that an index needs of one object: its record, and its filing in each snapshot.
-pub type Prepared { record: List<u8>, filings: List<Filing> }
+pub type Prepared {
+  record: List<u8>,
+  filings: List<Filing>,
+  pub readonly layout: Layout,
+  pub readonly row: ProofOnly<Row>,
+  pub readonly track: ProofOnly<Track>,
+}
+  claim @track.stands_for(@row.positions, @layout.tolerance)
+  claim @record == track_codec.bytes_of(@track, @layout.tolerance) + @row.name.bytes
+  claim track_codec.is_storable(@track, @layout.nights.last_night(), @layout.tolerance)
+  claim catalog.parse_name(@row.name) is not none
+  claim @filings.size == @layout.snapshot_count()
+  claim every number, filing in @filings { @layout.period(number).is_tethered(@track, filing) }
 
 // This is most of a build's work, and can be done for many objects at once.
 pub fn prepare(row: Row, layout: Layout) -> Prepared {
   require row.positions.size == layout.nights.last_night() + 1
+  require catalog.parse_name(row.name) is not none
+  claim result.row == row and result.layout == layout
 
   stored = track.simplify(row.positions, layout.tolerance)
   var record = List<u8>()
   track_codec.encode(edit record, stored, layout.tolerance)
   record.extend(row.name)
 
+  filings = filings_of(stored, layout)
+  Prepared { record, filings, layout, row: proof_only(row), track: proof_only(stored) }
+}
+
+fn filings_of(stored: Track, layout: Layout) -> List<Filing> {
+  require stored.last_night() == layout.nights.last_night()
+  claim result.size == layout.snapshot_count()
+  claim every number, filing in result { layout.period(number).is_tethered(stored, filing) }
+
   path = stored.path(0, stored.last_night())
-  filings = List.filled_by(layout.snapshot_count(), number => {
+  List.filled_by(layout.snapshot_count(), number => {
     period = layout.period(number)
+    proof filing_tethers(period, stored, path[period.first..period.last + 1])
     period.filing(path[period.first..period.last + 1])
   })
-
-  Prepared { record, filings }
 }
 
 pub type Builder { layout: Layout, writer: records.Writer, snapshots: List<List<Filing>> }
@@ -168,32 +200,4 @@ pub fn Index.near(self, night: Night, place: Point, reach: Size) -> List<Size> {
   }
 
   found
-}
-
-// Rule 2, for speed limits: if a stored track comes within reach of a place at any time in a
-// period, it's filed in range of that place, however fast it is.
-pub proof fn is_filed_in_range(
-  period: Period,
-  path: [Point],
-  instant: Instant,
-  place: Point,
-  reach: Size,
-) {
-  require period.first <= instant.night < period.last, path.size == period.last - period.first + 1
-
-  spec today = instant.night - period.first
-  spec position = path[today].toward(path[today + 1], instant.ms, ms_per_day)
-
-  require position.is_within(reach, place)
-
-  claim snapshot.is_in_range(period.filing(path), period.probe(instant.night, place, reach))
-
-  speed = snapshot.top_speed(path)
-  filed = period.snapshot_night() - period.first
-  days = period.probe(instant.night, place, reach).days
-  snapshot.speed_bounds_straying(path, speed, min(today, filed), max(today, filed))
-  snapshot.speed_bounds_straying(path, speed, min(today + 1, filed), max(today + 1, filed))
-  mul_monotonic((today - filed).abs(), days, speed)
-  mul_monotonic((today + 1 - filed).abs(), days, speed)
-  lengths.bounds_each_axis(position.x - place.x, position.y - place.y, reach)
 }

@@ -1,5 +1,5 @@
 // An object's stored track: straight pieces that stay within a tolerance of its nightly positions.
-import ./calendar { Night, max_nights }
+import ./calendar { Instant, Night, max_nights, ms_per_day }
 import ./chart { Coordinate, Length, Point, edge, is_no_longer }
 
 // Where one piece ends and the next begins.
@@ -12,11 +12,23 @@ pub data Track { knots: List<Knot> }
 
 pub fn Track.last_night(self) -> Night { @knots[@knots.size - 1].night }
 
+// Where the track is on one of its nights.
+pub spec fn Track.at(self, night: Int) -> Point {
+  piece = @knots.find_where(knot => knot.night >= night) else 0
+  if piece == 0 { @knots[0].point } else { on_piece(@knots[piece - 1], @knots[piece], night) }
+}
+
+// Where it is between two nights.
+pub spec fn Track.position(self, instant: Instant) -> Point {
+  @at(instant.night).toward(@at(instant.night + 1), instant.ms, ms_per_day)
+}
+
 // Returns the track's position on each night from `first` to `last`, inclusive.
 pub fn Track.path(self, first: Night, last: Night) -> List<Point> {
   require first <= last <= @last_night()
   claim result.size == last - first + 1
   claim every i in 0..result.size { passes(@knots, first + i, result[i]) }
+  claim every i in 0..result.size { result[i] == @at(first + i) }
 
   var points = List<Point>(), piece = 1
   points.reserve(last - first + 1)
@@ -24,17 +36,35 @@ pub fn Track.path(self, first: Night, last: Night) -> List<Point> {
     invariant 1 <= piece < @knots.size and @knots[piece - 1].night <= night
     invariant points.size == night - first
     invariant every i in 0..points.size { passes(@knots, first + i, points[i]) }
+    invariant every i in 0..points.size { points[i] == @at(first + i) }
+    invariant piece == 1 or @knots[piece - 1].night < night
 
     while @knots[piece].night < night {
       invariant 1 <= piece < @knots.size and @knots[piece - 1].night <= night
+      invariant piece == 1 or @knots[piece - 1].night < night
 
       piece += 1
     }
 
+    proof is_at_piece(self, piece, night)
     points.push(on_piece(@knots[piece - 1], @knots[piece], night))
   }
 
   points
+}
+
+proof fn is_at_piece(stored: Track, piece: Int, night: Night) {
+  require 1 <= piece < stored.knots.size and night <= stored.knots[piece].night
+  require piece == 1 or stored.knots[piece - 1].night < night
+  claim stored.at(night) == on_piece(stored.knots[piece - 1], stored.knots[piece], night)
+
+  prove every i in 0..piece { stored.knots[i].night <= stored.knots[piece - 1].night }
+
+  if night > 0 {
+    prove stored.knots.find_where(knot => knot.night >= night) == piece
+  } else {
+    prove on_piece(stored.knots[0], stored.knots[1], 0) == stored.knots[0].point
+  }
 }
 
 // Whether one of the pieces is at this point on this night.
@@ -71,6 +101,8 @@ pub fn simplify(positions: [Point], tolerance: Length) -> Track {
     follows(result.knots[i - 1], result.knots[i], positions, tolerance)
   }
 
+  claim result.stands_for(positions, tolerance)
+
   var start = knot_near(positions, 0, tolerance)
   var knots: List<Knot> = [start]
   while start.night < positions.size - 1 {
@@ -97,6 +129,12 @@ pub proof fn stays_within_tolerance(
     positions[night],
     tolerance,
   )
+}
+
+// What rule 1 says of one object.
+pub spec fn Track.stands_for(self, positions: [Point], tolerance: Int) -> Bool {
+  positions.size == @last_night() + 1
+    and every night, supplied in positions { is_near(@at(night), supplied, tolerance) }
 }
 
 pub spec fn is_near(stored: Point, supplied: Point, tolerance: Int) -> Bool {

@@ -1,0 +1,45 @@
+// Why a speed limit bounds how far an object can be from its snapshot.
+part of index
+
+proof fn filing_tethers(period: Period, stored: Track, path: [Point]) {
+  require path.size == period.last - period.first + 1
+  require every i, point in path { point == stored.at(period.first + i) }
+  claim period.is_tethered(stored, period.filing(path))
+
+  speed = snapshot.top_speed(path)
+  filed = period.snapshot_night() - period.first
+  prove every night in period.first..period.last + 1 {
+    snapshot.is_in_square(
+      stored.at(night),
+      path[filed],
+      speed * (night - period.snapshot_night()).abs(),
+    )
+  } by {
+    i = night - period.first
+    snapshot.speed_bounds_straying(path, speed, min(i, filed), max(i, filed))
+  }
+}
+
+// Rule 2, for speed limits: if a stored track comes within reach of a place at any time in a
+// period, it's filed in range of that place, however fast it is.
+pub proof fn is_filed_in_range(
+  period: Period,
+  stored: Track,
+  filing: Filing,
+  instant: Instant,
+  place: Point,
+  reach: Size,
+) {
+  require period.first <= instant.night < period.last, period.is_tethered(stored, filing)
+  require stored.position(instant).is_within(reach, place)
+  claim snapshot.is_in_range(filing, period.probe(instant.night, place, reach))
+
+  position = stored.position(instant)
+  days = period.probe(instant.night, place, reach).days
+  mul_monotonic((instant.night - period.snapshot_night()).abs(), days, filing.speed)
+  mul_monotonic((instant.night + 1 - period.snapshot_night()).abs(), days, filing.speed)
+  prove snapshot.is_in_square(stored.at(instant.night), filing.point, filing.speed * days)
+  prove snapshot.is_in_square(stored.at(instant.night + 1), filing.point, filing.speed * days)
+  prove snapshot.is_in_square(position, filing.point, filing.speed * days)
+  lengths.bounds_each_axis(position.x - place.x, position.y - place.y, reach)
+}
