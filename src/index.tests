@@ -1,5 +1,5 @@
 import system { FakeDisk }
-import ./chart { degree }
+import ./chart { Length, degree }
 import ./fixtures { index_of }
 import ./sky
 
@@ -31,7 +31,7 @@ test "an object that sits still and then bolts is near wherever it gets to" {
   bolt_night = each(0..12)
   positions =
     List.filled_by(13, night => Point { x: 25 * degree * max(night - bolt_night, 0), y: 0 })
-  built = index_of([Row { name: "Bolt", positions }], 0, each(1, 5, 12, 100))
+  built = index_of([catalog.Row { name: "Bolt", positions }], 0, each(1, 5, 12, 100))
   for night in 0..12 {
     expect built.near(night, positions[night], 0) == [0]
     expect built.near(night, positions[night + 1], 0) == [0]

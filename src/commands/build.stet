@@ -2,7 +2,8 @@ import cli
 import error
 import io
 import /src/catalog_file { CatalogFile }
-import /src/index { Builder, Interval, Layout }
+import /src/index_builder { Builder, prepare }
+import /src/index_layout { Interval, Layout }
 import /src/snapshot
 import ./arguments { Distance }
 
@@ -33,7 +34,7 @@ pub fn run(options: Options) {
   }
 
   var builder = Builder(layout)
-  input.each_row(row => index.prepare(row, layout), object => builder.add(object))
+  input.each_row(row => prepare(row, layout), object => builder.add(object))
   objects = builder.object_count()
   if objects > snapshot.max_objects { fail error.other("the catalog has too many objects") }
 

@@ -1,5 +1,5 @@
 // Why a speed limit bounds how far an object can be from its snapshot.
-part of index
+part of index_layout
 
 proof fn filing_tethers(period: Period, stored: Track, path: [Point]) {
   require path.size == period.last - period.first + 1
