@@ -14,6 +14,6 @@ pub fn index_of(rows: [Row], tolerance: Length, interval: Interval) -> Index {
   layout = Layout { nights: Calendar { first: Date.from_day_number(0), last }, tolerance, interval }
   var builder = Builder(layout)
   for row in rows { builder.add(prepare(row, layout)) }
-  io.save("index", builder.finish())
+  io.save("index", builder.finish().bytes)
   Index.open("index")
 }

@@ -10,8 +10,8 @@ import ./track_codec
 
 // All that an index needs of one object: its record, and its filing in each snapshot.
 pub type Prepared {
-  record: List<u8>,
-  filings: List<Filing>,
+  pub readonly record: List<u8>,
+  pub readonly filings: List<Filing>,
   pub readonly layout: Layout,
   pub readonly row: ProofOnly<Row>,
   pub readonly track: ProofOnly<Track>,
@@ -38,38 +38,128 @@ pub fn prepare(row: Row, layout: Layout) -> Prepared {
   Prepared { record, filings, layout, row: proof_only(row), track: proof_only(stored) }
 }
 
-pub type Builder { layout: Layout, writer: records.Writer, snapshots: List<List<Filing>> }
+pub type Builder {
+  pub readonly layout: Layout,
+  writer: records.Writer,
+  snapshots: List<List<Filing>>,
+  pub readonly objects: ProofOnly<List<Prepared>>,
+}
+  claim @writer.added.size == @objects.size and @snapshots.size == @layout.snapshot_count()
+  claim every i, object in @objects {
+    object.layout == @layout and @writer.added[i] == object.record
+  }
+  claim every number, filings in @snapshots {
+    filings.size == @objects.size
+      and every i, object in @objects { object.filings.get(number) == filings[i] }
+  }
 
 pub fn Builder.new(layout: Layout) -> Builder {
+  claim result.layout == layout and result.objects.is_empty()
+
   snapshots = List.filled(layout.snapshot_count(), List<Filing>())
-  Builder { layout, writer: records.Writer(), snapshots }
+  Builder { layout, writer: records.Writer(), snapshots, objects: proof_only([]) }
 }
 
 pub fn Builder.object_count(self) -> Size { @writer.count() }
 
 pub fn Builder.add(edit self, object: Prepared) {
+  require object.layout == @layout
+  claim @layout == old @layout and @objects == old @objects + [object]
+
   @writer.add(object.record)
-  for number, filing in object.filings { @snapshots[number].push(filing) }
+  push_each(edit @snapshots, object.filings)
+  @objects = proof_only(@objects + [object])
 }
 
-// Returns the file's bytes.
-pub fn Builder.finish(take self) -> List<u8> {
-  require 1 <= @object_count() <= snapshot.max_objects
+fn push_each(edit snapshots: [List<Filing>], filings: [Filing]) {
+  require snapshots.size == filings.size
+  claim every number, filing in filings { snapshots[number] == (old snapshots)[number] + [filing] }
 
-  object_count = @object_count()
-  directories = write_snapshots(edit @writer, parallel.map(@snapshots, snapshot.encode))
-  @writer.add(Header { layout: @layout, object_count, directories }.encode())
-  @writer.finish()
+  for number, filing in filings { snapshots[number].push(filing) }
+}
+
+// A finished index. The other fields tell a proof what its bytes stand for, so a claim about every
+// `Built` covers every file that a build can write.
+pub type Built {
+  pub readonly bytes: List<u8>,
+  pub readonly header: ProofOnly<Header>,
+  pub readonly objects: ProofOnly<List<Prepared>>,
+  pub readonly snapshots: ProofOnly<List<Encoded>>,
+  pub readonly records: ProofOnly<List<List<u8>>>,
+}
+  claim records.is_file_of(@bytes, @records)
+  claim @records.last() == @header.bytes() and @header.fits(@records.size)
+  claim @objects.size == @header.object_count and @snapshots.size == @header.directories.size
+  claim every i, object in @objects {
+    object.layout == @header.layout and @records.get(i) == object.record
+  }
+  claim every number, encoded in @snapshots {
+    is_stored_at(@records, @header.directories[number], encoded)
+      and files_all(encoded, number, @objects)
+  }
+
+spec fn is_stored_at(stored: [List<u8>], directory: Int, encoded: Encoded) -> Bool {
+  0 <= directory
+    and directory + encoded.blocks.size < stored.size
+    and stored[directory] == encoded.directory
+    and every i, block in encoded.blocks { stored[directory + 1 + i] == block }
+}
+
+// Whether each object is filed as it should be in the snapshot with this number.
+spec fn files_all(encoded: Encoded, number: Int, objects: [Prepared]) -> Bool {
+  encoded.objects == objects.size and every i, object in objects {
+    object.filings.get(number) is some(filing) and encoded.files(filing, i)
+  }
+}
+
+pub fn Builder.finish(take self) -> Built {
+  require 1 <= @object_count() <= snapshot.max_objects
+  claim result.header.layout == @layout and result.objects == @objects
+
+  Builder { layout, writer: objects_written, snapshots, objects } = take self
+  var writer = objects_written
+  object_count = writer.count()
+  encoded = parallel.map(snapshots, snapshot.encode)
+  prove every number in 0..encoded.size { files_all(encoded[number], number, objects) }
+  header = Header { layout, object_count, directories: write_snapshots(edit writer, encoded) }
+  writer.add(header.encode())
+  Built {
+    bytes: writer.finish(),
+    header: proof_only(header),
+    objects,
+    snapshots: proof_only(encoded),
+    records: writer.added,
+  }
 }
 
 // Returns the number of each directory's record.
 fn write_snapshots(edit writer: records.Writer, snapshots: [Encoded]) -> List<Size> {
+  claim (old writer.added).is_prefix_of(writer.added) and result.size == snapshots.size
+  claim every i, directory in result {
+    old writer.added.size <= directory and is_stored_at(writer.added, directory, snapshots[i])
+  }
+
   var directories = List<Size>()
-  for encoded in snapshots {
+  for done, encoded in snapshots {
+    invariant (old writer.added).is_prefix_of(writer.added) and directories.size == done
+    invariant every i, directory in directories {
+      old writer.added.size <= directory and is_stored_at(writer.added, directory, snapshots[i])
+    }
+
     directories.push(writer.count())
-    writer.add(encoded.directory)
-    for block in encoded.blocks { writer.add(block) }
+    write_snapshot(edit writer, encoded)
   }
 
   directories
+}
+
+fn write_snapshot(edit writer: records.Writer, encoded: Encoded) {
+  claim writer.added == old writer.added + [encoded.directory] + encoded.blocks
+
+  writer.add(encoded.directory)
+  for done, block in encoded.blocks {
+    invariant writer.added == old writer.added + [encoded.directory] + encoded.blocks[..done]
+
+    writer.add(block)
+  }
 }

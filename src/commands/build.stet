@@ -38,11 +38,11 @@ pub fn run(options: Options) {
   objects = builder.object_count()
   if objects > snapshot.max_objects { fail error.other("the catalog has too many objects") }
 
-  contents = builder.finish()
-  io.save(options.out.path(), contents)
+  built = builder.finish()
+  io.save(options.out.path(), built.bytes)
   Console.print(
     "Indexed {objects.with_noun("object", "objects")} from {layout.nights.first} to "
       + "{layout.nights.last}: {layout.snapshot_count().with_noun("snapshot", "snapshots")}, "
-      + "{contents.size.with_commas()} bytes."
+      + "{built.bytes.size.with_commas()} bytes."
   )
 }
