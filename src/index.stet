@@ -5,7 +5,7 @@
 //   the header               the first and last dates, the tolerance, the snapshot interval,
 //                            the number of objects, and the number of each directory's record
 import io
-import ./calendar { Night }
+import ./calendar { Instant, Night }
 import ./catalog
 import ./chart { Point }
 import ./fields { Damaged, Reader }
@@ -13,7 +13,7 @@ import ./index_builder { Built }
 import ./index_header { Header }
 import ./index_layout { Layout }
 import ./records { RecordFile }
-import ./snapshot { ObjectCount }
+import ./snapshot { ObjectCount, Probe }
 import ./track { Track }
 import ./track_codec
 
@@ -90,12 +90,89 @@ pub fn Index.object(self, number: Size) -> Object {
 // this night to the next. It decodes no tracks.
 pub fn Index.near(self, night: Night, place: Point, reach: Size) -> List<Size> {
   require night < @layout.nights.last_night()
+  claim never uses files except [files.read]
+  claim every built: Built {
+    if @reads(built) { succeeds or fails io.Error }
+  }
+
+  // Rule 2, for stored tracks: none that comes within reach is left out, however fast it is.
+  claim every built: Built, object: Size, instant: Instant {
+    if succeeds
+        and @reads(built)
+        and object < @object_count
+        and instant.night == night
+        and built.objects[object].track.position(instant).is_within(reach, place) {
+      result.has(object)
+    }
+  } by {
+    is_filed_near(built, object, instant, place, reach)
+  }
 
   number = night / @layout.interval
-  probe = @layout.period(number).probe(night, place, reach)
+  @search_snapshot(number, @layout.period(number).probe(night, place, reach))
+}
+
+// Whether a snapshot has the object filed where the probe has to find it.
+spec fn has_in_range(built: Built, number: Int, object: Int, probe: Probe) -> Bool {
+  built.objects.get(object) is some(prepared)
+    and prepared.filings.get(number) is some(filing)
+    and snapshot.is_in_range(filing, probe)
+}
+
+proof fn is_filed_near(built: Built, object: Size, instant: Instant, place: Point, reach: Size) {
+  spec layout = built.header.layout
+  spec number = instant.night / layout.interval
+
+  require object < built.objects.size, instant.night < layout.nights.last_night()
+  require built.objects[object].track.position(instant).is_within(reach, place)
+
+  claim has_in_range(
+    built,
+    number,
+    object,
+    layout.period(number).probe(instant.night, place, reach),
+  )
+
+  prepared = built.objects[object]
+  index_layout.is_filed_in_range(
+    layout.period(number),
+    prepared.track,
+    prepared.filings[number],
+    instant,
+    place,
+    reach,
+  )
+}
+
+fn Index.search_snapshot(self, number: Size, probe: Probe) -> List<Size> {
+  require number < @directories.size
+  claim every built: Built {
+    if @reads(built) { succeeds or fails io.Error }
+  }
+
+  claim every built: Built, object: Size {
+    if succeeds and @reads(built) and has_in_range(built, number, object, probe) {
+      result.has(object)
+    }
+  }
+
   directory = @directories[number]
+  visits = snapshot.find(@file.read(directory), probe)
   var found = List<Size>()
-  for visit in snapshot.find(@file.read(directory), probe) {
+  for done, visit in visits {
+    invariant every built: Built {
+      if @reads(built) {
+        every planned in visits { planned.is_to(built.snapshots[number]) }
+      }
+    }
+
+    invariant every built: Built, object: Size {
+      if @reads(built) and has_in_range(built, number, object, probe) {
+        found.has(object)
+          or any i in done..visits.size { visits[i].finds(built.snapshots[number], object) }
+      }
+    }
+
     found.append(visit.scan(@file.read(directory + 1 + visit.position), @object_count))
   }
 
