@@ -32,6 +32,10 @@ pub fn Calendar.instant(self, unix_ms: Int) -> Instant? {
       and (@first.day_number() + instant.night) * ms_per_day + instant.ms == unix_ms
   }
 
+  claim if result is some(instant) and instant.ms == ms_per_day {
+    instant.night + 1 == @last_night()
+  }
+
   elapsed = try unix_ms.checked_sub(@first.day_number() * ms_per_day)
   if elapsed < 0 or elapsed > @last_night() * ms_per_day { return none }
 

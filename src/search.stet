@@ -2,9 +2,14 @@
 //
 // A stored track can be off by the tolerance, so each test here is widened by as much as that could
 // matter. That lets in a few objects that were just outside, and loses none that were inside.
+part proofs/widening
+
+import io
 import ./calendar { Instant, ms_per_day }
+import ./catalog { Row }
 import ./chart { Length, Point, Step, is_no_longer, square }
 import ./index { Index }
+import ./index_builder { Built }
 import ./proofs/lengths
 import ./track { is_near }
 
@@ -16,8 +21,9 @@ pub data Drift { step: Step, error: Size }
 
 pub data Sighting { unix_ms: Int, place: Point, radius: Length, drift: Drift? }
 
-// `point` and `step` are the stored track's position, and its motion that day.
-pub data Candidate { name: Text, point: Point, step: Step, drift_agrees: Bool }
+// `number` is the object's place in the catalog. `point` and `step` are the stored track's
+// position, and its motion that day.
+pub data Candidate { number: Size, name: Text, point: Point, step: Step, drift_agrees: Bool }
 
 // The candidates whose drift agrees come first, and the nearest first among those.
 pub data Findings { candidates: List<Candidate>, tracks_decoded: Size }
@@ -30,21 +36,46 @@ pub fn identify(known: Index, sighting: Sighting) -> Findings? {
         or sighting.unix_ms > known.layout.nights.last.day_number() * ms_per_day)
   }
 
+  claim every built: Built {
+    if known.reads(built) { succeeds or fails io.Error }
+  }
+
+  claim every built: Built {
+    if succeeds and known.reads(built) and result is some(findings) {
+      is_right_answer(findings.candidates, built, sighting)
+    }
+  }
+
   instant = try known.layout.nights.instant(sighting.unix_ms)
-  tolerance = known.layout.tolerance
-  nearby = known.near(instant.night, sighting.place, sighting.reach(tolerance))
+  nearby = known.near(instant.night, sighting.place, sighting.reach(known.layout.tolerance))
+  prove every built: Built, number: Size {
+    if known.reads(built)
+        and number < built.objects.size
+        and was_in_radius(built.objects[number].row, instant, sighting) {
+      nearby.has(number)
+    }
+  } by {
+    comes_within_reach(built, number, instant, sighting)
+  }
+
   var candidates = List<Candidate>()
-  for number in nearby {
-    object = known.object(number)
-    ends = object.track.path(instant.night, instant.night + 1)
-    leg = Leg { start: ends[0], end: ends[1] }
-    if not leg.is_in_field(instant, sighting, tolerance) { continue }
-    candidates.push(Candidate {
-      name: object.name,
-      point: leg.position(instant),
-      step: leg.step(),
-      drift_agrees: sighting.drift.map(drift => leg.agrees_with(drift, tolerance)) else true,
-    })
+  for done, number in nearby {
+    invariant every built: Built, i: Size {
+      if known.reads(built)
+          and i < done
+          and nearby[i] < built.objects.size
+          and was_in_radius(built.objects[nearby[i]].row, instant, sighting) {
+        any candidate in candidates { candidate.number == nearby[i] }
+      }
+    }
+
+    invariant every built: Built {
+      if known.reads(built) {
+        every candidate in candidates { candidate.is_true_to(built, instant, sighting) }
+      }
+    }
+
+    if consider(known, number, instant, sighting) is some(candidate) { candidates.push(candidate) }
   }
 
   candidates.sort_by(candidate => {
@@ -52,6 +83,94 @@ pub fn identify(known: Index, sighting: Sighting) -> Findings? {
   })
 
   Findings { candidates, tracks_decoded: nearby.size }
+}
+
+// Decodes one track, and returns none if it's outside the field.
+fn consider(known: Index, number: Size, instant: Instant, sighting: Sighting) -> Candidate? {
+  require number < known.object_count, instant.night < known.layout.nights.last_night()
+  claim every built: Built {
+    if known.reads(built) { succeeds or fails io.Error }
+  }
+
+  claim every built: Built {
+    if succeeds and known.reads(built) and result is none {
+      not was_in_radius(built.objects[number].row, instant, sighting)
+    }
+  } by {
+    comes_within_reach(built, number, instant, sighting)
+  }
+
+  claim every built: Built {
+    if succeeds and known.reads(built) and result is some(candidate) {
+      candidate.number == number and candidate.is_true_to(built, instant, sighting)
+    }
+  } by {
+    keeps_its_drift(built, number, instant, sighting)
+  }
+
+  tolerance = known.layout.tolerance
+  object = known.object(number)
+  ends = object.track.path(instant.night, instant.night + 1)
+  leg = Leg { start: ends[0], end: ends[1] }
+  if not leg.is_in_field(instant, sighting, tolerance) { return none }
+  Candidate {
+    number,
+    name: object.name,
+    point: leg.position(instant),
+    step: leg.step(),
+    drift_agrees: sighting.drift.map(drift => leg.agrees_with(drift, tolerance)) else true,
+  }
+}
+
+// Rules 2 and 4, in terms of the rows that the index was built from.
+pub spec fn is_right_answer(candidates: [Candidate], built: Built, sighting: Sighting) -> Bool {
+  built.header.layout.nights.instant(sighting.unix_ms) is some(instant)
+    and (every number, object in built.objects {
+      if was_in_radius(object.row, instant, sighting) {
+        any candidate in candidates { candidate.number == number }
+      }
+    })
+    and every candidate in candidates { candidate.is_true_to(built, instant, sighting) }
+}
+
+// The margins are written out as NOTES.md gives them, so that a slip in the code can't move them.
+spec fn Candidate.is_true_to(self, built: Built, instant: Instant, sighting: Sighting) -> Bool {
+  object = built.objects.get(@number) else return false
+  tolerance = built.header.layout.tolerance
+  (today, tomorrow) = (object.track.at(instant.night), object.track.at(instant.night + 1))
+  @name == object.row.name
+    and @point == object.track.position(instant)
+    and @step.x == tomorrow.x - today.x
+    and @step.y == tomorrow.y - today.y
+    and is_near(@point, sighting.place, sighting.radius + tolerance + 2)
+    and if sighting.drift is some(drift) {
+      (@drift_agrees or not moved_as_seen(object.row, instant, drift))
+        and @drift_agrees == is_no_longer(
+          @step.x - drift.step.x,
+          @step.y - drift.step.y,
+          drift.error + 2 * tolerance,
+        )
+    } else {
+      @drift_agrees
+    }
+}
+
+spec fn was_in_radius(row: Row, instant: Instant, sighting: Sighting) -> Bool {
+  supplied_leg(row, instant) is some(leg)
+    and is_truly_within(leg, instant.ms, sighting.place, sighting.radius)
+}
+
+spec fn moved_as_seen(row: Row, instant: Instant, drift: Drift) -> Bool {
+  supplied_leg(row, instant) is some(leg)
+    and is_no_longer(
+      leg.end.x - leg.start.x - drift.step.x,
+      leg.end.y - leg.start.y - drift.step.y,
+      drift.error,
+    )
+}
+
+spec fn supplied_leg(row: Row, instant: Instant) -> Leg? {
+  Leg { start: try row.positions.get(instant.night), end: try row.positions.get(instant.night + 1) }
 }
 
 fn Sighting.reach(self, tolerance: Length) -> Size { @radius + tolerance + rounding_margin }
@@ -85,84 +204,3 @@ pub spec fn is_truly_within(leg: Leg, ms: Int, place: Point, radius: Int) -> Boo
 }
 
 spec fn blend(start: Int, end: Int, ms: Int) -> Int { start * (ms_per_day - ms) + end * ms }
-
-// What rule 1 says of one day.
-pub spec fn stands_for(stored: Leg, supplied: Leg, tolerance: Int) -> Bool {
-  is_near(stored.start, supplied.start, tolerance) and is_near(stored.end, supplied.end, tolerance)
-}
-
-// Rule 2, once the track is decoded: an object that was within the radius is kept.
-pub proof fn is_never_dropped(
-  stored: Leg,
-  supplied: Leg,
-  instant: Instant,
-  sighting: Sighting,
-  tolerance: Length,
-) {
-  require stands_for(stored, supplied, tolerance)
-  require is_truly_within(supplied, instant.ms, sighting.place, sighting.radius)
-  claim stored.is_in_field(instant, sighting, tolerance)
-
-  position = stored.position(instant)
-  true_x = blend(supplied.start.x, supplied.end.x, instant.ms)
-  true_y = blend(supplied.start.y, supplied.end.y, instant.ms)
-  stays_near_all_day(stored, supplied, instant, tolerance)
-  lengths.triangle(
-    position.x * ms_per_day - true_x,
-    position.y * ms_per_day - true_y,
-    (tolerance + rounding_margin) * ms_per_day,
-    true_x - sighting.place.x * ms_per_day,
-    true_y - sighting.place.y * ms_per_day,
-    sighting.radius * ms_per_day,
-  )
-}
-
-// Between two nights, the error is a blend of those nights' errors, plus the rounding.
-proof fn stays_near_all_day(stored: Leg, supplied: Leg, instant: Instant, tolerance: Length) {
-  require stands_for(stored, supplied, tolerance)
-  claim is_truly_within(supplied, instant.ms, stored.position(instant), tolerance + rounding_margin)
-
-  (gone, left) = (instant.ms, ms_per_day - instant.ms)
-  (start_x, start_y) = (stored.start.x - supplied.start.x, stored.start.y - supplied.start.y)
-  (end_x, end_y) = (stored.end.x - supplied.end.x, stored.end.y - supplied.end.y)
-  lengths.scale(start_x, start_y, tolerance, left)
-  lengths.scale(end_x, end_y, tolerance, gone)  // The two weights add up to one day.
-  lengths.triangle(
-    start_x * left,
-    start_y * left,
-    tolerance * left,
-    end_x * gone,
-    end_y * gone,
-    tolerance * gone,
-  )
-
-  position = stored.position(instant)
-  rounding_x = position.x * ms_per_day - blend(stored.start.x, stored.end.x, gone)
-  rounding_y = position.y * ms_per_day - blend(stored.start.y, stored.end.y, gone)
-  lengths.inside_square(rounding_x, rounding_y, ms_per_day)
-  lengths.triangle(
-    blend(start_x, end_x, gone),
-    blend(start_y, end_y, gone),
-    tolerance * ms_per_day,
-    rounding_x,
-    rounding_y,
-    2 * ms_per_day,
-  )
-}
-
-// Rule 4: an object that moved as the observer saw is never marked as differing.
-pub proof fn true_drift_agrees(stored: Leg, supplied: Leg, drift: Drift, tolerance: Length) {
-  require stands_for(stored, supplied, tolerance)
-  require is_no_longer(
-    supplied.end.x - supplied.start.x - drift.step.x,
-    supplied.end.y - supplied.start.y - drift.step.y,
-    drift.error,
-  )
-  claim stored.agrees_with(drift, tolerance)
-
-  (start_x, start_y) = (supplied.start.x - stored.start.x, supplied.start.y - stored.start.y)
-  (end_x, end_y) = (stored.end.x - supplied.end.x, stored.end.y - supplied.end.y)
-  (seen_x, seen_y) = (supplied.step().x - drift.step.x, supplied.step().y - drift.step.y)
-  lengths.triangle(start_x, start_y, tolerance, end_x, end_y, tolerance)
-  lengths.triangle(start_x + end_x, start_y + end_y, 2 * tolerance, seen_x, seen_y, drift.error)
-}

@@ -85,6 +85,13 @@ test "drift changes the order, and leaves nothing out" {
     == "Nearer true, Further true, Still false, Too quick false"
 }
 
+test "two rows with one name and one track are two objects" {
+  twin = Row { name: "Twin", positions: [Point { x: 0, y: 0 }, Point { x: 9, y: 9 }] }
+  sighting = Sighting { unix_ms: 0, place: twin.positions[0], radius: 0, drift: none }
+  found = findings(index_of([twin, twin], 0, 16), sighting)
+  expect found.candidates.map(candidate => candidate.number) == [0, 1]
+}
+
 test "a true drift agrees even if the track is off in opposite ways on the two nights" {
   // No piece is tried that ends on night 5 or 6, so the wobble is dropped.
   positions = [0, 0, 0, 0, 0, -400, 400, 0, 0, 0, 0, 0].map(x => Point { x, y: 0 })
