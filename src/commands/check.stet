@@ -1,7 +1,9 @@
 import cli
+import io
 import unicode
 import /src/chart { Point, Step, arcsecond }
 import /src/index { Index }
+import /src/index_builder { Built }
 import /src/search { Candidate, Drift, Sighting }
 import ./arguments { Distance, Position, Rate, Time, hours_per_day }
 import ./outcome { Outcome }
@@ -25,6 +27,25 @@ pub Options is cli.Cli {
 }
 
 pub fn run(options: Options) -> Outcome {
+  claim never uses files except [files.read]
+
+  // What's reported is the right answer for the file and the sighting that were asked about.
+  claim every built: Built {
+    if io.holds(options.index.path().display(), built.bytes) {
+      fails io.Error
+        or (succeeds
+          and if built.header.layout.nights.instant(options.time.moment.ms()) is none {
+            result is :no_verdict and report never called
+          } else {
+            any report(candidates, sighting) returned ending {
+              sighting == options.sighting()
+                and search.is_right_answer(candidates, built, sighting)
+                and result == ending
+            }
+          })
+    }
+  }
+
   known = Index.open(options.index.path())
   sighting = options.sighting()
   some(findings) = search.identify(known, sighting) else {
@@ -36,20 +57,38 @@ pub fn run(options: Options) -> Outcome {
     return :no_verdict
   }
 
-  candidates = findings.candidates
-  Console.print(verdict(candidates, sighting))
-  if not candidates.is_empty() {
-    Console.print(candidate_table(candidates, sighting).trim_end())
-  }
-
+  ending = report(findings.candidates, sighting)
   Console.print(
     "Decoded {findings.tracks_decoded.with_commas()} of "
       + "{known.object_count.with_noun("track", "tracks")}."
   )
-  if candidates.is_empty() { :nothing_known } else { :success }
+  ending
+}
+
+fn report(candidates: [Candidate], sighting: Sighting) -> Outcome {
+  claim result == if candidates.is_empty() { :nothing_known } else { :success }
+  claim candidates.is_empty() or any candidate_table(listed, seen) returned text {
+    listed == candidates and seen == sighting and Console.print(text) called
+  }
+
+  Console.print(verdict(candidates, sighting))
+  if candidates.is_empty() { return :nothing_known }
+  Console.print(candidate_table(candidates, sighting))
+  :success
 }
 
 fn Options.sighting(self) -> Sighting {
+  claim result.unix_ms == @time.moment.ms() and result.radius == @radius.units
+  claim result.place.x == @place.0.units and result.place.y == @place.1.units
+  claim if @drift is some((x, y)) {
+    result.drift is some(daily)
+      and daily.step.x == 24 * x.units
+      and daily.step.y == 24 * y.units
+      and daily.error == 24 * @drift_error.units
+  } else {
+    result.drift is none
+  }
+
   Sighting {
     unix_ms: @time.moment.ms(),
     place: Point { x: @place.0.units, y: @place.1.units },
@@ -69,9 +108,18 @@ fn verdict(candidates: [Candidate], sighting: Sighting) -> Text {
 }
 
 fn candidate_table(candidates: [Candidate], sighting: Sighting) -> Text {
+  claim any unicode.format_table(rows, _) returned text {
+    result == text.trim_end()
+      and rows.size == 1 + candidates.size
+      and every i, candidate in candidates { shows(rows[1 + i], candidate, sighting) }
+  }
+
   var rows: List<List<Text>> = [["object", "distance", "x", "y", "dx/h", "dy/h"]]
   if sighting.drift is not none { rows[0].push("drift") }
-  for candidate in candidates {
+  for done, candidate in candidates {
+    invariant rows.size == 1 + done
+      and every i in 0..done { shows(rows[1 + i], candidates[i], sighting) }
+
     var row: List<Text> = [
       candidate.name,
       in_arcseconds(candidate.point.distance(sighting.place)),
@@ -88,7 +136,13 @@ fn candidate_table(candidates: [Candidate], sighting: Sighting) -> Text {
     rows.push(row)
   }
 
-  unicode.format_table(rows, [:left, :right, :right, :right, :right, :right])
+  unicode.format_table(rows, [:left, :right, :right, :right, :right, :right]).trim_end()
+}
+
+spec fn shows(row: [Text], candidate: Candidate, sighting: Sighting) -> Bool {
+  row.first() == candidate.name
+    and (sighting.drift is none
+      or row.last() == if candidate.drift_agrees { "agrees" } else { "differs" })
 }
 
 fn in_arcseconds(length: F64) -> Text { (length / F64(arcsecond)).to_fixed(1) }
