@@ -24,21 +24,20 @@ pub fn CatalogFile.open(path: Path?) -> CatalogFile {
   CatalogFile { reader, lines_read: 1, nights }
 }
 
-// Parses the rows and calls `work` on each, on all cores. `collect` gets the results in order.
-pub fn CatalogFile.each_row<T: Owned, E>(
-  edit self,
-  work: pure fn(Row) -> T,
-  collect: fn(T) fails E,
-) {
-  var batch = @read_batch()
+// Parses the next batch of rows and calls `work` on each, on all cores. Returns the results in
+// order, or none after the last row.
+pub fn CatalogFile.next_rows<T: Owned>(edit self, work: pure fn(Row) -> T) -> List<T>? {
+  is_first = @lines_read == 1
+  batch = @read_batch()
   if batch.is_empty() {
-    fail BadLine { number: @lines_read + 1, problem: :no_objects }
+    if is_first {
+      fail BadLine { number: @lines_read + 1, problem: :no_objects }
+    }
+
+    return none
   }
 
-  while not batch.is_empty() {
-    for outcome in parallel.map(batch, line => work(line.parse(@nights))) { collect(outcome) }
-    batch = @read_batch()
-  }
+  parallel.map(batch, line => work(line.parse(@nights)))
 }
 
 fn CatalogFile.read_batch(edit self) -> List<Line> {

@@ -34,7 +34,10 @@ pub fn run(options: Options) {
   }
 
   var builder = Builder(layout)
-  input.each_row(row => prepare(row, layout), object => builder.add(object))
+  while input.next_rows(row => prepare(row, layout)) is some(batch) {
+    for object in batch { builder.add(object) }
+  }
+
   objects = builder.object_count()
   if objects > snapshot.max_objects { fail error.other("the catalog has too many objects") }
 

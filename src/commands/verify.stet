@@ -44,13 +44,12 @@ pub fn run(options: Options) -> Outcome {
 fn compare(known: Index, take input: CatalogFile) {
   if input.nights != known.layout.nights { fail Mismatch.other_nights }
   var compared: Size = 0
-  input.each_row(
-    row => row,
-    row => {
+  while input.next_rows(row => row) is some(rows) {
+    for row in rows {
       compare_object(known, compared, row)
       compared += 1
-    },
-  )
+    }
+  }
 
   if compared < known.object_count { fail Mismatch.extra_objects }
 }
