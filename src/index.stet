@@ -32,6 +32,11 @@ pub spec fn Index.reads(self, built: Built) -> Bool {
   @is_open_on(built) and io.holds(@name(), built.bytes)
 }
 
+// The same, for any bytes at all, which may be damaged.
+pub spec fn Index.holds(self, bytes: [u8]) -> Bool {
+  @file.is_open_on(bytes) and io.holds(@name(), bytes)
+}
+
 pub spec fn Index.name(self) -> Str { @file.name() }
 
 pub spec fn Index.is_open_on(self, built: Built) -> Bool {
@@ -44,6 +49,10 @@ pub spec fn Index.is_open_on(self, built: Built) -> Bool {
 pub fn Index.open(path: Path) -> Index {
   claim never uses files except [files.read]
   claim if succeeds { result.name() == path.display() }
+  claim every bytes: List<u8> {
+    if succeeds and io.holds(path.display(), bytes) { result.holds(bytes) }
+  }
+
   claim every built: Built {
     if io.holds(path.display(), built.bytes) {
       fails io.Error or (succeeds and result.is_open_on(built))
@@ -58,11 +67,23 @@ pub fn Index.open(path: Path) -> Index {
 
 // Reads the whole file, apart from the first objects if the caller has read those already. Other
 // calls notice only the damage in the records that they need.
-pub fn Index.check_for_damage(self, objects_read: Size = 0) { @file.check_from(objects_read) }
+pub fn Index.check_for_damage(self, objects_read: Size = 0) {
+  claim every bytes: List<u8> {
+    if succeeds and @holds(bytes) {
+      every number in objects_read..records.count_in(bytes) { records.is_intact(bytes, number) }
+    }
+  }
+
+  @file.check_from(objects_read)
+}
 
 pub fn Index.object(self, number: Size) -> Object {
   require number < @object_count
   claim never uses files except [files.read]
+  claim every bytes: List<u8> {
+    if succeeds and @holds(bytes) { records.is_intact(bytes, number) }
+  }
+
   claim every built: Built {
     if @reads(built) {
       fails io.Error

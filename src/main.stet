@@ -7,6 +7,7 @@ import ./commands/check
 import ./commands/generate
 import ./commands/outcome { Outcome }
 import ./commands/verify
+import ./records { RecordFile }
 
 // Tells an observer which known object a smudge could be.
 type Command =
@@ -28,7 +29,13 @@ fn run(command: Command) -> Outcome {
   :success
 }
 
+spec fn has_met_damage() -> Bool { RecordFile.open failed _ or RecordFile.read failed _ }
+
 fn main() -> u8 {
+  // Rule 5: once any part of an index is refused, nothing is printed, and the exit code is 2.
+  claim before Console.print(_) { not has_met_damage() }
+  claim result == 2 or not has_met_damage()
+
   command = cli.read<Command>("comet") catch e { return cli.report(e) }
   ending = run(command) catch e {
     return io.report(Outcome.error.exit_code, "comet: {system.unquoted_line("{e}")}")

@@ -37,6 +37,10 @@ pub spec fn is_file_of(bytes: [u8], records: [List<u8>]) -> Bool {
   }
 }
 
+pub spec fn is_undamaged(bytes: [u8]) -> Bool {
+  has_sound_prelude(bytes) and every number in 0..count_in(bytes) { is_intact(bytes, number) }
+}
+
 pub spec fn has_sound_prelude(bytes: [u8]) -> Bool {
   bytes.size >= prelude_size
     and bytes.starts_with(magic)

@@ -1,9 +1,11 @@
 import cli
+import io
 import time { Date }
 import /src/catalog { Row }
 import /src/catalog_file { CatalogFile }
 import /src/chart { Arcseconds }
 import /src/index { Index }
+import /src/records
 import ./outcome { Outcome }
 
 pub data Options {
@@ -27,6 +29,13 @@ Mismatch is Shown {
 }
 
 pub fn run(options: Options) -> Outcome {
+  claim never uses files except [files.read]
+
+  // Rule 5: there's no verdict, either way, unless every record matches its checksum.
+  claim every bytes: List<u8> {
+    if succeeds and io.holds(options.index.path().display(), bytes) { records.is_undamaged(bytes) }
+  }
+
   known = Index.open(options.index.path())
   compare(known, CatalogFile.open(options.catalog.path())) catch Mismatch(mismatch) {
     known.check_for_damage()
@@ -41,11 +50,25 @@ pub fn run(options: Options) -> Outcome {
   :success
 }
 
+spec fn has_intact_objects(known: Index, count: Int) -> Bool {
+  every bytes: List<u8> {
+    if known.holds(bytes) {
+      every number in 0..count { records.is_intact(bytes, number) }
+    }
+  }
+}
+
 fn compare(known: Index, take input: CatalogFile) {
+  claim if succeeds { has_intact_objects(known, known.object_count) }
+
   if input.nights != known.layout.nights { fail Mismatch.other_nights }
   var compared: Size = 0
   while input.next_rows(row => row) is some(rows) {
+    invariant has_intact_objects(known, compared)
+
     for row in rows {
+      invariant has_intact_objects(known, compared)
+
       compare_object(known, compared, row)
       compared += 1
     }
