@@ -38,3 +38,13 @@ test "an object that sits still and then bolts is near wherever it gets to" {
     expect built.near(night, Point { x: 0, y: 300 * degree }, 0).is_empty()
   }
 }
+
+test "a search is widened only by the days between it and its snapshot" {
+  // The snapshot is of night 8, when the object is at the origin, and its cells are a degree wide.
+  positions = List.filled_by(17, night => Point { x: (night - 8) * degree, y: 0 })
+  built = index_of([catalog.Row { name: "Steady", positions }], 0, 16)
+  for (night, days) in [(0, 8), (7, 1), (8, 1), (15, 8)] {
+    expect built.near(night, Point { x: 0, y: -days * degree - 5 }, 5) == [0]
+    expect built.near(night, Point { x: 0, y: -days * degree - 6 }, 5).is_empty()
+  }
+}

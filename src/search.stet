@@ -12,6 +12,7 @@ import ./index { Index }
 import ./index_builder { Built }
 import ./proofs/lengths
 import ./track { is_near }
+import ./track_codec
 
 // A position between two nights is rounded down on each axis, which moves it by less than this.
 const rounding_margin = 2
@@ -44,6 +45,16 @@ pub fn identify(known: Index, sighting: Sighting) -> Findings? {
     if succeeds and known.reads(built) and result is some(findings) {
       is_right_answer(findings.candidates, built, sighting)
     }
+  }
+
+  // Rule 6: it decodes only the tracks that a snapshot offers for the field, and counts them truly.
+  claim before Index.near(_, _, place, reach) {
+    place == sighting.place and reach == sighting.radius + known.layout.tolerance + 2
+  }
+
+  claim before Index.object(_, number) { last Index.near returned offered and offered.has(number) }
+  claim if succeeds and result is some(findings) {
+    track_codec.decode.calls.size == findings.tracks_decoded
   }
 
   instant = try known.layout.nights.instant(sighting.unix_ms)

@@ -52,6 +52,31 @@ test "none is missed among many blocks" (seed: u32, place: Point, days: u8) {
   expect_none_missed(Probe { place, reach: 20 * degree, days }, scattered(seed, 2000))
 }
 
+// A group's limit is under twice an object's own speed, or under 60" a day, and a cell is no wider.
+fn expect_none_far_off(probe: Probe, filings: [Filing]) {
+  for object in found_by(probe, filings) {
+    Filing { point, speed } = filings[object]
+    gap = max((point.x - probe.place.x).abs(), (point.y - probe.place.y).abs())
+    expect gap <= probe.reach + max(2 * speed, 60_000) * (probe.days + 1)
+  }
+}
+
+test "nothing is found that's far out of range" (first: Filing, rest: List<Filing>, probe: Probe) {
+  expect_none_far_off(probe, [first] + rest)
+}
+
+test "in a crowd of mixed speeds, none is missed and none is far off" (seed: u32) {
+  var rng = random.new(seed)
+  filings = List.filled_by(2000, _ => Filing {
+    point: Point { x: rng.between(-degree, degree), y: rng.between(-degree, degree) },
+    speed: rng.below(degree >> rng.below(10)),
+  })
+
+  probe = Probe { place: filings[0].point, reach: rng.below(degree / 4), days: rng.between(1, 8) }
+  expect_none_missed(probe, filings)
+  expect_none_far_off(probe, filings)
+}
+
 test "the largest key fits" {
   grid = Grid { speed_limit: 0 }
   key = grid.key(Point { x: edge, y: edge }, max_objects - 1, max_objects)
