@@ -2,7 +2,7 @@ import cli
 import error
 import io
 import /src/catalog_file { CatalogFile }
-import /src/index_builder { Builder, prepare }
+import /src/index_builder { Builder, Prepared, prepare }
 import /src/index_layout { Interval, Layout }
 import /src/snapshot
 import ./arguments { Distance }
@@ -21,7 +21,27 @@ pub Options is cli.Cli {
   snapshot_every as "--snapshot-every DAYS"
 }
 
+spec fn objects_read() -> List<Prepared> {
+  CatalogFile.next_rows<Prepared>.calls.flat_map(call => if call.result is some(some(batch)) {
+    batch
+  } else {
+    []
+  })
+}
+
 pub fn run(options: Options) {
+  // What's saved has every row that was read, in order, at the tolerance that was asked for.
+  claim before io.save(path, bytes, _) {
+    last Builder.finish returned built
+      and path == options.out.path()
+      and bytes == built.bytes
+      and built.objects == objects_read()
+      and built.header.layout.tolerance == options.tolerance.units
+      and last CatalogFile.next_rows<Prepared> returned none
+  }
+
+  claim if succeeds { io.save returned _ }
+
   if options.catalog.path() is some(path) and io.is_same_file(path, options.out.path()) {
     fail error.other("the index would overwrite the catalog")
   }
@@ -35,7 +55,14 @@ pub fn run(options: Options) {
 
   var builder = Builder(layout)
   while input.next_rows(row => prepare(row, layout)) is some(batch) {
-    for object in batch { builder.add(object) }
+    invariant builder.layout == layout and builder.objects == objects_read()
+
+    spec earlier = builder.objects
+    for done, object in batch {
+      invariant builder.layout == layout and builder.objects == earlier + batch[..done]
+
+      builder.add(object)
+    }
   }
 
   objects = builder.object_count()
