@@ -80,6 +80,7 @@ pub fn Index.check_for_damage(self, objects_read: Size = 0) {
 pub fn Index.object(self, number: Size) -> Object {
   require number < @object_count
   claim never uses files except [files.read]
+  claim if succeeds { result.track.last_night() == @layout.nights.last_night() }
   claim every bytes: List<u8> {
     if succeeds and @holds(bytes) { records.is_intact(bytes, number) }
   }

@@ -1,3 +1,4 @@
+import codec
 import system { FakeDisk }
 import ./chart { Length, degree }
 import ./fixtures { index_of }
@@ -47,4 +48,26 @@ test "a search is widened only by the days between it and its snapshot" {
     expect built.near(night, Point { x: 0, y: -days * degree - 5 }, 5) == [0]
     expect built.near(night, Point { x: 0, y: -days * degree - 6 }, 5).is_empty()
   }
+}
+
+const saved_index = """
+  434f4d4554495831ff000000000000000900000000000000b93623ff9000000000000000ca2b96fc9c00000000000000
+  cc3a7788b700000000000000a18c1f79d10000000000000084049cf0d6000000000000001aa2da87d900000000000000
+  944845e5ef0000000000000097b7b3edf400000000000000ecdef45af700000000000000592db619ff00000000000000
+  0000032405022800536c6f77000001a01fcf0f01c03e0001c03e0001c03e0001c03e0046617374f02ee0a801e0a801df
+  a801dfa80180ade2048101810181018101fe9ff2f9068b8e04807de0a801e0a801dfa801dfa80180d1ca0849494747fe
+  9ff2f90681a201000aa01f03020205
+  """
+
+// The proofs show that a version reads what it writes, and not what an earlier one wrote. With
+// other cells or snapshot nights, an old index would pass its checksums and lose objects. So if
+// these bytes have to change, change the magic in records.stet too.
+test "an index that was saved earlier still means the same" {
+  rows = [("Slow", 1000), ("Fast", 1_000_000)].map(((name, pace)) => catalog.Row {
+    name,
+    positions: List.filled_by(6, night => Point { x: 2 * night * night * pace, y: -night * pace }),
+  })
+
+  _ = index_of(rows, 4000, 3)
+  expect codec.hex(io.read("index")) == saved_index.replace("\n", "")
 }

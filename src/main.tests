@@ -204,6 +204,8 @@ test "verify accepts the index's own catalog, and says how another differs" with
     expect run_command("verify index -", input: sample.replace("240 0", "244 0")).exit_code == 0
     for (other, reason) in [
       (sample.replace("240 0", "244.001 0"), "Slow is beyond the tolerance on 2027-01-02"),
+      (sample.replace("Slow,0 0", "Slow,0 5"), "Slow is beyond the tolerance on 2027-01-01"),
+      (sample.replace("900000 48", "900000 53"), "Far is beyond the tolerance on 2027-01-03"),
       (sample.replace("2027", "2028"), "different nights"),
       (sample.replace("Far", "Remote"), "Remote isn't in the index"),
       (sample + "New,0 0,0 0,0 0\n", "New isn't in the index"),

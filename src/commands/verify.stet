@@ -6,6 +6,7 @@ import /src/catalog_file { CatalogFile }
 import /src/chart { Arcseconds }
 import /src/index { Index }
 import /src/records
+import /src/track { is_near }
 import ./outcome { Outcome }
 
 pub data Options {
@@ -78,10 +79,23 @@ fn compare(known: Index, take input: CatalogFile) {
 }
 
 fn compare_object(known: Index, number: Size, row: Row) {
+  require row.positions.size == known.layout.nights.last_night() + 1
+  claim if succeeds {
+    any Index.object(_, asked) returned stored {
+      asked == number
+        and stored.name == row.name
+        and stored.track.stands_for(row.positions, known.layout.tolerance)
+    }
+  }
+
   if number >= known.object_count { fail Mismatch.missing(row.name) }
   object = known.object(number)
   if object.name != row.name { fail Mismatch.missing(row.name) }
   for night, stored in object.track.path(0, object.track.last_night()) {
+    invariant every i in 0..night {
+      is_near(object.track.at(i), row.positions[i], known.layout.tolerance)
+    }
+
     if not stored.is_within(known.layout.tolerance, row.positions[night]) {
       fail Mismatch.strays(row.name, known.layout.nights.date(night))
     }
