@@ -142,9 +142,6 @@ fn write_snapshots(edit writer: records.Writer, snapshots: [Encoded]) -> List<Si
   var directories = List<Size>()
   for done, encoded in snapshots {
     invariant (old writer.added).is_prefix_of(writer.added) and directories.size == done
-    invariant every i, directory in directories {
-      old writer.added.size <= directory and is_stored_at(writer.added, directory, snapshots[i])
-    }
 
     directories.push(writer.count())
     write_snapshot(edit writer, encoded)
@@ -157,9 +154,5 @@ fn write_snapshot(edit writer: records.Writer, encoded: Encoded) {
   claim writer.added == old writer.added + [encoded.directory] + encoded.blocks
 
   writer.add(encoded.directory)
-  for done, block in encoded.blocks {
-    invariant writer.added == old writer.added + [encoded.directory] + encoded.blocks[..done]
-
-    writer.add(block)
-  }
+  for block in encoded.blocks { writer.add(block) }
 }

@@ -7,7 +7,7 @@ import ./commands/check
 import ./commands/generate
 import ./commands/outcome { Outcome }
 import ./commands/verify
-import ./records { RecordFile }
+import ./records { has_met_damage }
 
 // Tells an observer which known object a smudge could be.
 type Command =
@@ -19,6 +19,8 @@ type Command =
 Command is cli.Cli
 
 fn run(command: Command) -> Outcome {
+  claim if succeeds { not has_met_damage() }
+
   match command {
     :generate(options) => generate.run(options)
     :build(options) => build.run(options)
@@ -28,8 +30,6 @@ fn run(command: Command) -> Outcome {
 
   :success
 }
-
-spec fn has_met_damage() -> Bool { RecordFile.open failed _ or RecordFile.read failed _ }
 
 fn main() -> u8 {
   // Rule 5: once any part of an index is refused, nothing is printed, and the exit code is 2.

@@ -194,3 +194,6 @@ pub fn RecordFile.check_from(self, first: Size) {
 
   for number in first..@count { _ = @read(number) }
 }
+
+// Whether a file or a record has been refused, or couldn't be read.
+pub spec fn has_met_damage() -> Bool { RecordFile.open failed _ or RecordFile.read failed _ }

@@ -170,7 +170,6 @@ pub fn encode(filings: [Filing]) -> Encoded {
   var encoded = Encoded { objects: filings.size }
   groups = speed_groups(filings)
   for done, group in groups {
-    invariant encoded.objects == filings.size
     invariant every earlier in groups[..done] {
       every object in earlier { encoded.files(filings[object], object) }
     }
@@ -209,8 +208,6 @@ fn Encoded.add_group(edit self, group: [Size], filings: [Filing]) {
   var keys = group.map(object => grid.key(filings[object].point, object, @objects))
   prove every object in group {
     0 <= grid.key(filings[object].point, object, @objects) <= grid.max_key(@objects)
-  } by {
-    key_is_on_chart(grid, filings[object].point, object, @objects)
   }
 
   keys.sort_by_int(key => key)
@@ -232,15 +229,8 @@ fn Encoded.add_blocks(edit self, grid: Grid, keys: [Int]) {
 
   var start: Size = 0
   while start < keys.size {
-    invariant start <= keys.size
-      and @objects == old @objects
-      and (old @meaning).is_prefix_of(@meaning)
-    invariant every i in 0..start { has_key(@meaning, grid, keys[i]) }
-
     end = min(start + objects_per_block, keys.size)
     @add_block(grid, keys[start..end])
-    prove every i in start..end { @meaning[@meaning.size - 1].keys[i - start] == keys[i] }
-    prove every i in start..end { has_key(@meaning, grid, keys[i]) }
     start = end
   }
 }

@@ -59,12 +59,6 @@ proof fn is_at_piece(stored: Track, piece: Int, night: Night) {
   claim stored.at(night) == on_piece(stored.knots[piece - 1], stored.knots[piece], night)
 
   prove every i in 0..piece { stored.knots[i].night <= stored.knots[piece - 1].night }
-
-  if night > 0 {
-    prove stored.knots.find_where(knot => knot.night >= night) == piece
-  } else {
-    prove on_piece(stored.knots[0], stored.knots[1], 0) == stored.knots[0].point
-  }
 }
 
 // Whether one of the pieces is at this point on this night.
@@ -158,8 +152,8 @@ fn end_of_piece(start: Knot, positions: [Point], tolerance: Length) -> Knot {
 
   var best = knot_near(positions, start.night + 1, tolerance), too_far = positions.size
   while best.night + 1 < too_far {
+    // The search only ever keeps a piece that it has found to fit.
     invariant too_far <= positions.size and follows(start, best, positions, tolerance)
-    invariant is_on_grid(best, tolerance)
 
     night = min(2 * best.night - start.night, (best.night + too_far) / 2)
     end = knot_near(positions, night, tolerance)

@@ -4,6 +4,7 @@ import unicode
 import /src/chart { Point, Step, arcsecond }
 import /src/index { Index }
 import /src/index_builder { Built }
+import /src/records
 import /src/search { Candidate, Drift, Sighting }
 import ./arguments { Distance, Position, Rate, Time, hours_per_day }
 import ./outcome { Outcome }
@@ -28,6 +29,7 @@ pub Options is cli.Cli {
 
 pub fn run(options: Options) -> Outcome {
   claim never uses files except [files.read]
+  claim if succeeds { not records.has_met_damage() }
 
   // What's reported is the right answer for the file and the sighting that were asked about.
   claim every built: Built {

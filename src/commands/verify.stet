@@ -31,6 +31,7 @@ Mismatch is Shown {
 
 pub fn run(options: Options) -> Outcome {
   claim never uses files except [files.read]
+  claim if succeeds { not records.has_met_damage() }
 
   // Rule 5: there's no verdict, either way, unless every record matches its checksum.
   claim every bytes: List<u8> {

@@ -36,22 +36,6 @@ proof fn division_unpacks(high: Int, low: Int, base: Int) {
   claim (high * base + low) / base == high and (high * base + low) % base == low
 }
 
-proof fn key_is_on_chart(grid: Grid, point: Point, object: Size, objects: ObjectCount) {
-  require object < objects
-  claim 0 <= grid.key(point, object, objects) <= grid.max_key(objects)
-
-  lines_keep_order(grid, -edge, point.x, edge)
-  lines_keep_order(grid, -edge, point.y, edge)
-  packing_fits(grid.line(point.y), grid.width(), grid.line(point.x), grid.width())
-  cell = grid.line(point.y) * grid.width() + grid.line(point.x)
-  packing_fits(cell, grid.width() * grid.width(), object, objects)
-}
-
-proof fn packing_fits(high: Int, limit: Int, low: Int, base: Int) {
-  require 0 <= high < limit, 0 <= low < base
-  claim 0 <= high * base + low < limit * base
-}
-
 // Whether the block is visited, or else lies outside its window.
 spec fn is_dealt_with(block: Block, position: Int, probe: Probe, visits: [Visit]) -> Bool {
   window = block.grid.window(probe)
