@@ -4,6 +4,7 @@
 - **Where is an object between two nights?** The catalog doesn't say, so it's taken to move steadily along the straight line from one supplied position to the next. A real object that passes very close to the Earth curves away from that line, and needs a wider radius.
 - **May the drift rule an object out?** SPEC.md matches by drift, and also says that nothing within the radius is missed. The second wins: an object whose drift differs is still listed, after the others, and marked.
 - **May an object have positions for only some nights?** No. On the other nights, "no known object" couldn't be trusted, so such a catalog is refused.
+- **Must a check refuse damage in a part of the index that it doesn't need?** It doesn't: that would mean reading the whole file for each check, and such damage can't change the answer. `verify` refuses damage anywhere.
 
 ## Rules that must always hold
 1. Every position that I supplied lies within the tolerance of its stored track.
@@ -15,7 +16,7 @@
 
 ## Other rules
 - A catalog covers 00:00 UTC on its first date to 00:00 UTC on its last, inclusive. Later on the last date there's no verdict.
-- A time needs a zone, and is exact to the millisecond. A date by itself means 00:00 UTC.
+- A time needs a zone, and is exact to the millisecond: any further decimals have to be zeros. A date by itself means 00:00 UTC.
 - A catalog needs at least one object and two nights, and its dates have to be consecutive. One bad line refuses it all. Empty lines are skipped.
 - A name is any text without commas or control characters. Two rows with one name are two objects.
 - A number with too many decimals is refused, and never rounded.
@@ -23,6 +24,6 @@
 - An object's drift is its average from the midnight at or before the time to the next one. At the catalog's last midnight, it's that of the day before.
 - A drift agrees if it's within `--drift-error` plus twice the tolerance a day, which is 2.5″ an hour by default.
 - Objects are listed with the agreeing drifts first, then by distance, and then by name.
-- `verify` expects the same objects in the same order.
+- `verify` expects the same objects in the same order. If the index is damaged and the catalog differs too, it reports the damage.
 - `build` replaces its output file, unless that's the catalog that it was told to read by name.
 - An index holds at most 2³² objects.

@@ -8,7 +8,7 @@
     ./comet generate | ./comet verify sky.index -
     ./comet check sky.index --time 2027-03-04T21:30:00Z --place 120000 -9000 --radius 900 --drift 40 5
 
-That makes up 100,000 objects for the nights of 2027, indexes them, compares every stored track with its positions, and looks up a smudge:
+That makes up 100,000 objects for the nights of 2027, indexes them, checks the whole index for damage, compares every stored track with its positions, and looks up a smudge:
 
     4 known objects nearby, 1 with that drift.
     object          distance         x        y   dx/h  dy/h  drift
@@ -18,7 +18,7 @@ That makes up 100,000 objects for the nights of 2027, indexes them, compares eve
     Asteroid 65729     700.8  120615.9  -9334.4   -7.1   1.0  differs
     Decoded 575 of 100,000 tracks.
 
-Lengths are in arcseconds, and drift is in arcseconds an hour. The drift is optional: it ranks objects, and never removes one. The figures come from the stored tracks, which may be off by the build's `--tolerance` (30 by default), so the search is widened by that much. Each command has `--help`.
+Lengths are in arcseconds, and drift is in arcseconds an hour. The radius is 900 by default, and `--drift-error` is 5. The drift is optional: it ranks objects, and never removes one. The figures come from the stored tracks, which may be off by the build's `--tolerance` (30 by default), so the search is widened by that much. Each command has `--help`.
 
 | Exit code | Meaning |
 |-|-|
@@ -43,18 +43,29 @@ Between two nights, an object is taken to move steadily in a straight line.
 For the example above, on four cores, the 786 MB catalog becomes a 36 MB index in 1.3 s, using 130 MB of memory. The check takes 3 ms.
 
 ## What's proved
-These hold for every input, of each call that returns.
-- Every supplied position is within the tolerance of the pieces that are chosen for it.
-- If a track comes within reach of a place, however fast it is, the cell that it's filed under is among those searched, provided that its group's speed limit is at least its own speed.
-- Once its track is decoded, an object that was within the radius passes the distance test, at any millisecond of the day. If it moved as you saw, it passes the drift test too.
-- The search gives no verdict exactly when the time is outside the catalog.
-- No bytes can crash the decoder of a track.
+The numbers are those of the rules in NOTES.md. The first four hold for every index that `build` can write, from the catalog's parsed rows, through the file's bytes, to what `check` reads back. Unless the disk fails, `check` never refuses such an index.
+1. Every supplied position is within the tolerance of the track that's read from the file (`Index.object`).
+2. An object that was within the radius, at any millisecond and however fast, gets a row in the table that's printed, and the exit code is 0. Nothing is listed whose stored track is beyond the radius plus the tolerance plus 0.002″ (`identify`, and src/commands/check.stet).
+3. There's no verdict exactly when the time is outside the catalog.
+4. An object that moved as you saw is marked `agrees`. That mark is given exactly when its stored drift is within your error plus twice the tolerance a day.
+5. Whatever is in the file, a record is only used if it matches its checksum. Once one doesn't, no answer is printed, and the exit code is 2. `verify` gives no answer unless every record matches, and passes a row only if each of its positions is within the tolerance.
+6. A check decodes only the tracks that the snapshot offers for your field, and counts them truly.
+
+It's also proved that `build` saves every parsed row, in order and at the tolerance that you asked for, and that no bytes can crash the decoder of a track.
+
+### Where the proofs stop
+- They start once the catalog and the arguments are parsed, and end where the table's rows go to the library that lines up the columns. Of each row, they cover the name and the drift's mark.
+- They suppose that the file doesn't change while it's being read.
+- Apart from the track's decoder, they say nothing of a run that crashes or never ends.
 
 ## What's only tested
-"Never missed" is proved in the parts above, and not from end to end. What joins them is tested:
-- That catalogs and arguments are read correctly, and that tracks and snapshots read back as they were written.
-- That objects get the right speed groups, that the right snapshot and blocks are read, and that all that passes is printed. Answers are compared with a plain scan of the supplied positions, on generated cases and at full size (test/run.sh).
-- That the index is small, and that a check decodes few tracks.
+- That every line of a catalog is read, that it and the arguments are parsed correctly, and that the defaults are as described.
+- That the listing is in order and has no object twice, and that its figures, its summary lines and the other exit codes are right. Answers are also compared with a plain scan of the supplied positions, on generated cases and at full size (test/run.sh), where one check prints all 100,000 objects.
+- That a snapshot offers few tracks, and none that's far out of range.
+- That the index is small, and that its format hasn't changed.
+- That the checksums notice a flipped bit anywhere, a file that's cut short, and a run of zeros.
+- That `verify` accepts an index's own catalog, and notices other nights or a missing or extra object.
 - That an interrupted build leaves the old index or the new one.
 
-Damage is checked at run time, by a CRC-32 on each record that's read. `verify` reads them all. `check` doesn't notice damage in the records that it doesn't need, which can't change its answer.
+## What's checked at run time
+Damage is found by a CRC-32 on each record, which random damage passes about once in four billion times, and which is no defense against a forged file. `verify` checks every record. `check` looks only at those that it needs, so it doesn't notice damage elsewhere, which can't change its answer.
