@@ -48,23 +48,23 @@ The numbers are those of the rules in NOTES.md. The first four hold for every in
 2. An object that was within the radius, at any millisecond and however fast, gets a row in the table that's printed, and the exit code is 0. Nothing is listed whose stored track is beyond the radius plus the tolerance plus 0.002″ (`identify`, and src/commands/check.stet).
 3. There's no verdict exactly when the time is outside the catalog.
 4. An object that moved as you saw is marked `agrees`. That mark is given exactly when its stored drift is within your error plus twice the tolerance a day.
-5. Whatever is in the file, a record is only used if it matches its checksum. Once one doesn't, no answer is printed, and the exit code is 2. `verify` gives no answer unless every record matches, and passes a row only if each of its positions is within the tolerance.
+5. Whatever is in the file, a record is only used if it matches its checksum. Once one doesn't, no answer follows, and the exit code is 2. `verify` exits with 2 unless every record matches.
 6. A check decodes only the tracks that the snapshot offers for your field, and counts them truly.
 
-It's also proved that `build` saves every parsed row, in order and at the tolerance that you asked for, and that no bytes can crash the decoder of a track.
+It's also proved that `build` saves every object that the catalog's reader hands it, in order and at the tolerance that you asked for, that `verify`'s comparison of a row covers every night, and that no bytes can crash the decoder of a track.
 
 ### Where the proofs stop
-- They start once the catalog and the arguments are parsed, and end where the table's rows go to the library that lines up the columns. Of each row, they cover the name and the drift's mark.
+- They start from parsed arguments and the rows that are given to `prepare`, and end where the table's rows go to the library that lines up the columns. Of each row, they cover the name and the drift's mark.
 - They suppose that the file doesn't change while it's being read.
-- Apart from the track's decoder, they say nothing of a run that crashes or never ends.
+- They don't show that a command ends, or that it can't crash outside the decoder of a track.
 
 ## What's only tested
-- That every line of a catalog is read, that it and the arguments are parsed correctly, and that the defaults are as described.
+- That every line of a catalog is parsed correctly and given to `prepare`, that arguments are parsed correctly, and that the defaults are as described.
 - That the listing is in order and has no object twice, and that its figures, its summary lines and the other exit codes are right. Answers are also compared with a plain scan of the supplied positions, on generated cases and at full size (test/run.sh), where one check prints all 100,000 objects.
 - That a snapshot offers few tracks, and none that's far out of range.
 - That the index is small, and that its format hasn't changed.
 - That the checksums notice a flipped bit anywhere, a file that's cut short, and a run of zeros.
-- That `verify` accepts an index's own catalog, and notices other nights or a missing or extra object.
+- That `verify` accepts an index's own catalog, and notices a stray position, other nights, or a missing or extra object.
 - That an interrupted build leaves the old index or the new one.
 
 ## What's checked at run time
