@@ -70,6 +70,21 @@ test "a refused build says why, and changes no file" with scenarios {
   })
 }
 
+test "a catalog that ends inside its last number is refused" with scenarios {
+  with_tool(() => {
+    cut = "object,2027-01-01,2027-01-02\nFast,0 0,0 120"  // It was to end with 120000.
+    expect is_refused(run_command("build - -o index", input: cut), "cut short")
+  })
+}
+
+test "a generated catalog that ends between two rows is refused" with scenarios {
+  with_tool(() => {
+    whole = run_command("generate --objects 3 --nights 2").stdout
+    cut = whole.lines()[..3].join("\n") + "\n"
+    expect is_refused(run_command("build - -o index", input: cut), "3 objects, but it has 2")
+  })
+}
+
 test "whatever fails, the index is the old one or the new one" with scenarios {
   with_index(() => check_all_or_nothing("build sky.csv -o index --tolerance 60"))
 }
