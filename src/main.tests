@@ -85,6 +85,21 @@ test "a generated catalog that ends between two rows is refused" with scenarios 
   })
 }
 
+test "wherever a generated catalog is cut, it's refused, and the index stays" with scenarios {
+  line_ending = each("\n", "\r\n")
+  with_tool(() => {
+    whole = run_command("generate --objects 3 --nights 2").stdout.replace("\n", line_ending)
+    expect run_command("build - -o index", input: whole).exit_code == 0
+    before = read_file_bytes("index")
+    for size in 0..whole.size {
+      expect is_refused(run_command("build - -o index", input: whole[..size]), "catalog")
+      expect is_refused(run_command("verify index -", input: whole[..size]), "catalog")
+    }
+
+    expect read_file_bytes("index") == before
+  })
+}
+
 test "whatever fails, the index is the old one or the new one" with scenarios {
   with_index(() => check_all_or_nothing("build sky.csv -o index --tolerance 60"))
 }
