@@ -35,6 +35,8 @@ Give each object a row, and each night a column. A cell is x and y at 00:00 UTC,
 
 Between two nights, an object is taken to move steadily in a straight line.
 
+Every line has to end with a newline, even the last, so that a row that's cut short is refused.
+
 ## How it works
 - **Pieces** (src/track.stet, src/track_codec.stet). A piece runs until the track has bent by the tolerance. Its end is predicted from the piece before, so it takes about three bytes.
 - **Snapshots** (src/snapshot.stet). Every 16 days, objects are grouped by speed and filed by cell. A check looks as far around as each group's speed limit allows, so fast objects don't widen the search for slow ones.

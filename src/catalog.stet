@@ -19,6 +19,7 @@ pub type Problem =
   | missing_position(Date)
   | bad_position(Date)
   | too_many_positions
+  | unfinished_line
 
 pub Problem is Shown {
   fn text(self) -> Text {
@@ -32,6 +33,7 @@ pub Problem is Shown {
       :bad_position(date) => "the position for {date} has to be X Y, in arcseconds from "
         + "-{edge / arcsecond} to {edge / arcsecond}, with at most 3 decimals"
       :too_many_positions => "there are more positions than dates"
+      :unfinished_line => "it doesn't end with a newline, so it may have been cut short"
     }
   }
 }

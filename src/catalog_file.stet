@@ -43,13 +43,25 @@ pub fn CatalogFile.next_rows<T: Owned>(edit self, work: pure fn(Row) -> T) -> Li
 fn CatalogFile.read_batch(edit self) -> List<Line> {
   var batch = List<Line>(), size = 0
   while size < bytes_per_batch {
-    bytes = @reader.read_line() else break
-    @lines_read += 1
-    size += bytes.size
-    if not bytes.is_empty() { batch.push(Line { number: @lines_read, bytes }) }
+    line = @read_line() else break
+    size += line.bytes.size
+    if not line.bytes.is_empty() { batch.push(line) }
   }
 
   batch
+}
+
+// A line needs its ending, since a number that's been cut short still reads as a number.
+fn CatalogFile.read_line(edit self) -> Line? {
+  start = @reader.position()
+  bytes = try @reader.read_line()
+  @lines_read += 1
+  has_ending = @reader.position() > start + bytes.size
+  if not has_ending {
+    fail BadLine { number: @lines_read, problem: :unfinished_line }
+  }
+
+  Line { number: @lines_read, bytes }
 }
 
 fn Line.parse(self, nights: Calendar) -> Row {

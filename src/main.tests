@@ -239,7 +239,7 @@ test "verify accepts the index's own catalog, and says how another differs" with
       (sample.replace("2027", "2028"), "different nights"),
       (sample.replace("Far", "Remote"), "Remote isn't in the index"),
       (sample + "New,0 0,0 0,0 0\n", "New isn't in the index"),
-      (sample.lines()[..4].join("\n"), "more objects"),
+      (sample.lines()[..4].join("\n") + "\n", "more objects"),
     ] {
       result = run_command("verify index -", input: other)
       expect result.exit_code == 1 and result.stdout.contains(reason)
