@@ -35,7 +35,7 @@ Give each object a row, and each night a column. A cell is x and y at 00:00 UTC,
 
 Between two nights, an object is taken to move steadily in a straight line.
 
-Every line has to end with a newline, even the last, so that a row that's cut short is refused.
+Every line has to end with a newline, even the last, so that a row that's cut short is refused. To have missing rows noticed too, begin with the number of objects, as `generate` does: `objects=100000,2027-01-01,…`. The catalog is then refused unless it has exactly that many.
 
 ## How it works
 - **Pieces** (src/track.stet, src/track_codec.stet). A piece runs until the track has bent by the tolerance. Its end is predicted from the piece before, so it takes about three bytes.

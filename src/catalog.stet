@@ -3,10 +3,13 @@
 //   object,2027-01-01,2027-01-02
 //   2P/Encke,1000.5 -200,1900 -150.25
 //
-// A cell is x and y in arcseconds, with a space between them. Nothing is quoted.
+// A cell is x and y in arcseconds, with a space between them. Nothing is quoted. The first cell may
+// say how many rows there are, as in `objects=1`.
 import time { Date }
 import ./calendar { Calendar }
 import ./chart { Coordinate, Point, arcsecond, edge }
+
+pub data Header { nights: Calendar, object_count: Int? }
 
 pub data Row { name: Text, positions: List<Point> }
 
@@ -15,6 +18,7 @@ pub type Problem =
   | too_few_nights
   | not_nightly(Date)
   | no_objects
+  | wrong_count(stated: Int, found: Size)
   | bad_name
   | missing_position(Date)
   | bad_position(Date)
@@ -28,6 +32,9 @@ pub Problem is Shown {
       :too_few_nights => "a catalog needs at least two nights"
       :not_nightly(date) => "{date} isn't the day after the date before it"
       :no_objects => "the catalog has no objects"
+      :wrong_count(stated, found) =>
+        "the catalog should have {stated.with_noun("object", "objects")}, "
+          + "but it has {found.with_commas()}"
       :bad_name => "a name has to be UTF-8, and can't be blank or have control characters"
       :missing_position(date) => "there's no position for {date}"
       :bad_position(date) => "the position for {date} has to be X Y, in arcseconds from "
@@ -38,8 +45,19 @@ pub Problem is Shown {
   }
 }
 
-pub fn parse_header(line: [u8]) -> Calendar fails Problem {
-  dates = line.strip_prefix("object,") else fail :bad_header
+pub fn parse_header(line: [u8]) -> Header fails Problem {
+  (corner, some(dates)) = line.cut(',') else fail :bad_header
+  Header { object_count: parse_object_count(corner), nights: parse_nights(dates) }
+}
+
+fn parse_object_count(corner: [u8]) -> Int? fails Problem {
+  if corner == "object" { return none }
+  digits = corner.strip_prefix("objects=") else fail :bad_header
+  count = digits.parse_digits(10) else fail :bad_header
+  count
+}
+
+fn parse_nights(dates: [u8]) -> Calendar fails Problem {
   first = Date.parse(dates.cut(',').0) else fail :bad_header
   var last = first, expected_day: Int = first.day_number()
   for cell in dates.split(',') {
@@ -115,9 +133,9 @@ inline fn skip(line: [u8], edit at: Size, expected: u8) -> Bool {
   is_next
 }
 
-pub fn format_header(nights: Calendar) -> Text {
+pub fn format_header(nights: Calendar, object_count: Int) -> Text {
   dates = nights.first.through(nights.last).map(date => "{date}")
-  "object,{dates.join(",")}\n"
+  "objects={object_count},{dates.join(",")}\n"
 }
 
 pub fn format_row(row: Row) -> List<u8> {

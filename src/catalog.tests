@@ -1,7 +1,7 @@
 import ./chart { Arcseconds }
 
 fn parse_two_nights(line: [u8]) -> Row {
-  parse_row(line, parse_header("object,2027-12-31,2028-01-01"))
+  parse_row(line, parse_header("object,2027-12-31,2028-01-01").nights)
 }
 
 test "a row, worked by hand" {
@@ -24,11 +24,19 @@ test "a coordinate reads as the library's decimals do" (coordinate: Coordinate) 
 }
 
 test "a header has to list two or more nights in a row" {
-  header = "object,2028-02-28,2028-02-29,2028-03-01"
-  expect format_header(parse_header(header)) == "{header}\n"
+  dates = "2028-02-28,2028-02-29,2028-03-01"
+  expect format_header(parse_header("object,{dates}").nights, 7) == "objects=7,{dates}\n"
   expect parse_header(each("", "a,1 2,3 4", "object,2027-01-01,")) fails :bad_header
   expect parse_header("object,2027-01-01") fails :too_few_nights
   expect parse_header("object,2027-01-02,2027-01-0{each(1, 2, 4)}") fails :not_nightly(_)
+}
+
+test "a header may say how many objects there are" {
+  dates = "2027-01-01,2027-01-02"
+  expect parse_header("object,{dates}").object_count is none
+  expect parse_header("objects=100000,{dates}").object_count == 100_000
+  corner = each("objects", "objects=", "objects=-1", "objects=1x", "objects=99999999999999999999")
+  expect parse_header("{corner},{dates}") fails :bad_header
 }
 
 test "a position is never rounded or guessed" {

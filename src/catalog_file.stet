@@ -14,30 +14,44 @@ pub BadLine is Shown {
 
 data Line { number: Size, bytes: List<u8> }
 
-pub type CatalogFile { reader: io.Reader, lines_read: Size, pub readonly nights: Calendar }
+pub type CatalogFile {
+  reader: io.Reader,
+  lines_read: Size = 1,
+  rows_read: Size = 0,
+  stated_count: Int?,
+  pub readonly nights: Calendar,
+}
 
 // Reads standard input if there's no path.
 pub fn CatalogFile.open(path: Path?) -> CatalogFile {
   var reader = io.reader_or_stdin(path)
-  header = reader.read_line() else fail BadLine { number: 1, problem: :bad_header }
-  nights = catalog.parse_header(header) catch problem { fail BadLine { number: 1, problem } }
-  CatalogFile { reader, lines_read: 1, nights }
+  line = reader.read_line() else fail BadLine { number: 1, problem: :bad_header }
+  header = catalog.parse_header(line) catch problem { fail BadLine { number: 1, problem } }
+  CatalogFile { reader, stated_count: header.object_count, nights: header.nights }
 }
 
 // Parses the next batch of rows and calls `work` on each, on all cores. Returns the results in
 // order, or none after the last row.
 pub fn CatalogFile.next_rows<T: Owned>(edit self, work: pure fn(Row) -> T) -> List<T>? {
-  is_first = @lines_read == 1
   batch = @read_batch()
   if batch.is_empty() {
-    if is_first {
-      fail BadLine { number: @lines_read + 1, problem: :no_objects }
-    }
-
+    @check_row_count()
     return none
   }
 
+  @rows_read += batch.size
   parallel.map(batch, line => work(line.parse(@nights)))
+}
+
+// A pipe looks finished even if its writer died, so only a count can show that rows are missing.
+fn CatalogFile.check_row_count(self) {
+  if @rows_read == 0 {
+    fail BadLine { number: @lines_read + 1, problem: :no_objects }
+  }
+
+  if @stated_count is some(stated) and stated != @rows_read {
+    fail BadLine { number: 1, problem: :wrong_count(stated, @rows_read) }
+  }
 }
 
 fn CatalogFile.read_batch(edit self) -> List<Line> {

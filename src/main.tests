@@ -32,7 +32,7 @@ test "generate prints a row for each object" with scenarios {
   with_tool(() => {
     result = run_command("generate --objects 3 --nights 2 --start 2027-12-31")
     expect result.exit_code == 0 and result.stdout.lines().size == 4
-    expect result.stdout.starts_with("object,2027-12-31,2028-01-01\n")
+    expect result.stdout.starts_with("objects=3,2027-12-31,2028-01-01\n")
   })
 }
 
@@ -82,6 +82,13 @@ test "a generated catalog that ends between two rows is refused" with scenarios 
     whole = run_command("generate --objects 3 --nights 2").stdout
     cut = whole.lines()[..3].join("\n") + "\n"
     expect is_refused(run_command("build - -o index", input: cut), "3 objects, but it has 2")
+  })
+}
+
+test "a catalog can't have more objects than its header says" with scenarios {
+  with_tool(() => {
+    extra = sample.replace("object,", "objects=3,")
+    expect is_refused(run_command("build - -o index", input: extra), "3 objects, but it has 4")
   })
 }
 

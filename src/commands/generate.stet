@@ -25,7 +25,7 @@ pub fn run(options: Options) {
   nights = Calendar { first: options.start, last }
   batch_size = positions_per_batch.ceil_div(options.nights)
   io.with_stdout(add => {
-    add(catalog.format_header(nights))
+    add(catalog.format_header(nights, options.objects))
     for done in 0..options.objects by batch_size {
       lines = parallel.filled_by(min(batch_size, options.objects - done), i => {
         catalog.format_row(sky.object(options.seed, done + i + 1, nights.last_night()))
