@@ -70,6 +70,13 @@ test "a refused build says why, and changes no file" with scenarios {
   })
 }
 
+test "build doesn't overwrite the catalog that's on its standard input" with scenarios {
+  with_tool(() => {
+    expect is_refused(run_command("build - -o sky.csv", input: sample), "would overwrite")
+    expect read_file("sky.csv") == sample
+  })
+}
+
 test "a catalog that ends inside its last number is refused" with scenarios {
   with_tool(() => {
     cut = "object,2027-01-01,2027-01-02\nFast,0 0,0 120"  // It was to end with 120000.
