@@ -77,6 +77,29 @@ test "build doesn't overwrite the catalog that's on its standard input" with sce
   })
 }
 
+test "whatever build reads, it replaces any file but a catalog" with scenarios {
+  source = each("-", "sky.csv")
+  with_index(() => {
+    for kept in [
+      sample,
+      "\u{feff}{sample.replace("\n", "\r\n")}",
+      "{sample}Unfinished,0",
+      run_command("generate --objects 1 --nights 400").stdout,
+    ] {
+      write_file("out", kept)
+      expect is_refused(run_command("build {source} -o out", input: sample), "would overwrite")
+      expect read_file("out") == kept
+    }
+
+    index = read_file_bytes("index") else panic("it was just built")
+    for replaced in [index[..], index[1..], index[..0], "object,mass\n".bytes] {
+      write_file("out", replaced)
+      expect run_command("build {source} -o out --tolerance 4", input: sample).exit_code == 0
+      expect read_file_bytes("out") == index
+    }
+  })
+}
+
 test "a catalog that ends inside its last number is refused" with scenarios {
   with_tool(() => {
     cut = "object,2027-01-01,2027-01-02\nFast,0 0,0 120"  // It was to end with 120000.
