@@ -6,6 +6,9 @@ import ./catalog { Problem, Row }
 
 const bytes_per_batch = 4 << 20
 
+// This has room for the first cell, and every date that there is.
+const max_header_size = 100 + calendar.max_nights * ",2027-01-01".size
+
 pub data BadLine { number: Size, problem: Problem }
 
 pub BadLine is Shown {
@@ -25,9 +28,22 @@ pub type CatalogFile {
 // Reads standard input if there's no path.
 pub fn CatalogFile.open(path: Path?) -> CatalogFile {
   var reader = io.reader_or_stdin(path)
-  line = reader.read_line() else fail BadLine { number: 1, problem: :bad_header }
+  line = reader.read_line(max_header_size) else fail BadLine { number: 1, problem: :bad_header }
   header = catalog.parse_header(line) catch problem { fail BadLine { number: 1, problem } }
   CatalogFile { reader, stated_count: header.object_count, nights: header.nights }
+}
+
+// Whether there's a file here that begins with a catalog's header.
+pub fn is_catalog(path: Path) -> Bool {
+  if io.stat(path)?.kind != :file { return false }  // Reading a pipe or a terminal would wait.
+  _ = CatalogFile.open(path) catch e {
+    match e {
+      BadLine(_) | io.Error { reason: :too_large, .. } => return false
+      else => fail e
+    }
+  }
+
+  true
 }
 
 // Parses the next batch of rows and calls `work` on each, on all cores. Returns the results in

@@ -42,8 +42,8 @@ pub fn run(options: Options) {
 
   claim if succeeds { io.save returned _ }
 
-  if options.catalog.path() is some(path) and io.is_same_file(path, options.out.path()) {
-    fail error.other("the index would overwrite the catalog")
+  if catalog_file.is_catalog(options.out.path()) {
+    fail error.other("the index would overwrite the catalog {options.out}")
   }
 
   var input = CatalogFile.open(options.catalog.path())
