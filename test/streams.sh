@@ -1,0 +1,14 @@
+#!/bin/sh
+# Runs the built program, $PROGRAM, with real pipes and devices as its standard output.
+set -eu
+
+fail() {
+  echo "$1"
+  exit 1
+}
+
+printf 'object,2027-01-01,2027-01-02\nSlow,0 0,240 0\n' > sky.csv
+"$PROGRAM" build sky.csv -o index
+
+"$PROGRAM" build sky.csv -o /dev/stdout | cmp -s - index ||
+  fail "the index that was piped isn't the one that was saved"
