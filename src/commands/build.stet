@@ -42,6 +42,10 @@ pub fn run(options: Options) {
 
   claim if succeeds { io.save returned _ }
 
+  // The index may be going to standard output, so nothing else does.
+  claim never uses Console
+  claim never uses Stdout
+
   if catalog_file.is_catalog(options.out.path()) {
     fail error.other("the index would overwrite the catalog {options.out}")
   }
