@@ -25,5 +25,5 @@
 - A drift agrees if it's within `--drift-error` plus twice the tolerance a day, which is 2.5″ an hour by default.
 - Objects are listed with the agreeing drifts first, then by distance, and then by name.
 - `verify` expects the same objects in the same order. If the index is damaged and the catalog differs too, it reports the damage.
-- `build` replaces its output file, unless that begins with a catalog's header, or can't be read to find out.
+- `build` replaces its output file, unless that begins with a catalog's header, or can't be read to find out. Its summary goes to standard error.
 - An index holds at most 2³² objects.

@@ -47,7 +47,7 @@ test "generate refuses an impossible catalog" with scenarios {
 test "build takes standard input, CR LF and empty lines" with scenarios {
   with_index(() => {
     result = run_command("build - -o piped --tolerance 4", input: sample.replace("\n", "\r\n\r\n"))
-    expect result.stdout.starts_with("Indexed 4 objects from 2027-01-01 to 2027-01-03: 1 snapshot,")
+    expect result.stderr.starts_with("Indexed 4 objects from 2027-01-01 to 2027-01-03: 1 snapshot,")
     expect read_file_bytes("piped") == read_file_bytes("index")
   })
 }
@@ -191,7 +191,7 @@ test "by default, the tolerance is 30 and a snapshot serves 16 days" with scenar
   with_tool(() => {
     for (nights, snapshots) in [(17, ": 1 snapshot,"), (18, ": 2 snapshots,")] {
       write_file("made.csv", run_command("generate --objects 1 --nights {nights}").stdout)
-      expect run_command("build made.csv -o index").stdout.contains(snapshots)
+      expect run_command("build made.csv -o index").stderr.contains(snapshots)
       expect run_command("verify index made.csv").stdout.contains("within 30\"")
     }
   })

@@ -74,7 +74,7 @@ pub fn run(options: Options) {
 
   built = builder.finish()
   io.save(options.out.path(), built.bytes)
-  Console.print(
+  io.print_error(
     "Indexed {objects.with_noun("object", "objects")} from {layout.nights.first} to "
       + "{layout.nights.last}: {layout.snapshot_count().with_noun("snapshot", "snapshots")}, "
       + "{built.bytes.size.with_commas()} bytes."
