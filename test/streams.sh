@@ -12,3 +12,15 @@ printf 'object,2027-01-01,2027-01-02\nSlow,0 0,240 0\n' > sky.csv
 
 "$PROGRAM" build sky.csv -o /dev/stdout | cmp -s - index ||
   fail "the index that was piped isn't the one that was saved"
+
+expect_lost_output() {
+  code=0
+  "$PROGRAM" "$@" > /dev/full 2> reason || code=$?
+  [ "$code" -eq 2 ] && grep -q 'the disk is full' reason ||
+    fail "$* exited with $code when its output was lost"
+}
+
+# Not every system has this device.
+[ -c /dev/full ] || exit 0
+
+expect_lost_output check index --time 2027-01-01 --place 90000 0
