@@ -21,6 +21,10 @@ Command is cli.Cli
 fn run(command: Command) -> Outcome {
   claim if succeeds { not has_met_damage() }
 
+  // A command has an outcome only if all that it printed was written.
+  claim if succeeds { last Stdout.flush returned :done }
+  claim before Console.print(_) { Stdout.flush never called }
+
   match command {
     :generate(options) => generate.run(options)
     :build(options) => build.run(options)
