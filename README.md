@@ -24,8 +24,9 @@ Lengths are in arcseconds, and drift is in arcseconds an hour. The radius is 900
 |-|-|
 | 0 | `check` listed something, or another command succeeded |
 | 1 | `check` found no known object, or `verify` found a mismatch |
-| 2 | A bad argument or catalog, a damaged index, or a file that can't be read or saved |
+| 2 | A bad argument or catalog, a damaged index, a file that can't be read or saved, or output that can't be written |
 | 3 | No verdict, since the time is outside the catalog |
+| 141 | The output's reader went away, as `head` does |
 
 ## Your own catalog
 Give each object a row, and each night a column. A cell is x and y at 00:00 UTC, from -1296000 to 1296000 (±360°), with at most three decimals. The chart is flat, and doesn't wrap around.

@@ -25,14 +25,16 @@ fn run(command: Command) -> Outcome {
   claim if succeeds { last Stdout.flush returned :done }
   claim before Console.print(_) { Stdout.flush never called }
 
+  var ending = Outcome.success
   match command {
     :generate(options) => generate.run(options)
     :build(options) => build.run(options)
-    :check(options) => return check.run(options)
-    :verify(options) => return verify.run(options)
+    :check(options) => ending = check.run(options)
+    :verify(options) => ending = verify.run(options)
   }
 
-  :success
+  if Stdout.flush() is :failed(reason) { fail io.Error { path: "standard output", reason } }
+  ending
 }
 
 fn main() -> u8 {
