@@ -231,6 +231,12 @@ test "only a time inside the catalog gets a verdict" with scenarios {
   })
 }
 
+test "the leap second before a catalog begins gets no verdict" with scenarios {
+  with_index(() => {
+    expect run_command("check index --place 0 0 --time 2026-12-31T23:59:60.5Z").exit_code == 3
+  })
+}
+
 test "check refuses what it would have to round or guess" with scenarios {
   with_index(() => {
     expect is_refused(run_command("{at_noon} --place 0 1296001"), "--place")
