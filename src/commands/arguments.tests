@@ -1,0 +1,42 @@
+import /src/calendar { first_day, last_day, ms_per_day }
+
+type Day = Int where first_day < it < last_day
+type MinuteOfDay = Int where 0 <= it < 24 * 60
+type MsOfMinute = Int where 0 <= it < 60_000
+type ZoneMinutes = Int where -24 * 60 < it < 24 * 60
+type Year = Int where 0 <= it < 9999
+type MsOfLeapSecond = Int where 60_000 <= it < 61_000
+
+fn hours_and_minutes(minutes: Int) -> Text {
+  "{(minutes / 60).zero_pad(2)}:{(minutes % 60).zero_pad(2)}"
+}
+
+// Writes a time in UTC as a clock in the zone shows it, and reads that.
+fn read_back(day: Int, minute: MinuteOfDay, ms: Int, zone: ZoneMinutes) -> Int? {
+  date = Date.from_day_number(day + (minute + zone).floor_div(24 * 60))
+  clock = hours_and_minutes((minute + zone).floor_mod(24 * 60))
+  seconds = "{(ms / 1000).zero_pad(2)}.{(ms % 1000).zero_pad(3)}"
+  sign = if zone < 0 { "-" } else { "+" }
+  parsed = try Time.read("{date}T{clock}:{seconds}{sign}{hours_and_minutes(zone.abs())}")
+  parsed.moment.ms()
+}
+
+test "a time reads exactly, in any zone" (
+  day: Day,
+  minute: MinuteOfDay,
+  ms: MsOfMinute,
+  zone: ZoneMinutes,
+) {
+  expect read_back(day, minute, ms, zone) == day * ms_per_day + minute * 60_000 + ms
+}
+
+test "a leap second stays at the end of its own date" (
+  year: Year,
+  ms: MsOfLeapSecond,
+  zone: ZoneMinutes,
+) {
+  for date in [Date { year, month: 6, day: 30 }, Date { year, month: 12, day: 31 }] {
+    day: Int = date.day_number()
+    expect read_back(day, 24 * 60 - 1, ms, zone) == (day + 1) * ms_per_day - 1
+  }
+}
