@@ -2,6 +2,7 @@
 
 ## Open questions
 - **Where is an object between two nights?** The catalog doesn't say, so it's taken to move steadily along the straight line from one supplied position to the next. A real object that passes very close to the Earth curves away from that line, and needs a wider radius.
+- **Should a date by itself be accepted as a time?** It is, and means 00:00 UTC. Someone who gives only the date of an evening's sighting can therefore be told that a known object is new. The alternative is to require the time of day.
 - **May the drift rule an object out?** SPEC.md matches by drift, and also says that nothing within the radius is missed. The second wins: an object whose drift differs is still listed, after the others, and marked.
 - **May an object have positions for only some nights?** No. On the other nights, "no known object" couldn't be trusted, so such a catalog is refused.
 - **Must a check refuse damage in a part of the index that it doesn't need?** It doesn't: that would mean reading the whole file for each check, and such damage can't change the answer. `verify` refuses damage anywhere.
@@ -16,7 +17,7 @@
 
 ## Other rules
 - A catalog covers 00:00 UTC on its first date to 00:00 UTC on its last, inclusive. Later on the last date there's no verdict.
-- A time needs a zone, and is exact to the millisecond: any further decimals have to be zeros. A date by itself means 00:00 UTC.
+- A time needs a zone, and is exact to the millisecond: any further decimals have to be zeros. A leap second counts as its date's last millisecond.
 - A catalog needs at least one object and two nights, and its dates have to be consecutive. One bad line refuses it all. Empty lines are skipped.
 - A name is any text without commas or control characters. Two rows with one name are two objects.
 - A number with too many decimals is refused, and never rounded.

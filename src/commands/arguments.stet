@@ -27,9 +27,18 @@ pub Time is FromText {
     if Date.parse(text) is some(date) { return Time { moment: date.start_of_day() } }
     timestamp = Timestamp.parse(text) catch _ { return none }
     if is_finer_than_ms(text) { return none }
-    Time { moment: timestamp.moment() }
+    moment = timestamp.moment()
+
+    // `Timestamp.parse` moves a leap second to the next date, so take it back to just before that.
+    if is_leap_second(text) {
+      return Time { moment: Moment.from_seconds(moment.seconds()) - 1ms }
+    }
+
+    Time { moment }
   }
 }
+
+fn is_leap_second(timestamp: Str) -> Bool { timestamp.contains(":60") }
 
 // This looks at the text, since `Timestamp.parse` drops any digits after the ninth.
 fn is_finer_than_ms(text: Str) -> Bool {
