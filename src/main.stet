@@ -25,6 +25,19 @@ fn run(command: Command) -> Outcome {
   claim if succeeds { last Stdout.flush returned :done }
   claim before Console.print(_) { Stdout.flush never called }
 
+  claim if succeeds {
+    match command {
+      :generate(options) => result is :success and generate.run(options) returned _
+      :build(options) => result is :success and build.run(options) returned _
+      :check(options) => any check.run(given) returned ending {
+        given == options and result == ending
+      }
+      :verify(options) => any verify.run(given) returned ending {
+        given == options and result == ending
+      }
+    }
+  }
+
   var ending = Outcome.success
   match command {
     :generate(options) => generate.run(options)
@@ -41,6 +54,18 @@ fn main() -> u8 {
   // Rule 5: once any part of an index is refused, nothing is printed, and the exit code is 2.
   claim before Console.print(_) { not has_met_damage() }
   claim result == 2 or not has_met_damage()
+
+  // The codes are written out as README.md gives them, so that a slip in the table can't move them.
+  claim after cli.read<Command>(_) returned parsed { run(parsed) called }
+  claim if run failed _ { result == 2 }
+  claim every run(_) returned ending {
+    result == match ending {
+      :success => 0
+      :nothing_known | :mismatch => 1
+      :error => 2
+      :no_verdict => 3
+    }
+  }
 
   command = cli.read<Command>("comet") catch e { return cli.report(e) }
   ending = run(command) catch e {
