@@ -49,6 +49,14 @@ pub fn is_catalog(path: Path) -> Bool {
 // Parses the next batch of rows and calls `work` on each, on all cores. Returns the results in
 // order, or none after the last row.
 pub fn CatalogFile.next_rows<T: Owned>(edit self, work: pure fn(Row) -> T) -> List<T>? {
+  claim @stated_count == old @stated_count
+  claim if succeeds and result is some(rows) { @rows_read == old @rows_read + rows.size }
+
+  // The rows end only once there have been as many as the header says.
+  claim if succeeds and result is none {
+    old @rows_read > 0 and (@stated_count is none or @stated_count == old @rows_read)
+  }
+
   batch = @read_batch()
   if batch.is_empty() {
     @check_row_count()

@@ -40,6 +40,13 @@ pub fn run(options: Options) {
       and last CatalogFile.next_rows<Prepared> returned none
   }
 
+  // It's the catalog that was named, under that catalog's own dates.
+  claim before Builder.finish(finished) {
+    any CatalogFile.open(source) returned opened {
+      source == options.catalog.path() and finished.layout.nights == opened.nights
+    }
+  }
+
   claim if succeeds { io.save returned _ }
 
   // The index may be going to standard output, so nothing else does.
