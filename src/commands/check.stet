@@ -73,6 +73,8 @@ fn report(candidates: [Candidate], sighting: Sighting) -> Outcome {
     listed == candidates and seen == sighting and Console.print(text) called
   }
 
+  claim any verdict(listed, _) returned text { listed == candidates and Console.print(text) called }
+
   Console.print(verdict(candidates, sighting))
   if candidates.is_empty() { return :nothing_known }
   Console.print(candidate_table(candidates, sighting))
@@ -103,6 +105,8 @@ fn Options.sighting(self) -> Sighting {
 }
 
 fn verdict(candidates: [Candidate], sighting: Sighting) -> Text {
+  claim (result == "No known object was within the radius.") == candidates.is_empty()
+
   if candidates.is_empty() { return "No known object was within the radius." }
   nearby = "{candidates.size.with_noun("known object", "known objects")} nearby"
   if sighting.drift is none { return "{nearby}." }

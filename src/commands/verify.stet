@@ -38,6 +38,10 @@ pub fn run(options: Options) -> Outcome {
     if succeeds and io.holds(options.index.path().display(), bytes) { records.is_undamaged(bytes) }
   }
 
+  claim if succeeds {
+    result == if compare returned _ { :success } else { :mismatch }
+  }
+
   known = Index.open(options.index.path())
   compare(known, CatalogFile.open(options.catalog.path())) catch Mismatch(mismatch) {
     known.check_for_damage()
