@@ -1,10 +1,12 @@
 # Notes
 
 ## Open questions
-- **Where is an object between two nights?** The catalog doesn't say, so it's taken to move steadily along the straight line from one supplied position to the next. A real object that passes very close to the Earth curves away from that line, and needs a wider radius.
+- **Where is an object between two nights?** The catalog doesn't say, so it's taken to move steadily along the straight line from one supplied position to the next. An object that passes very close to the Earth curves away from that line, so it can be missed, or have its drift marked as differing. On the curves that `generate` samples, 1,149 of the 100,000 objects are further off at some noon than the default search reaches, and the worst by 5,585″. The alternative is to widen the search for each object by an estimate of how much its track bends.
 - **Should a date by itself be accepted as a time?** It is, and means 00:00 UTC. Someone who gives only the date of an evening's sighting can therefore be told that a known object is new. The alternative is to require the time of day.
 - **May the drift rule an object out?** SPEC.md matches by drift, and also says that nothing within the radius is missed. The second wins: an object whose drift differs is still listed, after the others, and marked.
 - **May an object have positions for only some nights?** No. On the other nights, "no known object" couldn't be trusted, so such a catalog is refused.
+- **Must every catalog say how many objects it has?** No, so that existing ones still work. But without `objects=N`, one that's cut between two rows looks whole, and the lost objects are reported as new. Requiring the count would close that.
+- **Should the chart wrap at 360°?** SPEC.md says that it's flat, so it doesn't. If a catalog has an object jump from 360° to 0°, it's taken to cross the whole chart that day, and isn't found at the seam. The alternatives are to wrap, or to refuse such a jump.
 - **Must a check refuse damage in a part of the index that it doesn't need?** It doesn't: that would mean reading the whole file for each check, and such damage can't change the answer. `verify` refuses damage anywhere.
 
 ## Rules that must always hold
@@ -14,12 +16,14 @@
 4. I'm never told that an object's drift differs when it moved as I saw.
 5. A damaged index is refused. It never tells me that my smudge is new.
 6. A check decodes only the tracks that could have been nearby.
+7. A catalog that's cut inside a row, or has fewer objects than it says, is refused.
+8. A build never overwrites my catalog.
 
 ## Other rules
 - A catalog covers 00:00 UTC on its first date to 00:00 UTC on its last, inclusive. Later on the last date there's no verdict.
 - A time needs a zone, and is exact to the millisecond: any further decimals have to be zeros. A leap second counts as its date's last millisecond.
 - A catalog needs at least one object and two nights, and its dates have to be consecutive. One bad line refuses it all. Empty lines are skipped.
-- A name is any text without commas or control characters. Two rows with one name are two objects.
+- A name is any text that isn't blank and has no commas, control characters or marks that change its direction. Two rows with one name are two objects.
 - A number with too many decimals is refused, and never rounded.
 - An object is listed if its stored track is within the radius plus the tolerance, plus 0.002″ for rounding.
 - An object's drift is its average from the midnight at or before the time to the next one. At the catalog's last midnight, it's that of the day before.

@@ -48,13 +48,18 @@ For the example above, on four cores, the 786 MB catalog becomes a 36 MB index i
 ## What's proved
 The numbers are those of the rules in NOTES.md. The first four hold for every index that `build` can write, from the catalog's parsed rows, through the file's bytes, to what `check` reads back. Unless the disk fails, `check` never refuses such an index.
 1. Every supplied position is within the tolerance of the track that's read from the file (`Index.object`).
-2. An object that was within the radius, at any millisecond and however fast, gets a row in the table that's printed, and the exit code is 0. Nothing is listed whose stored track is beyond the radius plus the tolerance plus 0.002″ (`identify`, and src/commands/check.stet).
-3. There's no verdict exactly when the time is outside the catalog.
-4. An object that moved as you saw is marked `agrees`. That mark is given exactly when its stored drift is within your error plus twice the tolerance a day.
+2. An object that was within the radius, at any millisecond on the straight line between two of its positions and however fast, gets a row in the table that's printed. The verdict above the table is never "No known object", and the exit code is 0 if the output could be written. Nothing is listed whose stored track is beyond the radius plus the tolerance plus 0.002″ (`identify`, and src/commands/check.stet).
+3. There's no verdict, which is exit code 3, exactly when the time is outside the catalog.
+4. An object whose average drift that day is as you saw is marked `agrees`. That mark is given exactly when its stored drift is within your error plus twice the tolerance a day.
 5. Whatever is in the file, a record is only used if it matches its checksum. Once one doesn't, no answer follows, and the exit code is 2. `verify` exits with 2 unless every record matches.
 6. A check decodes only the tracks that the snapshot offers for your field, and counts them truly.
 
-It's also proved that `build` saves every object that the catalog's reader hands it, in order and at the tolerance that you asked for, that `verify`'s comparison of a row covers every night, and that no bytes can crash the decoder of a track.
+These are proved too:
+- `build` opens the catalog that you named, and saves every object that the reader hands it, in order, under the reader's dates and at the tolerance that you asked for.
+- If the header has a count, the reader ends without an error only after it has handed over that many rows. Reading the count is only tested.
+- `verify`'s comparison of a row covers every night, and it exits with 0 only if its comparison ended without a mismatch.
+- Each command's outcome gets the exit code in the table above. If it fails, or its output can't be written, the code is 2, unless a closed pipe has ended it first.
+- No bytes can crash the decoder of a track.
 
 ### Where the proofs stop
 - They start from parsed arguments and the rows that are given to `prepare`, and end where the table's rows go to the library that lines up the columns. Of each row, they cover the name and the drift's mark.
@@ -63,11 +68,12 @@ It's also proved that `build` saves every object that the catalog's reader hands
 
 ## What's only tested
 - That every line of a catalog is parsed correctly and given to `prepare`, that arguments are parsed correctly, and that the defaults are as described.
-- That the listing is in order and has no object twice, and that its figures, its summary lines and the other exit codes are right. Answers are also compared with a plain scan of the supplied positions, on generated cases and at full size (test/run.sh), where one check prints all 100,000 objects.
+- That the listing is in order and has no object twice, and that its figures and the counts in its summary lines are right. Answers are also compared with a plain scan of the supplied positions, on generated cases and at full size (test/run.sh), where one check prints all 100,000 objects.
 - That a snapshot offers few tracks, and none that's far out of range.
 - That the index is small, and that its format hasn't changed.
 - That the checksums notice a flipped bit anywhere, a file that's cut short, and a run of zeros.
 - That `verify` accepts an index's own catalog, and notices a stray position, other nights, or a missing or extra object.
+- That a generated catalog is refused wherever it's cut (rule 7), and that `build` doesn't overwrite a catalog (rule 8).
 - That an interrupted build leaves the old index or the new one.
 
 ## What's checked at run time
