@@ -217,6 +217,75 @@ test "every object in a crowded field is printed, with its own drift" with scena
   })
 }
 
+const four_nights = "object,2027-01-01,2027-01-02,2027-01-03,2027-01-04"
+
+// Bend follows a parabola, and is at (18000, 0) at noon on the 2nd. That day's turn is 8000.
+fn with_bend(scene: fn()) {
+  with_tool(() => {
+    write_file("bend.csv", "{four_nights}\nBend,0 9000,12000 1000,24000 1000,36000 9000\n")
+    expect run_command("build bend.csv -o index --tolerance 0").exit_code == 0
+    scene()
+  })
+}
+
+test "an object whose track bends is found between two nights" with scenarios {
+  with_bend(() => {
+    expect run_command("{at_noon} --place 18000 0") == CommandResult {
+      stdout: """
+        1 known object nearby.
+        object  distance        x       y   dx/h  dy/h
+        Bend      1000.0  18000.0  1000.0  500.0   0.0
+        Decoded 1 of 1 track.
+
+        """,
+    }
+  })
+}
+
+test "a quarter of the turn widens the search, and all of it the drift" with scenarios {
+  with_bend(() => {
+    expect run_command("{at_noon} --place 18000 -1900 --drift 500 338") == CommandResult {
+      stdout: """
+        1 known object nearby, 1 with that drift.
+        object  distance        x       y   dx/h  dy/h  drift
+        Bend      2900.0  18000.0  1000.0  500.0   0.0  agrees
+        Decoded 1 of 1 track.
+
+        """,
+    }
+  })
+}
+
+test "a turn widens the search no further, and not at midnight" with scenarios {
+  with_bend(() => {
+    nothing = CommandResult {
+      exit_code: 1,
+      stdout: "No known object was within the radius.\nDecoded 1 of 1 track.\n",
+    }
+
+    expect run_command("{at_noon} --place 18000 -1900.1") == nothing
+    expect run_command("check index --time 2027-01-02T00:00:00Z --place 12000 99") == nothing
+    expect run_command("check index --time 2027-01-02T02:00:00+02:00 --place 12000 99") == nothing
+    expect run_command("check index --time 2027-01-04T00:00:00Z --place 36000 8099") == nothing
+  })
+}
+
+test "a turn counts even if the object is still for all of its snapshot's days" with scenarios {
+  with_tool(() => {
+    write_file("bolt.csv", "{four_nights}\nBolt,0 0,0 0,0 0,24000 32000\n")
+    expect run_command("build bolt.csv -o index --tolerance 0 --snapshot-every 1").exit_code == 0
+    expect run_command("{at_noon} --place 0 10900 --drift 0 1672") == CommandResult {
+      stdout: """
+        1 known object nearby, 0 with that drift.
+        object  distance    x    y  dx/h  dy/h  drift
+        Bolt     10900.0  0.0  0.0   0.0   0.0  differs
+        Decoded 1 of 1 track.
+
+        """,
+    }
+  })
+}
+
 test "only a time inside the catalog gets a verdict" with scenarios {
   with_index(() => {
     for inside in ["2027-01-01", "2027-01-03", "2027-01-03T02:00:00+02:00"] {
