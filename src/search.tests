@@ -1,4 +1,5 @@
-import random
+import math { tau }
+import random { Rng }
 import system { FakeDisk }
 import ./catalog { Row }
 import ./chart { arcsecond, degree }
@@ -18,14 +19,43 @@ fn was_within(row: Row, unix_ms: Int, place: Point, radius: Int) -> Bool {
   x * x + y * y <= limit * limit
 }
 
+// The turn of a time's day, as README.md defines it, and without rounding.
+fn plain_turn(path: [Point], unix_ms: Int) -> F64 {
+  day = plain_day(path, unix_ms)
+  max(turn_at_midnight(path, day), turn_at_midnight(path, day + 1))
+}
+
+fn plain_widening(path: [Point], unix_ms: Int) -> F64 {
+  if unix_ms % 86_400_000 == 0 { 0.0 } else { plain_turn(path, unix_ms) / 4.0 }
+}
+
+fn plain_day(path: [Point], unix_ms: Int) -> Int { min(unix_ms / 86_400_000, path.size - 2) }
+
+fn turn_at_midnight(path: [Point], night: Int) -> F64 {
+  if night == 0 or night == path.size - 1 { return 0.0 }
+  (before, after) = (motion(path, night - 1), motion(path, night))
+  F64(after.x - before.x).hypot(F64(after.y - before.y))
+}
+
+fn motion(path: [Point], day: Int) -> Step {
+  Step { x: path[day + 1].x - path[day].x, y: path[day + 1].y - path[day].y }
+}
+
+fn stored_path(known: Index, number: Size) -> List<Point> {
+  known.object(number).track.path(0, known.layout.nights.last_night())
+}
+
+fn rounded_up(length: F64) -> Int { length.ceil().to_int() else panic("a length is finite") }
+
 fn findings(known: Index, sighting: Sighting) -> Findings {
   identify(known, sighting) else panic("the time is inside the catalog")
 }
 
 fn expect_plain_answer(known: Index, rows: [Row], sighting: Sighting) {
   names = findings(known, sighting).candidates.map(candidate => candidate.name)
-  furthest = sighting.radius + 2 * known.layout.tolerance + 4
-  for row in rows {
+  for number, row in rows {
+    widening = rounded_up(plain_widening(stored_path(known, number), sighting.unix_ms))
+    furthest = sighting.radius + 2 * known.layout.tolerance + 4 + widening
     listed = names.count(name => name == row.name)
     if was_within(row, sighting.unix_ms, sighting.place, sighting.radius) { expect listed == 1 }
     if not was_within(row, sighting.unix_ms, sighting.place, furthest) { expect listed == 0 }
@@ -66,6 +96,85 @@ test "each object of a made-up sky is found where it was, with its own drift" {
     expect found.candidates.any(candidate => candidate.name == row.name and candidate.drift_agrees)
     if rng.chance(0.05) {
       expect_plain_answer(known, rows, Sighting { ..sighting, radius: 15 * degree })
+    }
+  }
+}
+
+fn listing(known: Index, number: Size, sighting: Sighting) -> Candidate? {
+  findings(known, sighting).candidates.first_where(candidate => candidate.number == number)
+}
+
+test "an object on any parabola is found at any hour, with its drift at that hour" (
+  velocity: (i16, i16),
+  pull: (i16, i16),
+  interval: ShortInterval,
+) {
+  hourly = List.filled_by(4 * 24 + 1, hour => Point {
+    x: hour * (velocity.0 + hour * pull.0),
+    y: hour * (velocity.1 + hour * pull.1),
+  })
+
+  positions = List.filled_by(5, night => hourly[24 * night])
+  known = index_of([Row { name: "Thrown", positions }], 0, interval)
+  for hour, place in hourly {
+    step = Step {
+      x: 24 * (velocity.0 + 2 * hour * pull.0),
+      y: 24 * (velocity.1 + 2 * hour * pull.1),
+    }
+
+    drift = Drift { step, error: 0 }
+    sighting = Sighting { unix_ms: hour * 3_600_000, place, radius: 0, drift }
+    expect listing(known, 0, sighting)?.drift_agrees == true
+  }
+}
+
+// Each day it may carry on, stop, or set off another way at quite another speed.
+fn zigzag(last_night: Int, edit rng: Rng) -> List<Point> {
+  var positions: List<Point> = [Point { x: 0, y: 0 }], step = Step { x: 0, y: 0 }
+  for night in 0..last_night {
+    speed = if rng.chance(0.5) { 0 } else { (10 * degree) >> rng.below(20) }
+    if rng.chance(0.5) { step = any_way(F64(speed), edit rng) }
+    positions.push(Point { x: positions[night].x + step.x, y: positions[night].y + step.y })
+  }
+
+  positions
+}
+
+fn any_way(length: F64, edit rng: Rng) -> Step {
+  heading = tau * rng.float()
+  Step { x: rounded_up(length * heading.cos()), y: rounded_up(length * heading.sin()) }
+}
+
+// Looks from just outside the object's allowances, with the least radius and drift error that
+// should do. Then it takes off as much as rounding may have added, and one more.
+fn expect_exact_allowances(known: Index, number: Size, unix_ms: Int, edit rng: Rng) {
+  path = stored_path(known, number)
+  day = plain_day(path, unix_ms)
+  point = path[day].toward(path[day + 1], unix_ms - day * ms_per_day, ms_per_day)
+  stray = F64(known.layout.tolerance + 2) + plain_widening(path, unix_ms)
+  veer = F64(2 * known.layout.tolerance) + plain_turn(path, unix_ms)
+  (aside, askew) = (any_way(stray + 10.0, edit rng), any_way(veer + 10.0, edit rng))
+
+  place = Point { x: point.x + aside.x, y: point.y + aside.y }
+  radius = rounded_up(F64(aside.x).hypot(F64(aside.y)) - stray)
+  step = Step { x: motion(path, day).x + askew.x, y: motion(path, day).y + askew.y }
+  error = rounded_up(F64(askew.x).hypot(F64(askew.y)) - veer)
+  sighting = Sighting { unix_ms, place, radius, drift: Drift { step, error } }
+  expect listing(known, number, sighting)?.drift_agrees == true
+
+  stricter = Sighting { ..sighting, drift: Drift { step, error: error - 3 } }
+  expect listing(known, number, stricter)?.drift_agrees == false
+  expect listing(known, number, Sighting { ..sighting, radius: radius - 3 }) is none
+}
+
+test "each object has its own day's allowances, wherever the snapshots fall" (seed: u32) {
+  var rng = random.new(seed)
+  last_night = rng.between(1, 7)
+  rows = List.filled_by(3, i => Row { name: "{i}", positions: zigzag(last_night, edit rng) })
+  known = index_of(rows, degree >> rng.below(30), rng.between(1, last_night))
+  for midnight in 0..last_night * ms_per_day by ms_per_day {
+    for ms in [0, 1, rng.below(ms_per_day), ms_per_day - 1, ms_per_day] {
+      expect_exact_allowances(known, rng.below(rows.size), midnight + ms, edit rng)
     }
   }
 }
