@@ -40,6 +40,18 @@ pub fn Point.distance(self, other: Point) -> F64 { F64(@x - other.x).hypot(F64(@
 
 pub fn square(n: Int) -> i128 { i128(n) * i128(n) }
 
+// Returns the square root, rounded up. `Int.isqrt` is too narrow for the chart's longest vectors.
+pub fn ceil_sqrt(n: i128) -> Size {
+  require 0 <= n < 1 << 66
+  claim n <= result * result and (result == 0 or (result - 1) * (result - 1) < n)
+  claim terminates
+  claim never panics
+
+  var root = 4 * Int(n / 16).isqrt()
+  while square(root) < n { root += 1 }
+  root
+}
+
 // Returns the point that's `part / whole` of the way to `end`, with each coordinate rounded down.
 pub fn Point.toward(self, end: Point, part: Int, whole: Int) -> Point {
   require 0 <= part <= whole, 1 <= whole <= 1 << 30

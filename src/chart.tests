@@ -19,3 +19,9 @@ test "a point along a line is rounded down" {
   expect origin.toward(end, 1, 3) == Point { x: 3, y: -4 }
   expect origin.toward(end, 3, 3) == end
 }
+
+test "a square root is rounded up, even beyond 64 bits" {
+  root = each(2, 3, 4, 5, 6, 6 * edge - 1, 6 * edge)
+  expect ceil_sqrt(square(root) - 1) == root and ceil_sqrt(square(root)) == root
+  expect ceil_sqrt(square(root) + 1) == root + 1
+}

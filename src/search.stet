@@ -9,7 +9,7 @@ import ./calendar { Instant, ms_per_day }
 import ./catalog { Row }
 import ./chart { Length, Point, Step, is_no_longer, square }
 import ./index { Index }
-import ./index_builder { Built }
+import ./index_builder { Built, Prepared }
 import ./proofs/lengths
 import ./track { is_near }
 import ./track_codec
@@ -62,7 +62,7 @@ pub fn identify(known: Index, sighting: Sighting) -> Findings? {
   prove every built: Built, number: Size {
     if known.reads(built)
         and number < built.objects.size
-        and was_in_radius(built.objects[number].row, instant, sighting) {
+        and has_to_be_listed(built.objects[number], instant, sighting) {
       nearby.has(number)
     }
   } by {
@@ -75,7 +75,7 @@ pub fn identify(known: Index, sighting: Sighting) -> Findings? {
       if known.reads(built)
           and i < done
           and nearby[i] < built.objects.size
-          and was_in_radius(built.objects[nearby[i]].row, instant, sighting) {
+          and has_to_be_listed(built.objects[nearby[i]], instant, sighting) {
         any candidate in candidates { candidate.number == nearby[i] }
       }
     }
@@ -105,7 +105,7 @@ fn consider(known: Index, number: Size, instant: Instant, sighting: Sighting) ->
 
   claim every built: Built {
     if succeeds and known.reads(built) and result is none {
-      not was_in_radius(built.objects[number].row, instant, sighting)
+      not has_to_be_listed(built.objects[number], instant, sighting)
     }
   } by {
     comes_within_reach(built, number, instant, sighting)
@@ -133,11 +133,11 @@ fn consider(known: Index, number: Size, instant: Instant, sighting: Sighting) ->
   }
 }
 
-// Rules 2 and 4, in terms of the rows that the index was built from.
+// Rules 2 and 4, in terms of the objects that the index was built from.
 pub spec fn is_right_answer(candidates: [Candidate], built: Built, sighting: Sighting) -> Bool {
   built.header.layout.nights.instant(sighting.unix_ms) is some(instant)
     and (every number, object in built.objects {
-      if was_in_radius(object.row, instant, sighting) {
+      if has_to_be_listed(object, instant, sighting) {
         any candidate in candidates { candidate.number == number }
       }
     })
@@ -153,17 +153,40 @@ spec fn Candidate.is_true_to(self, built: Built, instant: Instant, sighting: Sig
     and @point == object.track.position(instant)
     and @step.x == tomorrow.x - today.x
     and @step.y == tomorrow.y - today.y
-    and is_near(@point, sighting.place, sighting.radius + tolerance + 2)
+    and is_in_widened_field(object, instant, sighting)
     and if sighting.drift is some(drift) {
       (@drift_agrees or not moved_as_seen(object.row, instant, drift))
         and @drift_agrees == is_no_longer(
           @step.x - drift.step.x,
           @step.y - drift.step.y,
-          drift.error + 2 * tolerance,
+          drift.error + 2 * tolerance + object.track.turn_of_day(instant.night),
         )
     } else {
       @drift_agrees
     }
+}
+
+// The first two are what an observer relies on, and the last is the rule that covers them both.
+spec fn has_to_be_listed(object: Prepared, instant: Instant, sighting: Sighting) -> Bool {
+  was_in_radius(object.row, instant, sighting)
+    or (any point: Point { strayed_into_radius(object, point, instant, sighting) })
+    or is_in_widened_field(object, instant, sighting)
+}
+
+spec fn strayed_into_radius(
+  object: Prepared,
+  point: Point,
+  instant: Instant,
+  sighting: Sighting,
+) -> Bool {
+  allowance = object.layout.tolerance + object.track.widening(instant)
+  is_truly_within(stored_leg(object, instant), instant.ms, point, allowance)
+    and is_near(point, sighting.place, sighting.radius)
+}
+
+spec fn is_in_widened_field(object: Prepared, instant: Instant, sighting: Sighting) -> Bool {
+  reach = sighting.radius + object.layout.tolerance + 2 + object.track.widening(instant)
+  is_near(object.track.position(instant), sighting.place, reach)
 }
 
 spec fn was_in_radius(row: Row, instant: Instant, sighting: Sighting) -> Bool {
@@ -182,6 +205,10 @@ spec fn moved_as_seen(row: Row, instant: Instant, drift: Drift) -> Bool {
 
 spec fn supplied_leg(row: Row, instant: Instant) -> Leg? {
   Leg { start: try row.positions.get(instant.night), end: try row.positions.get(instant.night + 1) }
+}
+
+spec fn stored_leg(object: Prepared, instant: Instant) -> Leg {
+  Leg { start: object.track.at(instant.night), end: object.track.at(instant.night + 1) }
 }
 
 fn Sighting.reach(self, tolerance: Length) -> Size { @radius + tolerance + rounding_margin }

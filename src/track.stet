@@ -1,6 +1,6 @@
 // An object's stored track: straight pieces that stay within a tolerance of its nightly positions.
 import ./calendar { Instant, Night, max_nights, ms_per_day }
-import ./chart { Coordinate, Length, Point, edge, is_no_longer }
+import ./chart { Coordinate, Length, Point, ceil_sqrt, edge, is_no_longer, square }
 
 // Where one piece ends and the next begins.
 pub data Knot { night: Night, point: Point }
@@ -76,6 +76,26 @@ fn on_piece(start: Knot, end: Knot, night: Night) -> Point {
   require start.night <= night <= end.night, start.night < end.night
 
   start.point.toward(end.point, night - start.night, end.night - start.night)
+}
+
+// How much the track's daily motion changes at a midnight, rounded up.
+pub spec fn Track.turn_at(self, night: Int) -> Int {
+  if not 0 < night < @last_night() { return 0 }
+  (before, here, after) = (@at(night - 1), @at(night), @at(night + 1))
+  x = (after.x - here.x) - (here.x - before.x)
+  y = (after.y - here.y) - (here.y - before.y)
+  ceil_sqrt(x * x + y * y)
+}
+
+pub spec fn Track.turn_of_day(self, night: Int) -> Int { max(@turn_at(night), @turn_at(night + 1)) }
+
+// How far the object may be from `position`, on top of the tolerance.
+pub spec fn Track.widening(self, instant: Instant) -> Int {
+  if instant.ms == 0 or instant.ms == ms_per_day {
+    0
+  } else {
+    (@turn_of_day(instant.night) + 3) / 4
+  }
 }
 
 // Knots lie on a grid with this spacing. That uses up a little of the tolerance, and lets most

@@ -82,13 +82,6 @@ pub proof fn true_drift_agrees(stored: Leg, supplied: Leg, drift: Drift, toleran
   lengths.triangle(start_x + end_x, start_y + end_y, 2 * tolerance, seen_x, seen_y, drift.error)
 }
 
-spec fn stored_leg(built: Built, number: Size, instant: Instant) -> Leg {
-  require number < built.objects.size
-
-  stored = built.objects[number].track
-  Leg { start: stored.at(instant.night), end: stored.at(instant.night + 1) }
-}
-
 proof fn comes_within_reach(built: Built, number: Size, instant: Instant, sighting: Sighting) {
   require number < built.objects.size
 
@@ -100,7 +93,7 @@ proof fn comes_within_reach(built: Built, number: Size, instant: Instant, sighti
 
   if supplied_leg(object.row, instant) is some(supplied)
       and was_in_radius(object.row, instant, sighting) {
-    is_never_dropped(stored_leg(built, number, instant), supplied, instant, sighting, tolerance)
+    is_never_dropped(stored_leg(object, instant), supplied, instant, sighting, tolerance)
   }
 }
 
@@ -110,12 +103,12 @@ proof fn keeps_its_drift(built: Built, number: Size, instant: Instant, sighting:
   spec row = built.objects[number].row
   spec tolerance = built.header.layout.tolerance
   claim if sighting.drift is some(drift) and moved_as_seen(row, instant, drift) {
-    stored_leg(built, number, instant).agrees_with(drift, tolerance)
+    stored_leg(built.objects[number], instant).agrees_with(drift, tolerance)
   }
 
   if supplied_leg(row, instant) is some(supplied)
       and sighting.drift is some(drift)
       and moved_as_seen(row, instant, drift) {
-    true_drift_agrees(stored_leg(built, number, instant), supplied, drift, tolerance)
+    true_drift_agrees(stored_leg(built.objects[number], instant), supplied, drift, tolerance)
   }
 }
