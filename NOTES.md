@@ -1,7 +1,6 @@
 # Notes
 
 ## Open questions
-- **Where is an object between two nights?** The catalog doesn't say, so it's taken to move steadily along the straight line from one supplied position to the next. An object that passes very close to the Earth curves away from that line, so it can be missed, or have its drift marked as differing. On the curves that `generate` samples, 1,149 of the 100,000 objects are further off at some noon than the default search reaches, and the worst by 5,585″. The alternative is to widen the search for each object by an estimate of how much its track bends.
 - **Should a date by itself be accepted as a time?** It is, and means 00:00 UTC. Someone who gives only the date of an evening's sighting can therefore be told that a known object is new. The alternative is to require the time of day.
 - **May the drift rule an object out?** SPEC.md matches by drift, and also says that nothing within the radius is missed. The second wins: an object whose drift differs is still listed, after the others, and marked.
 - **May an object have positions for only some nights?** No. On the other nights, "no known object" couldn't be trusted, so such a catalog is refused.
@@ -11,11 +10,11 @@
 
 ## Rules that must always hold
 1. Every position that I supplied lies within the tolerance of its stored track.
-2. An object that was within my search radius is never missed, even a fast one far from its snapshot, and whatever drift I give.
+2. An object that was within my search radius is never missed if it strayed from its stored track by no more than the tolerance plus its widening. That holds however fast it is, wherever the snapshots fall, and whatever drift I give.
 3. A date outside the catalog gets no verdict, and every date inside it gets one.
 4. I'm never told that an object's drift differs when it moved as I saw.
 5. A damaged index is refused. It never tells me that my smudge is new.
-6. A check decodes only the tracks that could have been nearby.
+6. A check decodes only the tracks that could have been nearby. One object that turns sharply doesn't widen the search for all the rest.
 7. A catalog that's cut inside a row, or has fewer objects than it says, is refused.
 8. A build never overwrites my catalog.
 
@@ -25,10 +24,12 @@
 - A catalog needs at least one object and two nights, and its dates have to be consecutive. One bad line refuses it all. Empty lines are skipped.
 - A name is any text that isn't blank and has no commas, control characters or marks that change its direction. Two rows with one name are two objects.
 - A number with too many decimals is refused, and never rounded.
-- An object is listed if its stored track is within the radius plus the tolerance, plus 0.002″ for rounding.
+- An object is listed if its stored track is within the radius plus the tolerance plus its widening, plus 0.002″ for rounding.
+- A turn is measured from the stored track's nightly positions, which are whole multiples of 0.001″. Turns and widenings are rounded up to that too.
 - An object's drift is its average from the midnight at or before the time to the next one. At the catalog's last midnight, it's that of the day before.
-- A drift agrees if it's within `--drift-error` plus twice the tolerance a day, which is 2.5″ an hour by default.
+- A drift agrees if it's within `--drift-error` plus twice the tolerance a day (2.5″ an hour by default), plus its day's turn a day.
 - Objects are listed with the agreeing drifts first, then by distance, and then by name.
 - `verify` expects the same objects in the same order. If the index is damaged and the catalog differs too, it reports the damage.
 - `build` replaces its output file, unless that begins with a catalog's header, or can't be read to find out. Its summary goes to standard error.
+- `check` and `verify` refuse an index in an earlier format, with exit 2 and advice to build it again.
 - An index holds at most 2³² objects.

@@ -10,23 +10,32 @@
 
 That makes up 100,000 objects for the nights of 2027, indexes them, checks the whole index for damage, compares every stored track with its positions, and looks up a smudge:
 
-    4 known objects nearby, 1 with that drift.
+    4 known objects nearby, 2 with that drift.
     object          distance         x        y   dx/h  dy/h  drift
+    Asteroid 52771     412.4  120095.5  -8598.8   42.8  13.5  agrees
     Asteroid 7492      744.2  119973.0  -9743.7   40.8   0.5  agrees
-    Asteroid 52771     412.4  120095.5  -8598.8   42.8  13.5  differs
     Asteroid 62348     641.3  119361.9  -8936.2  -38.8  -0.5  differs
     Asteroid 65729     700.8  120615.9  -9334.4   -7.1   1.0  differs
-    Decoded 575 of 100,000 tracks.
+    Decoded 569 of 100,000 tracks.
 
-Lengths are in arcseconds, and drift is in arcseconds an hour. The radius is 900 by default, and `--drift-error` is 5. The drift is optional: it ranks objects, and never removes one. The figures come from the stored tracks, which may be off by the build's `--tolerance` (30 by default), so the search is widened by that much. Each command has `--help`.
+Lengths are in arcseconds, and drift is in arcseconds an hour. The radius is 900 by default, and `--drift-error` is 5. The drift is optional: it ranks objects, and never removes one. The figures come from the stored tracks, which may be off by the build's `--tolerance` (30 by default), so the search is widened by that much, and by more for a track that bends (see below). Each command has `--help`.
 
 | Exit code | Meaning |
 |-|-|
 | 0 | `check` listed something, or another command succeeded |
 | 1 | `check` found no known object, or `verify` found a mismatch |
-| 2 | A bad argument or catalog, a damaged index, a file that can't be read or saved, or output that can't be written |
+| 2 | A bad argument or catalog, a damaged or outdated index, a file that can't be read or saved, or output that can't be written |
 | 3 | No verdict, since the time is outside the catalog |
 | 141 | The output's reader went away, as `head` does |
+
+## Between two nights
+The table's figures come from the straight line between one night and the next. An object may curve away from that line, so each one gets an allowance, which is measured on its stored track:
+- A track's **turn** at a midnight is the length of the difference between its motion over the day before and over the day after, as vectors. It's 0 at the catalog's first and last midnights.
+- A day's turn is the larger of those at its two ends. A midnight counts with the day after it, unless it's the catalog's last.
+- The search for an object is widened by a quarter of its day's turn. That's its **widening**. There's none at exactly 00:00 UTC, when its position was supplied.
+- At any time, its drift may be off by the whole of that turn a day, on top of the other margins, and still agree.
+
+Nightly positions can't settle where an object was between them. **One that strays from its stored track by more than the tolerance plus its widening can still be missed.** A catalog of only two nights has no turns, and so no widening.
 
 ## Your own catalog
 Give each object a row, and each night a column. A cell is x and y at 00:00 UTC, from -1296000 to 1296000 (±360°), with at most three decimals. The chart is flat, and doesn't wrap around.
@@ -34,27 +43,26 @@ Give each object a row, and each night a column. A cell is x and y at 00:00 UTC,
     object,2027-01-01,2027-01-02,2027-01-03
     2P/Encke,1000.5 -200,1900 -150.25,2790 -98
 
-Between two nights, an object is taken to move steadily in a straight line.
-
 Every line has to end with a newline, even the last, so that a row that's cut short is refused. To have missing rows noticed too, begin with the number of objects, as `generate` does: `objects=100000,2027-01-01,…`. The catalog is then refused unless it has exactly that many.
 
 ## How it works
 - **Pieces** (src/track.stet, src/track_codec.stet). A piece runs until the track has bent by the tolerance. Its end is predicted from the piece before, so it takes about three bytes.
-- **Snapshots** (src/snapshot.stet). Every 16 days, objects are grouped by speed and filed by cell. A check looks as far around as each group's speed limit allows, so fast objects don't widen the search for slow ones.
+- **Snapshots** (src/snapshot.stet). Every 16 days, objects are grouped by speed and by widening, and filed by cell. A check looks as far around as each group's limits allow, so objects that are fast or turn sharply don't widen the search for the rest.
 - **The file** (src/index.stet, src/records.stet). Each track and each block of cells is a record with its own checksum, and a check reads only those that it needs.
 
-For the example above, on four cores, the 786 MB catalog becomes a 36 MB index in 1.3 s, using 130 MB of memory. The check takes 3 ms.
+For the example above, on four cores, the 786 MB catalog becomes a 36 MB index in 1.3 s, using 140 MB of memory. The check takes 3 ms.
 
 ## What's proved
 The numbers are those of the rules in NOTES.md. The first four hold for every index that `build` can write, from the catalog's parsed rows, through the file's bytes, to what `check` reads back. Unless the disk fails, `check` never refuses such an index.
 1. Every supplied position is within the tolerance of the track that's read from the file (`Index.object`).
-2. An object that was within the radius, at any millisecond on the straight line between two of its positions and however fast, gets a row in the table that's printed. The verdict above the table is never "No known object", and the exit code is 0 if the output could be written. Nothing is listed whose stored track is beyond the radius plus the tolerance plus 0.002″ (`identify`, and src/commands/check.stet).
+2. An object that was within the radius gets a row in the table that's printed, if it was within the tolerance plus its widening of its stored track, or on the straight line between two of its positions. That holds at any millisecond and any speed, wherever the snapshots fall. The verdict above the table is never "No known object", and the exit code is 0 if the output could be written. An object is listed exactly when its stored track is within the radius plus the tolerance plus its own widening plus 0.002″ (`identify`, and src/commands/check.stet).
 3. There's no verdict, which is exit code 3, exactly when the time is outside the catalog.
-4. An object whose average drift that day is as you saw is marked `agrees`. That mark is given exactly when its stored drift is within your error plus twice the tolerance a day.
+4. An object whose average drift that day is as you saw is marked `agrees`. That mark is given exactly when its stored drift is within your error plus, for each day, twice the tolerance and its day's turn.
 5. Whatever is in the file, a record is only used if it matches its checksum. Once one doesn't, no answer follows, and the exit code is 2. `verify` exits with 2 unless every record matches.
 6. A check decodes only the tracks that the snapshot offers for your field, and counts them truly.
 
 These are proved too:
+- Turns and widenings are as defined above, rounded up to the next 0.001″.
 - `build` opens the catalog that you named, and saves every object that the reader hands it, in order, under the reader's dates and at the tolerance that you asked for.
 - If the header has a count, the reader ends without an error only after it has handed over that many rows. Reading the count is only tested.
 - `verify`'s comparison of a row covers every night, and it exits with 0 only if its comparison ended without a mismatch.
@@ -69,7 +77,8 @@ These are proved too:
 ## What's only tested
 - That every line of a catalog is parsed correctly and given to `prepare`, that arguments are parsed correctly, and that the defaults are as described.
 - That the listing is in order and has no object twice, and that its figures and the counts in its summary lines are right. Answers are also compared with a plain scan of the supplied positions, on generated cases and at full size (test/run.sh), where one check prints all 100,000 objects.
-- That a snapshot offers few tracks, and none that's far out of range.
+- That a snapshot offers few tracks, and none that's far out of range, and that a sharp turn doesn't make it offer other objects.
+- That at a tolerance of 0, an object on a parabola is found where it really was, with its drift at that moment.
 - That the index is small, and that its format hasn't changed.
 - That the checksums notice a flipped bit anywhere, a file that's cut short, and a run of zeros.
 - That `verify` accepts an index's own catalog, and notices a stray position, other nights, or a missing or extra object.

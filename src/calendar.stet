@@ -15,6 +15,9 @@ pub data Calendar { first: Date, last: Date } where first.day_number() < last.da
 // A time that's `ms` of the way from one night to the next.
 pub data Instant { night: Night, ms: Int } where 0 <= ms <= ms_per_day
 
+// A catalog's last midnight is the end of a day, and every other is the start of one.
+pub fn Instant.is_midnight(self) -> Bool { @ms % ms_per_day == 0 }
+
 pub fn Calendar.last_night(self) -> Night { @last.day_number() - @first.day_number() }
 
 pub fn Calendar.date(self, night: Night) -> Date {

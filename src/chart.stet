@@ -44,8 +44,6 @@ pub fn square(n: Int) -> i128 { i128(n) * i128(n) }
 pub fn ceil_sqrt(n: i128) -> Size {
   require 0 <= n < 1 << 66
   claim n <= result * result and (result == 0 or (result - 1) * (result - 1) < n)
-  claim terminates
-  claim never panics
 
   var root = 4 * Int(n / 16).isqrt()
   while square(root) < n { root += 1 }

@@ -108,8 +108,8 @@ pub fn Index.object(self, number: Size) -> Object {
   Object { name, track: stored }
 }
 
-// Returns the number of each object whose stored track could be within `reach` of the place, from
-// this night to the next. It decodes no tracks.
+// Returns the number of each object whose stored track could be within `reach` of the place, plus
+// its own widening, from this night to the next. It decodes no tracks.
 pub fn Index.near(self, night: Night, place: Point, reach: Size) -> List<Size> {
   require night < @layout.nights.last_night()
   claim never uses files except [files.read]
@@ -123,7 +123,7 @@ pub fn Index.near(self, night: Night, place: Point, reach: Size) -> List<Size> {
         and @reads(built)
         and object < @object_count
         and instant.night == night
-        and built.objects[object].track.position(instant).is_within(reach, place) {
+        and built.objects[object].track.reaches(instant, place, reach) {
       result.has(object)
     }
   } by {
@@ -146,7 +146,7 @@ proof fn is_filed_near(built: Built, object: Size, instant: Instant, place: Poin
   spec number = instant.night / layout.interval
 
   require object < built.objects.size, instant.night < layout.nights.last_night()
-  require built.objects[object].track.position(instant).is_within(reach, place)
+  require built.objects[object].track.reaches(instant, place, reach)
 
   claim has_in_range(
     built,

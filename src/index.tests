@@ -50,13 +50,23 @@ test "a search is widened only by the days between it and its snapshot" {
   }
 }
 
+test "a turn at the end of a period widens the search on both sides, and on no other day" {
+  // It's still until night 3, where it turns by 4 degrees.
+  positions = [0, 0, 0, 0, 4, 8, 12].map(x => Point { x: x * degree, y: 0 })
+  built = index_of([catalog.Row { name: "Bolt", positions }], 0, 1)
+  expect built.layout.filings(built.object(0).track).map(filing => filing.widening)
+    == [0, 0, degree, degree, 0, 0]
+  expect built.near(2, Point { x: 0, y: -degree }, 0) == [0]
+  expect built.near(2, Point { x: 0, y: -degree - 1 }, 0).is_empty()
+}
+
 const saved_index = """
-  434f4d4554495831ff000000000000000900000000000000b93623ff9000000000000000ca2b96fc9c00000000000000
-  cc3a7788b700000000000000a18c1f79d10000000000000084049cf0d6000000000000001aa2da87d900000000000000
-  944845e5ef0000000000000097b7b3edf400000000000000ecdef45af700000000000000592db619ff00000000000000
-  0000032405022800536c6f77000001a01fcf0f01c03e0001c03e0001c03e0001c03e0046617374f02ee0a801e0a801df
-  a801dfa80180ade2048101810181018101fe9ff2f9068b8e04807de0a801e0a801dfa801dfa80180d1ca0849494747fe
-  9ff2f90681a201000aa01f03020205
+  434f4d455449583209010000000000000900000000000000f27102c99000000000000000e47dc4059c00000000000000
+  b3cafa82b70000000000000082bb8ec6d600000000000000846ad202db00000000000000a47a0a30de00000000000000
+  73b41a94f90000000000000097d9fd1ffe00000000000000520624ed01010000000000001507ac730901000000000000
+  0000032405022800536c6f77000001a01fcf0f01c03e0001c03e0001c03e0001c03e0046617374f02ec413e0a801e0a8
+  01dfa801dfa80180ade204c0843d8101810181018101fe9ff2f9068b8e04807dc413e0a801e0a801dfa801dfa80180d1
+  ca08c0843d49494747fe9ff2f90681a201000aa01f03020205
   """
 
 // The proofs show that a version reads what it writes, and not what an earlier one wrote. With

@@ -27,19 +27,27 @@ pub fn Layout.period(self, number: Size) -> Period {
 // Taking the snapshot in the middle halves how far an object can stray from it.
 fn Period.snapshot_night(self) -> Night { (@first + @last) / 2 }
 
-// `path` has an object's stored position for each night of the period.
+// `path` has an object's stored position for each night of the catalog, since the turns at the
+// period's ends depend on the days outside it.
 pub fn Period.filing(self, path: [Point]) -> Filing {
-  require path.size == @last - @first + 1
+  require @last < path.size
 
-  Filing { point: path[@snapshot_night() - @first], speed: snapshot.top_speed(path) }
+  sharpest = track.sharpest_turn(path[max(@first - 1, 0)..min(@last + 2, path.size)])
+  Filing {
+    point: path[@snapshot_night()],
+    speed: snapshot.top_speed(path[@first..@last + 1]),
+    widening: track.widening_for(sharpest),
+  }
 }
 
-// Whether the track never gets further from where it's filed than its filed speed allows.
+// Whether the track never gets further from where it's filed than its filed speed allows, and is
+// never widened by more than it's filed with.
 pub spec fn Period.is_tethered(self, stored: Track, filing: Filing) -> Bool {
-  every night in @first..@last + 1 {
-    days = (night - @snapshot_night()).abs()
-    snapshot.is_in_square(stored.at(night), filing.point, filing.speed * days)
-  }
+  (every night in @first..@last { stored.turn_of_day(night) <= 4 * filing.widening })
+    and every night in @first..@last + 1 {
+      days = (night - @snapshot_night()).abs()
+      snapshot.is_in_square(stored.at(night), filing.point, filing.speed * days)
+    }
 }
 
 // The probe covers the whole day from `night` to the next.
@@ -58,7 +66,7 @@ pub fn Layout.filings(self, stored: Track) -> List<Filing> {
   path = stored.path(0, stored.last_night())
   List.filled_by(@snapshot_count(), number => {
     period = @period(number)
-    proof filing_tethers(period, stored, path[period.first..period.last + 1])
-    period.filing(path[period.first..period.last + 1])
+    proof filing_tethers(period, stored, path)
+    period.filing(path)
   })
 }

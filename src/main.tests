@@ -1,4 +1,5 @@
 // These tests run the real main on a simulated machine.
+import codec
 import server/scenarios {
   CommandResult, check_all_or_nothing, read_file, read_file_bytes, run_command, write_file,
 }
@@ -336,6 +337,27 @@ test "a damaged index gets no verdict" with scenarios {
       write_file("damaged", bytes)
       expect is_refused(run_command("check damaged {whole_chart}"), "index")
     }
+  })
+}
+
+// A sound index in the first format, whose snapshots have no widenings.
+const outdated_index = """
+  434f4d4554495831ff000000000000000900000000000000b93623ff9000000000000000ca2b96fc9c00000000000000
+  cc3a7788b700000000000000a18c1f79d10000000000000084049cf0d6000000000000001aa2da87d900000000000000
+  944845e5ef0000000000000097b7b3edf400000000000000ecdef45af700000000000000592db619ff00000000000000
+  0000032405022800536c6f77000001a01fcf0f01c03e0001c03e0001c03e0001c03e0046617374f02ee0a801e0a801df
+  a801dfa80180ade2048101810181018101fe9ff2f9068b8e04807de0a801e0a801dfa801dfa80180d1ca0849494747fe
+  9ff2f90681a201000aa01f03020205
+  """
+
+test "an outdated index is refused, and can be built again" with scenarios {
+  with_tool(() => {
+    write_file("index", codec.from_hex(outdated_index.replace("\n", "")) else panic("it's hex"))
+    advice = "earlier version of comet, so build it again"
+    expect is_refused(run_command("{at_noon} --place 0 0"), advice)
+    expect is_refused(run_command("verify index sky.csv"), advice)
+    expect run_command("build sky.csv -o index").exit_code == 0
+    expect run_command("{at_noon} --place 0 0").exit_code == 0
   })
 }
 

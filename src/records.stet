@@ -1,6 +1,6 @@
 // A file of numbered records, any of which can be read and checked without reading the others.
 //
-//   8 bytes    "COMETIX1"
+//   8 bytes    "COMETIX2"
 //   8 bytes    the file's size
 //   8 bytes    how many records there are
 //   4 bytes    the stamp, which is the CRC-32 of all the records
@@ -13,7 +13,8 @@ import crc
 import io
 import ./fields { Damaged }
 
-const magic = "COMETIX1"
+const magic = "COMETIX2"
+const outdated_magic = "COMETIX1"  // Its snapshots have no widenings.
 const prelude_size = 28
 const entry_size = 12
 
@@ -21,6 +22,14 @@ pub data NotAnIndex {}
 
 pub NotAnIndex is Shown {
   fn text(self) -> Text { "that file isn't an index made by comet build" }
+}
+
+pub data Outdated {}
+
+pub Outdated is Shown {
+  fn text(self) -> Text {
+    "the index was made by an earlier version of comet, so build it again"
+  }
 }
 
 // This covers more than the record's bytes, so that a sound record from another place in the file,
@@ -153,6 +162,7 @@ pub fn RecordFile.open(path: Path) -> RecordFile {
 
   file = io.open(path)
   prelude = file.read_exact(0, prelude_size) else fail NotAnIndex {}
+  if prelude.starts_with(outdated_magic) { fail Outdated {} }
   if not prelude.starts_with(magic) { fail NotAnIndex {} }
   size = file.size()
   count = prelude.load_le64(16)

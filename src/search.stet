@@ -2,6 +2,7 @@
 //
 // A stored track can be off by the tolerance, so each test here is widened by as much as that could
 // matter. That lets in a few objects that were just outside, and loses none that were inside.
+// An object can also curve away from its track between two nights, so its own turn widens it more.
 part proofs/widening
 
 import io
@@ -11,7 +12,7 @@ import ./chart { Length, Point, Step, is_no_longer, square }
 import ./index { Index }
 import ./index_builder { Built, Prepared }
 import ./proofs/lengths
-import ./track { is_near }
+import ./track { Turn, is_near }
 import ./track_codec
 
 // A position between two nights is rounded down on each axis, which moves it by less than this.
@@ -123,13 +124,15 @@ fn consider(known: Index, number: Size, instant: Instant, sighting: Sighting) ->
   object = known.object(number)
   ends = object.track.path(instant.night, instant.night + 1)
   leg = Leg { start: ends[0], end: ends[1] }
-  if not leg.is_in_field(instant, sighting, tolerance) { return none }
+  turn = object.track.measure_turn(instant.night)
+  widening = if instant.is_midnight() { 0 } else { track.widening_for(turn) }
+  if not leg.is_in_field(instant, sighting, tolerance, widening) { return none }
   Candidate {
     number,
     name: object.name,
     point: leg.position(instant),
     step: leg.step(),
-    drift_agrees: sighting.drift.map(drift => leg.agrees_with(drift, tolerance)) else true,
+    drift_agrees: sighting.drift.map(drift => leg.agrees_with(drift, tolerance, turn)) else true,
   }
 }
 
@@ -146,6 +149,8 @@ pub spec fn is_right_answer(candidates: [Candidate], built: Built, sighting: Sig
 
 // The margins are written out as NOTES.md gives them, so that a slip in the code can't move them.
 spec fn Candidate.is_true_to(self, built: Built, instant: Instant, sighting: Sighting) -> Bool {
+  opaque
+
   object = built.objects.get(@number) else return false
   tolerance = built.header.layout.tolerance
   (today, tomorrow) = (object.track.at(instant.night), object.track.at(instant.night + 1))
@@ -168,6 +173,8 @@ spec fn Candidate.is_true_to(self, built: Built, instant: Instant, sighting: Sig
 
 // The first two are what an observer relies on, and the last is the rule that covers them both.
 spec fn has_to_be_listed(object: Prepared, instant: Instant, sighting: Sighting) -> Bool {
+  opaque
+
   was_in_radius(object.row, instant, sighting)
     or (any point: Point { strayed_into_radius(object, point, instant, sighting) })
     or is_in_widened_field(object, instant, sighting)
@@ -185,8 +192,7 @@ spec fn strayed_into_radius(
 }
 
 spec fn is_in_widened_field(object: Prepared, instant: Instant, sighting: Sighting) -> Bool {
-  reach = sighting.radius + object.layout.tolerance + 2 + object.track.widening(instant)
-  is_near(object.track.position(instant), sighting.place, reach)
+  object.track.reaches(instant, sighting.place, sighting.radius + object.layout.tolerance + 2)
 }
 
 spec fn was_in_radius(row: Row, instant: Instant, sighting: Sighting) -> Bool {
@@ -220,15 +226,21 @@ fn Leg.position(self, instant: Instant) -> Point { @start.toward(@end, instant.m
 
 fn Leg.step(self) -> Step { Step { x: @end.x - @start.x, y: @end.y - @start.y } }
 
-fn Leg.is_in_field(self, instant: Instant, sighting: Sighting, tolerance: Length) -> Bool {
-  @position(instant).is_within(sighting.reach(tolerance), sighting.place)
+fn Leg.is_in_field(
+  self,
+  instant: Instant,
+  sighting: Sighting,
+  tolerance: Length,
+  widening: Length,
+) -> Bool {
+  @position(instant).is_within(sighting.reach(tolerance) + widening, sighting.place)
 }
 
 // The two ends can be off in opposite directions, so the tolerance counts twice.
-fn Leg.agrees_with(self, drift: Drift, tolerance: Length) -> Bool {
+fn Leg.agrees_with(self, drift: Drift, tolerance: Length, turn: Turn) -> Bool {
   step = @step()
   square(step.x - drift.step.x) + square(step.y - drift.step.y)
-    <= square(drift.error + 2 * tolerance)
+    <= square(drift.error + 2 * tolerance + turn)
 }
 
 // Whether an object that moves steadily along the leg is within the radius. Lengths are multiplied

@@ -238,3 +238,18 @@ test "a check decodes few of the tracks, even with fast objects about" {
     expect findings(known, sighting).tracks_decoded < rows.size / 20
   }
 }
+
+test "one object that turns sharply doesn't widen the search for the rest" {
+  // They all move a degree a day, in lanes a tenth of a degree apart.
+  steady = List.filled_by(200, lane => Row {
+    name: "{lane}",
+    positions: [0, 1, 2].map(x => Point { x: x * degree, y: lane * degree / 10 }),
+  })
+
+  turner = Row { name: "Turner", positions: [0, 1, 0].map(x => Point { x: x * degree, y: 0 }) }
+  place = Point { x: degree / 2, y: each(0..10) * degree / 10 }
+  sighting = Sighting { unix_ms: ms_per_day / 2, place, radius: 0, drift: none }
+  without = findings(index_of(steady, 0, 16), sighting).tracks_decoded
+  expect without <= 30
+  expect findings(index_of(steady + [turner], 0, 16), sighting).tracks_decoded == without + 1
+}

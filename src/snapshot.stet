@@ -1,22 +1,23 @@
 // A snapshot files every object by the cell that it's in on one night.
 //
-// Objects are first grouped by speed, so that one fast object doesn't widen the search for all the
-// slow ones. Each group has its own speed limit and its own size of cell. Its objects are sorted by
-// cell, row by row, and cut into blocks. Both kinds of record are varints:
+// Objects are first grouped by speed and by widening, so that one that's fast or turns sharply
+// doesn't widen the search for all the rest. Each group has its own speed limit, widening and size
+// of cell. Its objects are sorted by cell, row by row, and cut into blocks. Both kinds of record
+// are varints:
 //
-//   a directory   for each block, its speed limit, and the left, right, bottom and top of its cells
+//   a directory   for each block, its speed limit, its widening, and the left, right, bottom and
+//                 top of its cells
 //   a block       for each object, how far its key is above the one before
 //
 // A key is the cell's number times the number of objects, plus the object's number.
 part proofs/filed
 
 import ./calendar { Night }
-import ./chart { Point, arcsecond, edge }
+import ./chart { Length, Point, arcsecond, edge, max_length }
 import ./fields { Damaged, Reader }
 
 const objects_per_block = 256
 const min_cell_side = 60 * arcsecond
-const max_grid_width = 2 * edge / min_cell_side + 1
 
 // This keeps a key within an Int.
 pub const max_objects = 1 << 32
@@ -26,8 +27,8 @@ pub type ObjectCount = Int where 1 <= it <= max_objects
 // How far something moves in a day, along whichever axis it moves further.
 pub type Speed = Int where 0 <= it <= 2 * edge
 
-// Where an object is in a snapshot, and its top speed over the nights that the snapshot serves.
-pub data Filing { point: Point, speed: Speed }
+// Where an object is in a snapshot, and its top speed and widening over the snapshot's days.
+pub data Filing { point: Point, speed: Speed, widening: Length }
 
 pub fn top_speed(path: [Point]) -> Speed {
   claim keeps_to(path, result)
@@ -48,7 +49,8 @@ pub spec fn is_in_square(point: Point, center: Point, half_side: Int) -> Bool {
   (point.x - center.x).abs() <= half_side and (point.y - center.y).abs() <= half_side
 }
 
-// Asks for the objects that could be within `reach` of a place, up to `days` from the snapshot.
+// Asks for the objects that could be within `reach` of a place, plus their own widening, up to
+// `days` from the snapshot.
 pub data Probe { place: Point, reach: Size, days: Night }
 
 // A rectangle of cells, which includes its sides.
@@ -72,7 +74,7 @@ fn Area.joined(self, other: Area) -> Area {
 }
 
 // The cells for one group of objects. A cell is about a day's travel wide.
-data Grid { speed_limit: Speed }
+data Grid { speed_limit: Speed, widening: Length }
 
 fn Grid.cell_side(self) -> Int { max(@speed_limit, min_cell_side) }
 
@@ -100,7 +102,7 @@ fn Grid.cell(self, key: Int, objects: ObjectCount) -> Area {
 
 // Returns the cells from which an object could get to the probe without breaking the speed limit.
 fn Grid.window(self, probe: Probe) -> Area {
-  range = probe.reach + @speed_limit * probe.days
+  range = probe.reach + @widening + @speed_limit * probe.days
   Area {
     left: @line(probe.place.x - range),
     right: @line(probe.place.x + range),
@@ -114,6 +116,7 @@ spec data Block { grid: Grid, area: Area, keys: List<Int> }
 
 spec fn entry_bytes(grid: Grid, area: Area) -> List<u8> {
   fields.bytes_of(grid.speed_limit)
+    + fields.bytes_of(grid.widening)
     + fields.bytes_of(area.left)
     + fields.bytes_of(area.right)
     + fields.bytes_of(area.bottom)
@@ -142,9 +145,11 @@ spec fn Block.is_sound(self, objects: ObjectCount) -> Bool {
   }
 }
 
-// Whether the block has the object under its own cell, and a speed limit that it keeps to.
+// Whether the block has the object under its own cell, and limits that it keeps to.
 spec fn Block.files(self, filing: Filing, object: Size, objects: ObjectCount) -> Bool {
-  filing.speed <= @grid.speed_limit and @keys.has(@grid.key(filing.point, object, objects))
+  filing.speed <= @grid.speed_limit
+    and filing.widening <= @grid.widening
+    and @keys.has(@grid.key(filing.point, object, objects))
 }
 
 pub type Encoded {
@@ -168,7 +173,7 @@ pub fn encode(filings: [Filing]) -> Encoded {
   claim every object, filing in filings { result.files(filing, object) }
 
   var encoded = Encoded { objects: filings.size }
-  groups = speed_groups(filings)
+  groups = grouped(filings)
   for done, group in groups {
     invariant every earlier in groups[..done] {
       every object in earlier { encoded.files(filings[object], object) }
@@ -180,8 +185,13 @@ pub fn encode(filings: [Filing]) -> Encoded {
   encoded
 }
 
-// Apart from the slowest group, the speeds in each are within a factor of two. Some are empty.
-fn speed_groups(filings: [Filing]) -> List<List<Size>> {
+// Apart from the lowest band, the lengths in each are within a factor of two.
+fn band(length: Length) -> Size { u64(length / min_cell_side).bit_width() }
+
+const band_count = band(max_length) + 1
+
+// There's a group for each band of widening and band of speed. Most are empty.
+fn grouped(filings: [Filing]) -> List<List<Size>> {
   claim every object in 0..filings.size {
     any group in result { group.has(object) }
   }
@@ -190,9 +200,11 @@ fn speed_groups(filings: [Filing]) -> List<List<Size>> {
     every object in group { object < filings.size }
   }
 
-  var groups = List.filled(u64(max_grid_width).bit_width() + 1, List<Size>())
+  var groups = List<List<Size>>()
   for object, filing in filings {
-    groups[u64(filing.speed / min_cell_side).bit_width()].push(object)
+    group = band(filing.widening) * band_count + band(filing.speed)
+    groups.grow_to(group + 1, [])
+    groups[group].push(object)
   }
 
   groups
@@ -204,7 +216,8 @@ fn Encoded.add_group(edit self, group: [Size], filings: [Filing]) {
   claim every object in group { @files(filings[object], object) }
 
   speed_limit = group.map(object => filings[object].speed).max() else return
-  grid = Grid { speed_limit }
+  widening = group.map(object => filings[object].widening).max() else return
+  grid = Grid { speed_limit, widening }
   var keys = group.map(object => grid.key(filings[object].point, object, @objects))
   prove every object in group {
     0 <= grid.key(filings[object].point, object, @objects) <= grid.max_key(@objects)
@@ -262,6 +275,7 @@ fn put_entry(edit directory: List<u8>, grid: Grid, area: Area) {
   claim directory == old directory + entry_bytes(grid, area)
 
   fields.put(edit directory, grid.speed_limit)
+  fields.put(edit directory, grid.widening)
   for side in [area.left, area.right, area.bottom, area.top] { fields.put(edit directory, side) }
 }
 
@@ -355,7 +369,7 @@ fn read_entry(edit entries: Reader) -> (Grid, Area) {
     }
   }
 
-  grid = Grid { speed_limit: entries.number(0, 2 * edge) }
+  grid = Grid { speed_limit: entries.number(0, 2 * edge), widening: entries.number(0, max_length) }
   last = grid.width() - 1
   left = entries.number(0, last)
   right = entries.number(left, last)
@@ -401,7 +415,7 @@ pub fn Visit.scan(self, block: [u8], objects: ObjectCount) -> List<Size> {
 
 // Whether the object is fast enough to get from where it's filed to the probe.
 pub spec fn is_in_range(filing: Filing, probe: Probe) -> Bool {
-  is_in_square(filing.point, probe.place, probe.reach + filing.speed * probe.days)
+  is_in_square(filing.point, probe.place, probe.reach + filing.widening + filing.speed * probe.days)
 }
 
 pub proof fn speed_bounds_straying(path: [Point], speed: Int, from: Int, to: Int) {

@@ -11,7 +11,7 @@ fn found_by(probe: Probe, filings: [Filing]) -> List<Size> {
 
 fn could_reach(filing: Filing, probe: Probe) -> Bool {
   gap = max((filing.point.x - probe.place.x).abs(), (filing.point.y - probe.place.y).abs())
-  gap <= probe.reach + filing.speed * probe.days
+  gap <= probe.reach + filing.widening + filing.speed * probe.days
 }
 
 fn expect_none_missed(probe: Probe, filings: [Filing]) {
@@ -28,6 +28,7 @@ fn scattered(seed: Int, count: Size) -> List<Filing> {
   List.filled_by(count, _ => Filing {
     point: Point { x: rng.between(-edge, edge), y: rng.between(-edge, edge) },
     speed: rng.below(degree),
+    widening: 0,
   })
 }
 
@@ -35,9 +36,19 @@ expect top_speed([origin, Point { x: 3, y: 1 }, Point { x: 4, y: -4 }, origin]) 
 
 test "a fast object is found from afar, and a slow one beside it isn't" {
   point = Point { x: 80 * degree, y: 0 }
-  filings = [Filing { point, speed: degree }, Filing { point, speed: 10 * degree }]
+  filings = [
+    Filing { point, speed: degree, widening: 0 },
+    Filing { point, speed: 10 * degree, widening: 0 },
+  ]
   expect found_by(Probe { place: origin, reach: 0, days: 8 }, filings) == [1]
   expect found_by(Probe { place: origin, reach: 0, days: 7 }, filings).is_empty()
+}
+
+test "an object that turns is found from afar, and one as fast that doesn't isn't" {
+  steady = Filing { point: Point { x: 80 * degree, y: 0 }, speed: 10 * degree, widening: 0 }
+  filings = [steady, Filing { ..steady, widening: degree }]
+  expect found_by(Probe { place: origin, reach: 9 * degree, days: 7 }, filings) == [1]
+  expect found_by(Probe { place: origin, reach: 9 * degree - 1, days: 7 }, filings).is_empty()
 }
 
 test "every object that could reach the probe is found once" (
@@ -53,11 +64,13 @@ test "none is missed among many blocks" (seed: u32, place: Point, days: u8) {
 }
 
 // A group's limit is under twice an object's own speed, or under 60" a day, and a cell is no wider.
+// Its widening is under twice an object's own too, or under 60".
 fn expect_none_far_off(probe: Probe, filings: [Filing]) {
   for object in found_by(probe, filings) {
-    Filing { point, speed } = filings[object]
+    Filing { point, speed, widening } = filings[object]
     gap = max((point.x - probe.place.x).abs(), (point.y - probe.place.y).abs())
-    expect gap <= probe.reach + max(2 * speed, 60_000) * (probe.days + 1)
+    expect gap
+      <= probe.reach + max(2 * widening, 60_000) + max(2 * speed, 60_000) * (probe.days + 1)
   }
 }
 
@@ -65,11 +78,12 @@ test "nothing is found that's far out of range" (first: Filing, rest: List<Filin
   expect_none_far_off(probe, [first] + rest)
 }
 
-test "in a crowd of mixed speeds, none is missed and none is far off" (seed: u32) {
+test "in a crowd of mixed speeds and turns, none is missed and none is far off" (seed: u32) {
   var rng = random.new(seed)
   filings = List.filled_by(2000, _ => Filing {
     point: Point { x: rng.between(-degree, degree), y: rng.between(-degree, degree) },
     speed: rng.below(degree >> rng.below(10)),
+    widening: rng.below(degree >> rng.below(10)),
   })
 
   probe = Probe { place: filings[0].point, reach: rng.below(degree / 4), days: rng.between(1, 8) }
@@ -78,9 +92,9 @@ test "in a crowd of mixed speeds, none is missed and none is far off" (seed: u32
 }
 
 test "the largest key fits" {
-  grid = Grid { speed_limit: 0 }
+  grid = Grid { speed_limit: 0, widening: 0 }
   key = grid.key(Point { x: edge, y: edge }, max_objects - 1, max_objects)
-  expect grid.cell(key, max_objects).top == max_grid_width - 1
+  expect grid.cell(key, max_objects).top == 2 * edge / min_cell_side
 }
 
 test "a small probe reads few of the blocks" {
@@ -92,7 +106,8 @@ test "a small probe reads few of the blocks" {
 }
 
 test "a key that's off the chart is refused" {
-  directory = encode([Filing { point: origin, speed: edge }]).directory  // It has 3 by 3 cells.
+  // 3 by 3 cells
+  directory = encode([Filing { point: origin, speed: edge, widening: 0 }]).directory
   visit = find(directory, Probe { place: origin, reach: 0, days: 1 })[0]
   expect visit.scan([8], 1) == [0]
   expect visit.scan([9], 1) fails Damaged {}

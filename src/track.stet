@@ -1,6 +1,6 @@
 // An object's stored track: straight pieces that stay within a tolerance of its nightly positions.
 import ./calendar { Instant, Night, max_nights, ms_per_day }
-import ./chart { Coordinate, Length, Point, ceil_sqrt, edge, is_no_longer, square }
+import ./chart { Coordinate, Length, Point, ceil_sqrt, edge, is_no_longer, max_length, square }
 
 // Where one piece ends and the next begins.
 pub data Knot { night: Night, point: Point }
@@ -78,24 +78,68 @@ fn on_piece(start: Knot, end: Knot, night: Night) -> Point {
   start.point.toward(end.point, night - start.night, end.night - start.night)
 }
 
-// How much the track's daily motion changes at a midnight, rounded up.
-pub spec fn Track.turn_at(self, night: Int) -> Int {
-  if not 0 < night < @last_night() { return 0 }
-  (before, here, after) = (@at(night - 1), @at(night), @at(night + 1))
-  x = (after.x - here.x) - (here.x - before.x)
-  y = (after.y - here.y) - (here.y - before.y)
-  ceil_sqrt(x * x + y * y)
+// How much a track's daily motion changes at a midnight, rounded up.
+pub type Turn = Int where 0 <= it <= 2 * max_length
+
+spec fn turn(before: Point, here: Point, after: Point) -> Turn {
+  ceil_sqrt(squared_turn(before, here, after))
 }
 
-pub spec fn Track.turn_of_day(self, night: Int) -> Int { max(@turn_at(night), @turn_at(night + 1)) }
+spec fn squared_turn(before: Point, here: Point, after: Point) -> Int {
+  x = (after.x - here.x) - (here.x - before.x)
+  y = (after.y - here.y) - (here.y - before.y)
+  x * x + y * y
+}
+
+spec fn Track.turn_at(self, night: Int) -> Turn {
+  if 0 < night < @last_night() { turn(@at(night - 1), @at(night), @at(night + 1)) } else { 0 }
+}
+
+pub spec fn Track.turn_of_day(self, night: Int) -> Turn {
+  opaque
+
+  max(@turn_at(night), @turn_at(night + 1))
+}
 
 // How far the object may be from `position`, on top of the tolerance.
-pub spec fn Track.widening(self, instant: Instant) -> Int {
+pub spec fn Track.widening(self, instant: Instant) -> Length {
   if instant.ms == 0 or instant.ms == ms_per_day {
     0
   } else {
     (@turn_of_day(instant.night) + 3) / 4
   }
+}
+
+pub spec fn Track.reaches(self, instant: Instant, place: Point, reach: Int) -> Bool {
+  is_near(@position(instant), place, reach + @widening(instant))
+}
+
+pub fn widening_for(day_turn: Turn) -> Length { day_turn.ceil_div(4) }
+
+// Returns the larger of the turns on this night and the next.
+pub fn Track.measure_turn(self, night: Night) -> Turn {
+  require night < @last_night()
+  claim result == @turn_of_day(night)
+
+  sharpest_turn(@path(max(night - 1, 0), min(night + 2, @last_night())))
+}
+
+// The path's two ends have no turn, so it needs a night on each side of those that matter.
+pub fn sharpest_turn(path: [Point]) -> Turn {
+  claim every i in 1..path.size - 1 { turn(path[i - 1], path[i], path[i + 1]) <= result }
+  claim result == 0
+    or any i in 1..path.size - 1 { turn(path[i - 1], path[i], path[i + 1]) == result }
+
+  var squared: i128 = 0
+  for i in 1..path.size - 1 {
+    invariant every j in 1..i { squared_turn(path[j - 1], path[j], path[j + 1]) <= squared }
+
+    x = path[i - 1].x - 2 * path[i].x + path[i + 1].x
+    y = path[i - 1].y - 2 * path[i].y + path[i + 1].y
+    squared = max(squared, square(x) + square(y))
+  }
+
+  ceil_sqrt(squared)
 }
 
 // Knots lie on a grid with this spacing. That uses up a little of the tolerance, and lets most

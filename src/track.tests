@@ -42,3 +42,14 @@ test "every position is within the tolerance" (
     expect stored.is_within(tolerance, positions[night])
   }
 }
+
+test "a day has the larger of the turns at its ends, and the track's own ends have none" {
+  track = simplify(along_x([0, 100, 300, 450, 600, 750, 0]), 0)
+  expect List.filled_by(6, night => track.measure_turn(night)) == [100, 100, 50, 0, 900, 900]
+  expect simplify(along_x([0, 100]), 0).measure_turn(0) == 0
+}
+
+test "the sharpest turn that the chart allows is measured exactly" {
+  (low, high) = (Point { x: -edge, y: -edge }, Point { x: edge, y: edge })
+  expect sharpest_turn([low, high, low]) == 7_331_283_108
+}

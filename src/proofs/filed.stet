@@ -5,13 +5,15 @@ part of snapshot
 pub proof fn window_covers_range(
   filing: Filing,
   speed_limit: Speed,
+  widening: Length,
   probe: Probe,
   object: Size,
   objects: ObjectCount,
 ) {
-  require is_in_range(filing, probe), filing.speed <= speed_limit, object < objects
+  require is_in_range(filing, probe), object < objects
+  require filing.speed <= speed_limit, filing.widening <= widening
 
-  spec grid = Grid { speed_limit }
+  spec grid = Grid { speed_limit, widening }
   spec key = grid.key(filing.point, object, objects)
   claim key % objects == object and grid.cell(key, objects).overlaps(grid.window(probe))
 
@@ -21,7 +23,7 @@ pub proof fn window_covers_range(
   division_unpacks(row * grid.width() + column, object, objects)
   division_unpacks(row, column, grid.width())
 
-  range = probe.reach + speed_limit * probe.days
+  range = probe.reach + widening + speed_limit * probe.days
   lines_keep_order(grid, probe.place.x - range, filing.point.x, probe.place.x + range)
   lines_keep_order(grid, probe.place.y - range, filing.point.y, probe.place.y + range)
 }
@@ -53,7 +55,9 @@ proof fn is_visited(encoded: Encoded, filing: Filing, object: Size, probe: Probe
     block = encoded.meaning[i]
     key = block.grid.key(filing.point, object, encoded.objects)
     window = block.grid.window(probe)
-    window_covers_range(filing, block.grid.speed_limit, probe, object, encoded.objects)
+    window_covers_range(
+      filing, block.grid.speed_limit, block.grid.widening, probe, object, encoded.objects,
+    )
     prove block.is_sound(encoded.objects) and block.keys.has(key)
     prove block.area.contains(block.grid.cell(key, encoded.objects))
     prove block.area.overlaps(window)

@@ -2,26 +2,27 @@
 part of index_layout
 
 proof fn filing_tethers(period: Period, stored: Track, path: [Point]) {
-  require path.size == period.last - period.first + 1
-  require every i, point in path { point == stored.at(period.first + i) }
+  require period.last < path.size, path.size == stored.last_night() + 1
+  require every night, point in path { point == stored.at(night) }
   claim period.is_tethered(stored, period.filing(path))
 
-  speed = snapshot.top_speed(path)
+  served = path[period.first..period.last + 1]
+  speed = snapshot.top_speed(served)
   filed = period.snapshot_night() - period.first
   prove every night in period.first..period.last + 1 {
     snapshot.is_in_square(
       stored.at(night),
-      path[filed],
+      served[filed],
       speed * (night - period.snapshot_night()).abs(),
     )
   } by {
     i = night - period.first
-    snapshot.speed_bounds_straying(path, speed, min(i, filed), max(i, filed))
+    snapshot.speed_bounds_straying(served, speed, min(i, filed), max(i, filed))
   }
 }
 
-// Rule 2, for speed limits: if a stored track comes within reach of a place at any time in a
-// period, it's filed in range of that place, however fast it is.
+// Rule 2, for speed limits: if a stored track comes within its widened reach of a place at any time
+// in a period, it's filed in range of that place, however fast it is.
 pub proof fn is_filed_in_range(
   period: Period,
   stored: Track,
@@ -31,7 +32,7 @@ pub proof fn is_filed_in_range(
   reach: Size,
 ) {
   require period.first <= instant.night < period.last, period.is_tethered(stored, filing)
-  require stored.position(instant).is_within(reach, place)
+  require stored.reaches(instant, place, reach)
   claim snapshot.is_in_range(filing, period.probe(instant.night, place, reach))
 
   position = stored.position(instant)
@@ -45,5 +46,9 @@ pub proof fn is_filed_in_range(
     prove snapshot.is_in_square(stored.at(instant.night + 1), filing.point, filing.speed * days)
   }
 
-  lengths.bounds_each_axis(position.x - place.x, position.y - place.y, reach)
+  lengths.bounds_each_axis(
+    position.x - place.x,
+    position.y - place.y,
+    reach + stored.widening(instant),
+  )
 }

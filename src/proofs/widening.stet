@@ -1,4 +1,4 @@
-// Why the search's tests, widened by the tolerance, lose nothing that the catalog would pass.
+// Why the search's tests, widened by the tolerance and the turn, lose nothing that was in range.
 part of search
 
 // What rule 1 says of one day.
@@ -13,22 +13,61 @@ pub proof fn is_never_dropped(
   instant: Instant,
   sighting: Sighting,
   tolerance: Length,
+  widening: Length,
 ) {
   require stands_for(stored, supplied, tolerance)
   require is_truly_within(supplied, instant.ms, sighting.place, sighting.radius)
-  claim stored.is_in_field(instant, sighting, tolerance)
+  claim stored.is_in_field(instant, sighting, tolerance, widening)
 
   position = stored.position(instant)
-  true_x = blend(supplied.start.x, supplied.end.x, instant.ms)
-  true_y = blend(supplied.start.y, supplied.end.y, instant.ms)
+  margin = tolerance + rounding_margin
   stays_near_all_day(stored, supplied, instant, tolerance)
+  are_near_each_other(supplied, instant.ms, position, margin, sighting.place, sighting.radius)
+
+  (gap_x, gap_y) = (position.x - sighting.place.x, position.y - sighting.place.y)
+  lengths.triangle(gap_x, gap_y, sighting.reach(tolerance), 0, 0, widening)
+}
+
+// The same, for an object that strayed from its stored track to `point`.
+proof fn stray_is_never_dropped(
+  stored: Leg,
+  point: Point,
+  instant: Instant,
+  sighting: Sighting,
+  tolerance: Length,
+  widening: Length,
+) {
+  require is_truly_within(stored, instant.ms, point, tolerance + widening)
+  require is_near(point, sighting.place, sighting.radius)
+  claim stored.is_in_field(instant, sighting, tolerance, widening)
+
+  position = stored.position(instant)
+  stays_near_all_day(stored, stored, instant, 0)
+  are_near_each_other(stored, instant.ms, position, rounding_margin, point, tolerance + widening)
   lengths.triangle(
-    position.x * ms_per_day - true_x,
-    position.y * ms_per_day - true_y,
-    (tolerance + rounding_margin) * ms_per_day,
-    true_x - sighting.place.x * ms_per_day,
-    true_y - sighting.place.y * ms_per_day,
-    sighting.radius * ms_per_day,
+    position.x - point.x,
+    position.y - point.y,
+    rounding_margin + tolerance + widening,
+    point.x - sighting.place.x,
+    point.y - sighting.place.y,
+    sighting.radius,
+  )
+}
+
+// Two points that are near the same object are near each other.
+proof fn are_near_each_other(leg: Leg, ms: Int, a: Point, a_limit: Int, b: Point, b_limit: Int) {
+  require is_truly_within(leg, ms, a, a_limit), is_truly_within(leg, ms, b, b_limit)
+  claim is_near(a, b, a_limit + b_limit)
+
+  true_x = blend(leg.start.x, leg.end.x, ms)
+  true_y = blend(leg.start.y, leg.end.y, ms)
+  lengths.triangle(
+    a.x * ms_per_day - true_x,
+    a.y * ms_per_day - true_y,
+    a_limit * ms_per_day,
+    true_x - b.x * ms_per_day,
+    true_y - b.y * ms_per_day,
+    b_limit * ms_per_day,
   )
 }
 
@@ -66,20 +105,34 @@ proof fn stays_near_all_day(stored: Leg, supplied: Leg, instant: Instant, tolera
 }
 
 // Rule 4: an object that moved as the observer saw is never marked as differing.
-pub proof fn true_drift_agrees(stored: Leg, supplied: Leg, drift: Drift, tolerance: Length) {
+pub proof fn true_drift_agrees(
+  stored: Leg,
+  supplied: Leg,
+  drift: Drift,
+  tolerance: Length,
+  turn: Turn,
+) {
   require stands_for(stored, supplied, tolerance)
   require is_no_longer(
     supplied.end.x - supplied.start.x - drift.step.x,
     supplied.end.y - supplied.start.y - drift.step.y,
     drift.error,
   )
-  claim stored.agrees_with(drift, tolerance)
+  claim stored.agrees_with(drift, tolerance, turn)
 
   (start_x, start_y) = (supplied.start.x - stored.start.x, supplied.start.y - stored.start.y)
   (end_x, end_y) = (stored.end.x - supplied.end.x, stored.end.y - supplied.end.y)
   (seen_x, seen_y) = (supplied.step().x - drift.step.x, supplied.step().y - drift.step.y)
   lengths.triangle(start_x, start_y, tolerance, end_x, end_y, tolerance)
-  lengths.triangle(start_x + end_x, start_y + end_y, 2 * tolerance, seen_x, seen_y, drift.error)
+  lengths.triangle(seen_x, seen_y, drift.error, 0, 0, turn)
+  lengths.triangle(
+    start_x + end_x,
+    start_y + end_y,
+    2 * tolerance,
+    seen_x,
+    seen_y,
+    drift.error + turn,
+  )
 }
 
 proof fn comes_within_reach(built: Built, number: Size, instant: Instant, sighting: Sighting) {
@@ -87,13 +140,23 @@ proof fn comes_within_reach(built: Built, number: Size, instant: Instant, sighti
 
   spec object = built.objects[number]
   spec tolerance = built.header.layout.tolerance
-  claim if was_in_radius(object.row, instant, sighting) {
-    object.track.position(instant).is_within(sighting.reach(tolerance), sighting.place)
+  claim if has_to_be_listed(object, instant, sighting) {
+    is_in_widened_field(object, instant, sighting)
+  }
+
+  stored = stored_leg(object, instant)
+  widening = object.track.widening(instant)
+  prove every point: Point {
+    if strayed_into_radius(object, point, instant, sighting) {
+      is_in_widened_field(object, instant, sighting)
+    }
+  } by {
+    stray_is_never_dropped(stored, point, instant, sighting, tolerance, widening)
   }
 
   if supplied_leg(object.row, instant) is some(supplied)
       and was_in_radius(object.row, instant, sighting) {
-    is_never_dropped(stored_leg(object, instant), supplied, instant, sighting, tolerance)
+    is_never_dropped(stored, supplied, instant, sighting, tolerance, widening)
   }
 }
 
@@ -102,13 +165,14 @@ proof fn keeps_its_drift(built: Built, number: Size, instant: Instant, sighting:
 
   spec row = built.objects[number].row
   spec tolerance = built.header.layout.tolerance
+  spec turn = built.objects[number].track.turn_of_day(instant.night)
   claim if sighting.drift is some(drift) and moved_as_seen(row, instant, drift) {
-    stored_leg(built.objects[number], instant).agrees_with(drift, tolerance)
+    stored_leg(built.objects[number], instant).agrees_with(drift, tolerance, turn)
   }
 
   if supplied_leg(row, instant) is some(supplied)
       and sighting.drift is some(drift)
       and moved_as_seen(row, instant, drift) {
-    true_drift_agrees(stored_leg(built.objects[number], instant), supplied, drift, tolerance)
+    true_drift_agrees(stored_leg(built.objects[number], instant), supplied, drift, tolerance, turn)
   }
 }
