@@ -307,6 +307,22 @@ test "the leap second before a catalog begins gets no verdict" with scenarios {
   })
 }
 
+test "a date alone gets no verdict" with scenarios {
+  with_bend(() => {
+    write_file("a.csv", "object,2027-01-01,2027-01-02,2027-01-03\nA,0 0,2400 0,4800 0\n")
+    expect run_command("build a.csv -o a").exit_code == 0
+    expect run_command("check a --time 2027-01-01T21:00:00Z --place 2100 0").exit_code == 0
+    for command in [
+      "check a --time 2027-01-01 --place 2100 0",
+      "check a --time 2026-01-01 --place 2100 0",
+      "check index --time 2027-01-02 --place 18000 0",
+    ] {
+      result = run_command(command)
+      expect is_refused(result, "time of day") and result.stderr.contains("2027-03-04T21:30:00Z")
+    }
+  })
+}
+
 test "check refuses what it would have to round or guess" with scenarios {
   with_index(() => {
     expect is_refused(run_command("{at_noon} --place 0 1296001"), "--place")
