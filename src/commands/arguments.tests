@@ -40,3 +40,25 @@ test "a leap second stays at the end of its own date" (
     expect read_back(day, 24 * 60 - 1, ms, zone) == (day + 1) * ms_per_day - 1
   }
 }
+
+test "no part of a time is guessed if it's left out" (
+  day: Day,
+  minute: MinuteOfDay,
+  ms: MsOfMinute,
+) {
+  parts: List<Text> = [
+    "{Date.from_day_number(day)}",
+    "T",
+    (minute / 60).zero_pad(2),
+    ":{(minute % 60).zero_pad(2)}",
+    ":{(ms / 1000).zero_pad(2)}",
+    each("Z", "+02:00"),
+  ]
+
+  expect Time.read(parts.join("")) is not none
+  for start in 0..parts.size {
+    for end in start + 1..=parts.size {
+      expect Time.read(parts[..start].join("") + parts[end..].join("")) is none
+    }
+  }
+}
