@@ -1,7 +1,6 @@
 # Notes
 
 ## Open questions
-- **Should a date by itself be accepted as a time?** It is, and means 00:00 UTC. Someone who gives only the date of an evening's sighting can therefore be told that a known object is new. The alternative is to require the time of day.
 - **May the drift rule an object out?** SPEC.md matches by drift, and also says that nothing within the radius is missed. The second wins: an object whose drift differs is still listed, after the others, and marked.
 - **May an object have positions for only some nights?** No. On the other nights, "no known object" couldn't be trusted, so such a catalog is refused.
 - **Must every catalog say how many objects it has?** No, so that existing ones still work. But without `objects=N`, one that's cut between two rows looks whole, and the lost objects are reported as new. Requiring the count would close that.
@@ -11,16 +10,17 @@
 ## Rules that must always hold
 1. Every position that I supplied lies within the tolerance of its stored track.
 2. An object that was within my search radius is never missed if it strayed from its stored track by no more than the tolerance plus its widening. That holds however fast it is, wherever the snapshots fall, and whatever drift I give.
-3. A date outside the catalog gets no verdict, and every date inside it gets one.
+3. A date outside the catalog gets no verdict, and every time inside it gets one.
 4. I'm never told that an object's drift differs when it moved as I saw.
 5. A damaged index is refused. It never tells me that my smudge is new.
 6. A check decodes only the tracks that could have been nearby. One object that turns sharply doesn't widen the search for all the rest.
 7. A catalog that's cut inside a row, or has fewer objects than it says, is refused.
 8. A build never overwrites my catalog.
+9. I never get a verdict for a time of day that I didn't give.
 
 ## Other rules
 - A catalog covers 00:00 UTC on its first date to 00:00 UTC on its last, inclusive. Later on the last date there's no verdict.
-- A time needs a zone, and is exact to the millisecond: any further decimals have to be zeros. A leap second counts as its date's last millisecond.
+- A time needs its seconds and a zone, and is exact to the millisecond: any further decimals have to be zeros. A leap second counts as its date's last millisecond.
 - A catalog needs at least one object and two nights, and its dates have to be consecutive. One bad line refuses it all. Empty lines are skipped.
 - A name is any text that isn't blank and has no commas, control characters or marks that change its direction. Two rows with one name are two objects.
 - A number with too many decimals is refused, and never rounded.

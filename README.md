@@ -18,7 +18,7 @@ That makes up 100,000 objects for the nights of 2027, indexes them, checks the w
     Asteroid 65729     700.8  120615.9  -9334.4   -7.1   1.0  differs
     Decoded 569 of 100,000 tracks.
 
-Lengths are in arcseconds, and drift is in arcseconds an hour. The radius is 900 by default, and `--drift-error` is 5. The drift is optional: it ranks objects, and never removes one. The figures come from the stored tracks, which may be off by the build's `--tolerance` (30 by default), so the search is widened by that much, and by more for a track that bends (see below). Each command has `--help`.
+`--time` needs the time of day, so a date alone is refused. Lengths are in arcseconds, and drift is in arcseconds an hour. The radius is 900 by default, and `--drift-error` is 5. The drift is optional: it ranks objects, and never removes one. The figures come from the stored tracks, which may be off by the build's `--tolerance` (30 by default), so the search is widened by that much, and by more for a track that bends (see below). Each command has `--help`.
 
 | Exit code | Meaning |
 |-|-|
@@ -75,7 +75,7 @@ These are proved too:
 - They don't show that a command ends, or that it can't crash outside the decoder of a track.
 
 ## What's only tested
-- That every line of a catalog is parsed correctly and given to `prepare`, that arguments are parsed correctly, and that the defaults are as described.
+- That every line of a catalog is parsed correctly and given to `prepare`, that arguments are parsed correctly, that a time with a part left out is refused (rule 9), and that the defaults are as described.
 - That the listing is in order and has no object twice, and that its figures and the counts in its summary lines are right. Answers are also compared with a plain scan of the supplied positions, on generated cases and at full size (test/run.sh), where one check prints all 100,000 objects.
 - That a snapshot offers few tracks, and none that's far out of range, and that a sharp turn doesn't make it offer other objects.
 - That at a tolerance of 0, an object on a parabola is found where it really was, with its drift at that moment.

@@ -206,7 +206,7 @@ test "every object in a crowded field is printed, with its own drift" with scena
     write_file("crowd.csv", "object,2027-01-01,2027-01-02\n{rows}")
     expect run_command("build crowd.csv -o index --tolerance 0").exit_code == 0
 
-    result = run_command("check index --time 2027-01-01 --place 0 0 --drift 0 100")
+    result = run_command("check index --time 2027-01-01T00:00:00Z --place 0 0 --drift 0 100")
     var expected: List<Text> = [
       "600 known objects nearby, 300 with that drift.",
       "object distance x y dx/h dy/h drift",
@@ -289,11 +289,13 @@ test "a turn counts even if the object is still for all of its snapshot's days" 
 
 test "only a time inside the catalog gets a verdict" with scenarios {
   with_index(() => {
-    for inside in ["2027-01-01", "2027-01-03", "2027-01-03T02:00:00+02:00"] {
+    for inside in ["2027-01-01T00:00:00Z", "2027-01-03T00:00:00Z", "2027-01-03T02:00:00+02:00"] {
       expect run_command("check index --place 0 0 --time {inside}").exit_code == 0
     }
 
-    for outside in ["0000-01-01", "2026-12-31T23:59:59.999Z", "2027-01-03T00:00:00.001Z"] {
+    for outside in [
+      "0000-01-01T00:00:00Z", "2026-12-31T23:59:59.999Z", "2027-01-03T00:00:00.001Z",
+    ] {
       result = run_command("check index --place 0 0 --time {outside}")
       expect result.exit_code == 3 and result.stdout.starts_with("No verdict")
       expect result.stdout.lines().size == 1
@@ -329,7 +331,7 @@ test "check refuses what it would have to round or guess" with scenarios {
     expect is_refused(run_command("{at_noon} --place 0 0 --radius -1"), "--radius")
     expect is_refused(run_command("{at_noon} --place 0 0 --drift 108001 0"), "--drift")
     for bad in [
-      "2027-02-30",
+      "2027-02-30T00:00:00Z",
       "2027-01-02T12:00:00",
       "2027-01-03T00:00:00.0001Z",
       "2027-01-03T00:00:00.0000000001Z",
@@ -344,7 +346,7 @@ test "check refuses what it would have to round or guess" with scenarios {
 
 test "a damaged index gets no verdict" with scenarios {
   with_index(() => {
-    whole_chart = "--time 2027-01-02 --place 0 0 --radius 3888000"
+    whole_chart = "--time 2027-01-02T00:00:00Z --place 0 0 --radius 3888000"
     expect is_refused(run_command("check sky.csv {whole_chart}"), "isn't an index")
     sound = read_file_bytes("index") else panic("it was just built")
     for at in 0..sound.size {

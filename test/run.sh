@@ -43,7 +43,7 @@ while IFS=, read -r name x y dx dy _; do
 done < targets
 
 # A radius that takes in the whole chart has to print every object, once.
-"$PROGRAM" check sky.index --time 2027-03-06 --place 0 0 --radius 3888000 > found
+"$PROGRAM" check sky.index --time 2027-03-06T00:00:00Z --place 0 0 --radius 3888000 > found
 cut -d, -f1 truth | sort > expected
 sed '1,2d;$d' found | awk '{ print $1, $2 }' | sort | cmp -s - expected ||
   fail "a search of the whole chart didn't print each object once"
@@ -60,5 +60,5 @@ expect_refusal() {
     fail "$1 didn't refuse a damaged snapshot"
 }
 
-expect_refusal check damaged.index --time 2027-12-25 --place 0 0
+expect_refusal check damaged.index --time 2027-12-25T00:00:00Z --place 0 0
 "$PROGRAM" generate 2> /dev/null | expect_refusal verify damaged.index -

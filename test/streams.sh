@@ -23,8 +23,8 @@ expect_lost_output() {
 # Not every system has this device.
 [ -c /dev/full ] || exit 0
 
-expect_lost_output check index --time 2027-01-01 --place 90000 0
-expect_lost_output check index --time 2027-01-01 --place 0 0
-expect_lost_output check index --time 2026-01-01 --place 0 0
+expect_lost_output check index --time 2027-01-01T00:00:00Z --place 90000 0
+expect_lost_output check index --time 2027-01-01T00:00:00Z --place 0 0
+expect_lost_output check index --time 2026-01-01T00:00:00Z --place 0 0
 expect_lost_output verify index sky.csv
 expect_lost_output generate --objects 1

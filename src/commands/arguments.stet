@@ -1,5 +1,5 @@
 // The values that options take.
-import time { Date, Timestamp }
+import time { Timestamp }
 import /src/chart { Arcseconds, edge, max_length }
 
 pub const hours_per_day = 24
@@ -21,10 +21,9 @@ pub Time is Shown {
 }
 
 pub Time is FromText {
-  misfit = "has to be like 2027-03-04T21:30:00Z or 2027-03-04, with at most 3 decimals"
+  misfit = "needs a date, time of day and zone, like 2027-03-04T21:30:00Z, with at most 3 decimals"
 
   fn read(text: Str) -> Time? {
-    if Date.parse(text) is some(date) { return Time { moment: date.start_of_day() } }
     timestamp = Timestamp.parse(text) catch _ { return none }
     if is_finer_than_ms(text) { return none }
     moment = timestamp.moment()

@@ -1,3 +1,4 @@
+import time { Date }
 import /src/calendar { first_day, last_day, ms_per_day }
 
 type Day = Int where first_day < it < last_day
