@@ -1,11 +1,7 @@
 # Notes
 
 ## Open questions
-- **May the drift rule an object out?** SPEC.md matches by drift, and also says that nothing within the radius is missed. The second wins: an object whose drift differs is still listed, after the others, and marked.
-- **May an object have positions for only some nights?** No. On the other nights, "no known object" couldn't be trusted, so such a catalog is refused.
-- **Must every catalog say how many objects it has?** No, so that existing ones still work. But without `objects=N`, one that's cut between two rows looks whole, and the lost objects are reported as new. Requiring the count would close that.
-- **Should the chart wrap at 360°?** SPEC.md says that it's flat, so it doesn't. If a catalog has an object jump from 360° to 0°, it's taken to cross the whole chart that day, and isn't found at the seam. The alternatives are to wrap, or to refuse such a jump.
-- **Must a check refuse damage in a part of the index that it doesn't need?** It doesn't: that would mean reading the whole file for each check, and such damage can't change the answer. `verify` refuses damage anywhere.
+None.
 
 ## Rules that must always hold
 1. Every position that I supplied lies within the tolerance of its stored track.
@@ -22,13 +18,17 @@
 - A catalog covers 00:00 UTC on its first date to 00:00 UTC on its last, inclusive. Later on the last date there's no verdict.
 - A time needs its seconds and a zone, and is exact to the millisecond: any further decimals have to be zeros. A leap second counts as its date's last millisecond.
 - A catalog needs at least one object and two nights, and its dates have to be consecutive. One bad line refuses it all. Empty lines are skipped.
+- Every object needs a position for every night, or the catalog is refused.
+- `objects=N` is optional. Without it, a catalog that's cut between two rows looks whole.
+- The chart doesn't wrap, and a jump isn't refused. An object that jumps from 360° to 0° is taken to cross the chart that day.
 - A name is any text that isn't blank and has no commas, control characters or marks that change its direction. Two rows with one name are two objects.
 - A number with too many decimals is refused, and never rounded.
 - An object is listed if its stored track is within the radius plus the tolerance plus its widening, plus 0.002″ for rounding.
 - A turn is measured from the stored track's nightly positions, which are whole multiples of 0.001″. Turns and widenings are rounded up to that too.
 - An object's drift is its average from the midnight at or before the time to the next one. At the catalog's last midnight, it's that of the day before.
 - A drift agrees if it's within `--drift-error` plus twice the tolerance a day (2.5″ an hour by default), plus its day's turn a day.
-- Objects are listed with the agreeing drifts first, then by distance, and then by name.
+- Drift ranks objects, and never removes one. They're listed with the agreeing drifts first, then by distance, and then by name.
+- `check` needn't notice damage that can't change its answer, since `verify` refuses damage anywhere.
 - `verify` expects the same objects in the same order. If the index is damaged and the catalog differs too, it reports the damage.
 - `build` replaces its output file, unless that begins with a catalog's header, or can't be read to find out. Its summary goes to standard error.
 - `check` and `verify` refuse an index in an earlier format, with exit 2 and advice to build it again.

@@ -38,7 +38,7 @@ The table's figures come from the straight line between one night and the next. 
 Nightly positions can't settle where an object was between them. **One that strays from its stored track by more than the tolerance plus its widening can still be missed.** A catalog of only two nights has no turns, and so no widening.
 
 ## Your own catalog
-Give each object a row, and each night a column. A cell is x and y at 00:00 UTC, from -1296000 to 1296000 (±360°), with at most three decimals. The chart is flat, and doesn't wrap around.
+Give each object a row, and each night a column. A cell is x and y at 00:00 UTC, from -1296000 to 1296000 (±360°), with at most three decimals. The chart is flat, and doesn't wrap around. So write a track that crosses 0° with negative x on one side, and not with a jump of 360°. A jump isn't refused, but is taken as a dash across the chart.
 
     object,2027-01-01,2027-01-02,2027-01-03
     2P/Encke,1000.5 -200,1900 -150.25,2790 -98
