@@ -19,7 +19,6 @@ pub proof fn window_covers_range(
 
   (column, row) = (grid.line(filing.point.x), grid.line(filing.point.y))
   lines_keep_order(grid, -edge, filing.point.x, edge)  // So a column can't spill into the next row.
-  lines_keep_order(grid, -edge, filing.point.y, edge)
   division_unpacks(row * grid.width() + column, object, objects)
   division_unpacks(row, column, grid.width())
 

@@ -23,9 +23,6 @@ pub proof fn is_never_dropped(
   margin = tolerance + rounding_margin
   stays_near_all_day(stored, supplied, instant, tolerance)
   are_near_each_other(supplied, instant.ms, position, margin, sighting.place, sighting.radius)
-
-  (gap_x, gap_y) = (position.x - sighting.place.x, position.y - sighting.place.y)
-  lengths.triangle(gap_x, gap_y, sighting.reach(tolerance), 0, 0, widening)
 }
 
 // The same, for an object that strayed from its stored track to `point`.
@@ -124,7 +121,6 @@ pub proof fn true_drift_agrees(
   (end_x, end_y) = (stored.end.x - supplied.end.x, stored.end.y - supplied.end.y)
   (seen_x, seen_y) = (supplied.step().x - drift.step.x, supplied.step().y - drift.step.y)
   lengths.triangle(start_x, start_y, tolerance, end_x, end_y, tolerance)
-  lengths.triangle(seen_x, seen_y, drift.error, 0, 0, turn)
   lengths.triangle(
     start_x + end_x,
     start_y + end_y,
