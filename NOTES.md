@@ -1,18 +1,21 @@
 # Notes
 
 ## Open questions
-None.
+- Should `screen` add up turns as `check` rounds them? It does, since the ticket asks for `check`'s margin, never tightened. Against turns that aren't rounded, that's looser by under 0.001″ a day, which can pass the ticket's 0.01″ if a smudge's sightings span more than five days.
 
 ## Rules that must always hold
 1. Every position that I supplied lies within the tolerance of its stored track.
 2. An object that was within my search radius is never missed if it strayed from its stored track by no more than the tolerance plus its widening. That holds however fast it is, wherever the snapshots fall, and whatever drift I give.
-3. A date outside the catalog gets no verdict, and every time inside it gets one.
+3. A date outside the catalog gets no verdict, and every time inside it gets one. A smudge gets one exactly when all its sightings are inside.
 4. I'm never told that an object's drift differs when it moved as I saw.
 5. A damaged index is refused. It never tells me that my smudge is new.
 6. A check decodes only the tracks that could have been nearby. One object that turns sharply doesn't widen the search for all the rest.
 7. A catalog that's cut inside a row, or has fewer objects than it says, is refused.
 8. A build never overwrites my catalog.
 9. I never get a verdict for a time of day that I didn't give.
+10. If a smudge gets a verdict, every object that `check` would list for any of its sightings is listed.
+11. An object that moved straight between its supplied positions always matches my two or more sightings of it, if each is within the place error and both radii of where it was.
+12. A smudge's rows never depend on other smudges, or on the order of the lines.
 
 ## Other rules
 - A catalog covers 00:00 UTC on its first date to 00:00 UTC on its last, inclusive. Later on the last date there's no verdict.
@@ -28,8 +31,14 @@ None.
 - An object's drift is its average from the midnight at or before the time to the next one. At the catalog's last midnight, it's that of the day before.
 - A drift agrees if it's within `--drift-error` plus twice the tolerance a day (2.5″ an hour by default), plus its day's turn a day.
 - Drift ranks objects, and never removes one. They're listed with the agreeing drifts first, then by distance, and then by name.
-- `check` needn't notice damage that can't change its answer, since `verify` refuses damage anywhere.
+- A sightings file's header has to be its first line, as a catalog's does. Nothing is trimmed or unquoted, and two labels are the same only if their bytes are.
+- A sightings file is refused whole, at its first faulty line. Empty lines count in the numbering. Two sightings in one leap second are at the same moment.
+- An offset is measured from the stored position that `check` uses, which is rounded down to 0.001″ on each axis.
+- A smudge's drift allowance is rounded up to 0.001″, and has 0.002″ more for the rounding of positions.
+- A smudge's rows that tie on distance and name are in the catalog's order.
+- `screen` decodes a track at most once for each smudge, and its summary adds those up. A smudge counts as matched if any of its rows is a match.
+- `check` and `screen` needn't notice damage that can't change their answers, since `verify` refuses damage anywhere.
 - `verify` expects the same objects in the same order. If the index is damaged and the catalog differs too, it reports the damage.
 - `build` replaces its output file, unless that begins with a catalog's header, or can't be read to find out. Its summary goes to standard error.
-- `check` and `verify` refuse an index in an earlier format, with exit 2 and advice to build it again.
+- `check`, `screen` and `verify` refuse an index in an earlier format, with exit 2 and advice to build it again.
 - An index holds at most 2³² objects.
