@@ -3,6 +3,7 @@ import io
 import parallel
 import ./calendar { Calendar }
 import ./catalog { Problem, Row }
+import ./lines { Line, LineReader }
 
 const bytes_per_batch = 4 << 20
 
@@ -15,11 +16,8 @@ pub BadLine is Shown {
   fn text(self) -> Text { "line {@number} of the catalog: {@problem}" }
 }
 
-data Line { number: Size, bytes: List<u8> }
-
 pub type CatalogFile {
-  reader: io.Reader,
-  lines_read: Size = 1,
+  reader: LineReader,
   rows_read: Size = 0,
   stated_count: Int?,
   pub readonly nights: Calendar,
@@ -27,9 +25,9 @@ pub type CatalogFile {
 
 // Reads standard input if there's no path.
 pub fn CatalogFile.open(path: Path?) -> CatalogFile {
-  var reader = io.reader_or_stdin(path)
-  line = reader.read_line(max_header_size) else fail BadLine { number: 1, problem: :bad_header }
-  header = catalog.parse_header(line) catch problem { fail BadLine { number: 1, problem } }
+  var reader = LineReader.open(path)
+  line = reader.read(max_header_size) else fail BadLine { number: 1, problem: :bad_header }
+  header = catalog.parse_header(line.bytes) catch problem { fail BadLine { number: 1, problem } }
   CatalogFile { reader, stated_count: header.object_count, nights: header.nights }
 }
 
@@ -64,13 +62,13 @@ pub fn CatalogFile.next_rows<T: Owned>(edit self, work: pure fn(Row) -> T) -> Li
   }
 
   @rows_read += batch.size
-  parallel.map(batch, line => work(line.parse(@nights)))
+  parallel.map(batch, line => work(parse_line(line, @nights)))
 }
 
 // A pipe looks finished even if its writer died, so only a count can show that rows are missing.
 fn CatalogFile.check_row_count(self) {
   if @rows_read == 0 {
-    fail BadLine { number: @lines_read + 1, problem: :no_objects }
+    fail BadLine { number: @reader.lines_read + 1, problem: :no_objects }
   }
 
   if @stated_count is some(stated) and stated != @rows_read {
@@ -81,7 +79,11 @@ fn CatalogFile.check_row_count(self) {
 fn CatalogFile.read_batch(edit self) -> List<Line> {
   var batch = List<Line>(), size = 0
   while size < bytes_per_batch {
-    line = @read_line() else break
+    line = @reader.read() else break
+    if not line.has_ending {
+      fail BadLine { number: line.number, problem: :unfinished_line }
+    }
+
     size += line.bytes.size
     if not line.bytes.is_empty() { batch.push(line) }
   }
@@ -89,19 +91,8 @@ fn CatalogFile.read_batch(edit self) -> List<Line> {
   batch
 }
 
-// A line needs its ending, since a number that's been cut short still reads as a number.
-fn CatalogFile.read_line(edit self) -> Line? {
-  start = @reader.position()
-  bytes = try @reader.read_line()
-  @lines_read += 1
-  has_ending = @reader.position() > start + bytes.size
-  if not has_ending {
-    fail BadLine { number: @lines_read, problem: :unfinished_line }
+fn parse_line(line: Line, nights: Calendar) -> Row {
+  catalog.parse_row(line.bytes, nights) catch problem {
+    fail BadLine { number: line.number, problem }
   }
-
-  Line { number: @lines_read, bytes }
-}
-
-fn Line.parse(self, nights: Calendar) -> Row {
-  catalog.parse_row(@bytes, nights) catch problem { fail BadLine { number: @number, problem } }
 }
