@@ -125,7 +125,7 @@ fn consider(known: Index, number: Size, instant: Instant, sighting: Sighting) ->
   ends = object.track.path(instant.night, instant.night + 1)
   leg = Leg { start: ends[0], end: ends[1] }
   turn = object.track.measure_turn(instant.night)
-  widening = if instant.is_midnight() { 0 } else { track.widening_for(turn) }
+  widening = track.widening_at(instant, turn)
   if not leg.is_in_field(instant, sighting, tolerance, widening) { return none }
   Candidate {
     number,

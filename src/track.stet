@@ -116,6 +116,10 @@ pub spec fn Track.reaches(self, instant: Instant, place: Point, reach: Int) -> B
 
 pub fn widening_for(day_turn: Turn) -> Length { day_turn.ceil_div(4) }
 
+pub fn widening_at(instant: Instant, day_turn: Turn) -> Length {
+  if instant.is_midnight() { 0 } else { widening_for(day_turn) }
+}
+
 // Returns the larger of the turns on this night and the next.
 pub fn Track.measure_turn(self, night: Night) -> Turn {
   require night < @last_night()

@@ -1,0 +1,49 @@
+// Some days of a stored track, laid out so that any time in them takes only a few steps to look up.
+import ./calendar { Instant, Night, ms_per_day }
+import ./chart { Point }
+import ./track { Track, Turn }
+
+// `earlier_turns` is the sum of the turns of the stretch's days before this one.
+data Day { start: Point, end: Point, turn: Turn, earlier_turns: Size }
+
+pub type Stretch { first: Night, days: List<Day> }
+
+// It has the day after each night from `first` to `last`, inclusive.
+pub fn Stretch.new(stored: Track, first: Night, last: Night) -> Stretch {
+  require first <= last < stored.last_night()
+
+  origin = max(first - 1, 0)
+  path = stored.path(origin, min(last + 2, stored.last_night()))
+  var days = List<Day>(), earlier_turns: Size = 0
+  days.reserve(last - first + 1)
+  for night in first..last + 1 {
+    at = night - origin
+    turn = track.sharpest_turn(path[max(at - 1, 0)..min(at + 3, path.size)])
+    days.push(Day { start: path[at], end: path[at + 1], turn, earlier_turns })
+    earlier_turns += turn
+  }
+
+  Stretch { first, days }
+}
+
+fn Stretch.day(self, instant: Instant) -> Day { @days[instant.night - @first] }
+
+pub fn Stretch.position(self, instant: Instant) -> Point {
+  day = @day(instant)
+  day.start.toward(day.end, instant.ms, ms_per_day)
+}
+
+// Whether the track is within `reach` of the place, plus its own widening.
+pub fn Stretch.reaches(self, instant: Instant, place: Point, reach: Size) -> Bool {
+  @position(instant).is_within(reach + track.widening_at(instant, @day(instant).turn), place)
+}
+
+// Adds up the day's turn for each millisecond from one time to another.
+pub fn Stretch.turns_between(self, from: Instant, to: Instant) -> i128 {
+  @turns_until(to) - @turns_until(from)
+}
+
+fn Stretch.turns_until(self, instant: Instant) -> i128 {
+  day = @day(instant)
+  i128(day.earlier_turns) * ms_per_day + day.turn * instant.ms
+}
