@@ -18,6 +18,9 @@ pub data Instant { night: Night, ms: Int } where 0 <= ms <= ms_per_day
 // A catalog's last midnight is the end of a day, and every other is the start of one.
 pub fn Instant.is_midnight(self) -> Bool { @ms % ms_per_day == 0 }
 
+// The time since the catalog's first night.
+pub fn Instant.elapsed_ms(self) -> Size { @night * ms_per_day + @ms }
+
 pub fn Calendar.last_night(self) -> Night { @last.day_number() - @first.day_number() }
 
 pub fn Calendar.date(self, night: Night) -> Date {

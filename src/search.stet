@@ -16,7 +16,7 @@ import ./track { Turn, is_near }
 import ./track_codec
 
 // A position between two nights is rounded down on each axis, which moves it by less than this.
-const rounding_margin = 2
+pub const rounding_margin = 2
 
 // The motion that the observer saw, and how far off that may be. Both are for a whole day.
 pub data Drift { step: Step, error: Size }
@@ -59,7 +59,8 @@ pub fn identify(known: Index, sighting: Sighting) -> Findings? {
   }
 
   instant = try known.layout.nights.instant(sighting.unix_ms)
-  nearby = known.near(instant.night, sighting.place, sighting.reach(known.layout.tolerance))
+  nearby =
+    known.near(instant.night, sighting.place, reach_for(sighting.radius, known.layout.tolerance))
   prove every built: Built, number: Size {
     if known.reads(built)
         and number < built.objects.size
@@ -217,7 +218,7 @@ spec fn stored_leg(object: Prepared, instant: Instant) -> Leg {
   Leg { start: object.track.at(instant.night), end: object.track.at(instant.night + 1) }
 }
 
-fn Sighting.reach(self, tolerance: Length) -> Size { @radius + tolerance + rounding_margin }
+pub fn reach_for(radius: Length, tolerance: Length) -> Size { radius + tolerance + rounding_margin }
 
 // An object's positions on one night and the next.
 pub data Leg { start: Point, end: Point }
@@ -233,7 +234,7 @@ fn Leg.is_in_field(
   tolerance: Length,
   widening: Length,
 ) -> Bool {
-  @position(instant).is_within(sighting.reach(tolerance) + widening, sighting.place)
+  @position(instant).is_within(reach_for(sighting.radius, tolerance) + widening, sighting.place)
 }
 
 // The two ends can be off in opposite directions, so the tolerance counts twice.
