@@ -6,6 +6,8 @@ import ./commands/build
 import ./commands/check
 import ./commands/generate
 import ./commands/outcome { Outcome }
+import ./commands/output
+import ./commands/screen
 import ./commands/verify
 import ./records { has_met_damage }
 
@@ -14,6 +16,7 @@ type Command =
   | generate(generate.Options)  // make up a catalog of nightly positions
   | build(build.Options)        // turn a catalog into an index
   | check(check.Options)        // list the known objects that a smudge could be
+  | screen(screen.Options)      // do that for a whole night's smudges, from their sightings
   | verify(verify.Options)      // look for damage in an index, and compare it with its catalog
 
 Command is cli.Cli
@@ -32,6 +35,9 @@ fn run(command: Command) -> Outcome {
       :check(options) => any check.run(given) returned ending {
         given == options and result == ending
       }
+      :screen(options) => any screen.run(given) returned ending {
+        given == options and result == ending
+      }
       :verify(options) => any verify.run(given) returned ending {
         given == options and result == ending
       }
@@ -43,10 +49,11 @@ fn run(command: Command) -> Outcome {
     :generate(options) => generate.run(options)
     :build(options) => build.run(options)
     :check(options) => ending = check.run(options)
+    :screen(options) => ending = screen.run(options)
     :verify(options) => ending = verify.run(options)
   }
 
-  if Stdout.flush() is :failed(reason) { fail io.Error { path: "standard output", reason } }
+  output.flush()
   ending
 }
 
@@ -61,7 +68,7 @@ fn main() -> u8 {
   claim every run(_) returned ending {
     result == match ending {
       :success => 0
-      :nothing_known | :mismatch => 1
+      :nothing_known | :unmatched | :mismatch => 1
       :error => 2
       :no_verdict => 3
     }

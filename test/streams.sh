@@ -13,6 +13,16 @@ printf 'object,2027-01-01,2027-01-02\nSlow,0 0,240 0\n' > sky.csv
 "$PROGRAM" build sky.csv -o /dev/stdout | cmp -s - index ||
   fail "the index that was piped isn't the one that was saved"
 
+# This has more rows than a pipe can hold.
+awk 'BEGIN {
+  print "smudge,time,x,y"
+  for (n = 0; n < 100000; n++) print n ",2027-01-01T00:00:00Z,0,0"
+}' > long.csv
+head -2 long.csv > short.csv
+
+{ "$PROGRAM" screen index long.csv || echo $? > code; } | head -1 > /dev/null
+[ "$(cat code)" -eq 141 ] || fail "screen didn't exit with 141 when its reader went away"
+
 expect_lost_output() {
   code=0
   "$PROGRAM" "$@" > /dev/full 2> reason || code=$?
@@ -26,5 +36,7 @@ expect_lost_output() {
 expect_lost_output check index --time 2027-01-01T00:00:00Z --place 90000 0
 expect_lost_output check index --time 2027-01-01T00:00:00Z --place 0 0
 expect_lost_output check index --time 2026-01-01T00:00:00Z --place 0 0
+expect_lost_output screen index short.csv
+expect_lost_output screen index long.csv
 expect_lost_output verify index sky.csv
 expect_lost_output generate --objects 1

@@ -1,13 +1,14 @@
 import cli
 import io
 import unicode
-import /src/chart { Point, Step, arcsecond }
+import /src/chart { Point, Step }
 import /src/index { Index }
 import /src/index_builder { Built }
 import /src/records
 import /src/search { Candidate, Drift, Sighting }
 import ./arguments { Distance, Position, Rate, Time, hours_per_day }
 import ./outcome { Outcome }
+import ./output { in_arcseconds }
 
 pub data Options {
   index: cli.File,              // made by comet build
@@ -150,5 +151,3 @@ spec fn shows(row: [Text], candidate: Candidate, sighting: Sighting) -> Bool {
     and (sighting.drift is none
       or row.last() == if candidate.drift_agrees { "agrees" } else { "differs" })
 }
-
-fn in_arcseconds(length: F64) -> Text { (length / F64(arcsecond)).to_fixed(1) }
