@@ -48,6 +48,35 @@ cut -d, -f1 truth | sort > expected
 sed '1,2d;$d' found | awk '{ print $1, $2 }' | sort | cmp -s - expected ||
   fail "a search of the whole chart didn't print each object once"
 
+# A night of 10,000 sightings: 2,500 objects of all speeds, on four frames that span ten minutes.
+# Each place is off by nearly the whole place error, in a different direction each time.
+awk -F, 'BEGIN { print "smudge,time,x,y" } NR % 40 == 1 {
+  for (seconds = 0; seconds <= 600; seconds += 200) {
+    x = $2 + $4 * seconds / 3600 + 1.99 * cos(NR * seconds)
+    y = $3 + $5 * seconds / 3600 + 1.99 * sin(NR * seconds)
+    printf "%s,2027-03-06T03:%02d:%02dZ,%.3f,%.3f\n", $1, seconds / 60, seconds % 60, x, y
+  }
+}' truth > night.csv
+
+"$PROGRAM" screen sky.index night.csv > screened 2> summary || fail "$(cat summary)"
+[ "$(awk -F, '$2 == "match" && $1 == $3' screened | wc -l)" -eq 2500 ] ||
+  fail "a smudge didn't match its own object"
+
+# Checking each sighting would decode about four times as many as screening does.
+[ "$(awk '{ print $(NF - 1) }' summary | tr -d ,)" -lt 1500000 ] || fail "$(cat summary)"
+
+# For the first 50 smudges, an object is near just as many sightings as check lists it for.
+sed -n 2,201p night.csv | while IFS=, read -r label time x y; do
+  "$PROGRAM" check sky.index --time "$time" --place "$x" "$y" | sed '1,2d;$d' |
+    awk -v label="$label" '{ print label "," $1, $2 }'
+done | sort > expected
+
+awk -F, 'NR > 1 {
+  if ($1 != label && ++smudges > 50) exit
+  label = $1
+  for (i = 0; i < $4; i++) print label "," $3
+}' screened | sort | cmp -s - expected || fail "screen and check list different objects"
+
 # Zero most of the last snapshots, and leave every track and the header as they are.
 cp sky.index damaged.index
 dd if=/dev/zero of=damaged.index bs=1000 seek=$(($(wc -c < sky.index) / 1000 - 400)) count=399 \
@@ -61,4 +90,5 @@ expect_refusal() {
 }
 
 expect_refusal check damaged.index --time 2027-12-25T00:00:00Z --place 0 0
+{ head -201 night.csv; echo Late,2027-12-25T00:00:00Z,0,0; } | expect_refusal screen damaged.index -
 "$PROGRAM" generate 2> /dev/null | expect_refusal verify damaged.index -
