@@ -22,11 +22,46 @@ That makes up 100,000 objects for the nights of 2027, indexes them, checks the w
 
 | Exit code | Meaning |
 |-|-|
-| 0 | `check` listed something, or another command succeeded |
-| 1 | `check` found no known object, or `verify` found a mismatch |
-| 2 | A bad argument or catalog, a damaged or outdated index, a file that can't be read or saved, or output that can't be written |
-| 3 | No verdict, since the time is outside the catalog |
+| 0 | `check` listed something, `screen` matched every smudge, or another command succeeded |
+| 1 | `check` found no known object, `screen` left a smudge without a match, or `verify` found a mismatch |
+| 2 | A bad argument, catalog or sightings file, a damaged or outdated index, a file that can't be read or saved, or output that can't be written |
+| 3 | No verdict, since the time is outside the catalog. For `screen`, that's any smudge, and it outranks 1 |
 | 141 | The output's reader went away, as `head` does |
+
+## Screen a night
+Put each sighting on a line. Lines with the same label are one smudge's, in any order.
+
+    cat > night.csv <<END
+    smudge,time,x,y
+    A,2027-03-04T21:30:00Z,119980.2,-9739.5
+    B,2027-03-04T21:30:00Z,120000,-12000
+    A,2027-03-04T21:40:00Z,119987.9,-9740.6
+    B,2027-03-04T21:40:00Z,120021.5,-11990
+    C,2028-03-04T21:40:00Z,120500,-9000
+    END
+    ./comet screen sky.index night.csv
+
+Standard output has only the table, with nothing quoted:
+
+    smudge,verdict,object,near,distance,drift
+    A,match,Asteroid 7492,2,8.6,agrees
+    A,nearby,Asteroid 65729,2,753.8,differs
+    B,clear,,,,
+    C,no verdict,,,,
+
+The summary goes to standard error:
+
+    Screened 3 smudges: 1 matched, 0 only nearby, 1 clear, 1 without a verdict. Decoded 1,051 tracks.
+
+- An object is **near** a sighting if `check` would list it there, with the same `--radius`. It gets a row if it's near any of the smudge's sightings, and `near` counts those.
+- A sighting's **offset** is its place minus the object's stored position. `distance` is the length of the longest, over all the sightings.
+- The drift `agrees` if every later offset is within its allowance of the earliest. That's twice `--place-error` (2 by default), plus `check`'s drift margin added up over the time between the two, each day with its own turn. With one sighting, the drift is blank.
+- An object is a `match` if its drift agrees, and it's near every sighting by the smaller of `--radius` and `--match-radius` (60 by default). Otherwise it's `nearby`. So one sighting is never enough for a match.
+- A smudge is `clear` if nothing is listed, and gets `no verdict` if any of its sightings is outside the catalog.
+
+Smudges come in order of first appearance. Within one, matches come first, then other agreeing drifts, then the rest, each by distance and then by name.
+
+Times and places are written as for `check`, and `-` reads standard input. Every line has to end with a newline. A faulty line, or a second sighting of one smudge at the same moment, refuses the whole file. A refused file or a damaged index leaves standard output empty.
 
 ## Between two nights
 The table's figures come from the straight line between one night and the next. An object may curve away from that line, so each one gets an allowance, which is measured on its stored track:
@@ -48,9 +83,10 @@ Every line has to end with a newline, even the last, so that a row that's cut sh
 ## How it works
 - **Pieces** (src/track.stet, src/track_codec.stet). A piece runs until the track has bent by the tolerance. Its end is predicted from the piece before, so it takes about three bytes.
 - **Snapshots** (src/snapshot.stet). Every 16 days, objects are grouped by speed and by widening, and filed by cell. A check looks as far around as each group's limits allow, so objects that are fast or turn sharply don't widen the search for the rest.
+- **Screening** (src/screening.stet, src/comparison.stet). Each sighting searches the snapshots as a check would, but a track is decoded only once for the smudge. Each object that was near is then compared with all the sightings.
 - **The file** (src/index.stet, src/records.stet). Each track and each block of cells is a record with its own checksum, and a check reads only those that it needs.
 
-For the example above, on four cores, the 786 MB catalog becomes a 36 MB index in 1.3 s, using 140 MB of memory. The check takes 3 ms.
+For the example above, on four cores, the 786 MB catalog becomes a 36 MB index in 1.3 s, using 140 MB of memory. The check takes 3 ms. Screening 10,000 sightings takes 4 s if they're in fours, or 8 s if each is its own smudge, where checking each takes 20 s. `screen` keeps every row in memory until it has them all, and one smudge's decoded tracks at a time.
 
 ## What's proved
 The numbers are those of the rules in NOTES.md. The first four hold for every index that `build` can write, from the catalog's parsed rows, through the file's bytes, to what `check` reads back. Unless the disk fails, `check` never refuses such an index.

@@ -16,7 +16,7 @@ type Command =
   | generate(generate.Options)  // make up a catalog of nightly positions
   | build(build.Options)        // turn a catalog into an index
   | check(check.Options)        // list the known objects that a smudge could be
-  | screen(screen.Options)      // do that for a whole night's smudges, from their sightings
+  | screen(screen.Options)      // compare a whole night's smudges with the known objects
   | verify(verify.Options)      // look for damage in an index, and compare it with its catalog
 
 Command is cli.Cli
