@@ -23,6 +23,7 @@ Command is cli.Cli
 
 fn run(command: Command) -> Outcome {
   claim if succeeds { not has_met_damage() }
+  claim before Console.print(_) { not has_met_damage() }
 
   // A command has an outcome only if all that it printed was written.
   claim if succeeds { last Stdout.flush returned :done }

@@ -6,40 +6,64 @@ import ./track { Track, Turn }
 // `earlier_turns` is the sum of the turns of the stretch's days before this one.
 data Day { start: Point, end: Point, turn: Turn, earlier_turns: Size }
 
-pub type Stretch { first: Night, days: List<Day> }
+spec fn Day.is_of(self, stored: Track, first: Int, night: Int) -> Bool {
+  opaque
+
+  @start == stored.at(night)
+    and @end == stored.at(night + 1)
+    and @turn == stored.turn_of_day(night)
+    and @earlier_turns == stored.turns_before(night) - stored.turns_before(first)
+}
+
+pub type Stretch { first: Night, days: List<Day>, pub readonly track: ProofOnly<Track> }
+  claim every i, day in @days { day.is_of(@track, @first, @first + i) }
 
 // It has the day after each night from `first` to `last`, inclusive.
 pub fn Stretch.new(stored: Track, first: Night, last: Night) -> Stretch {
   require first <= last < stored.last_night()
+  claim result.track == stored
 
   origin = max(first - 1, 0)
   path = stored.path(origin, min(last + 2, stored.last_night()))
   var days = List<Day>(), earlier_turns: Size = 0
   days.reserve(last - first + 1)
   for night in first..last + 1 {
+    invariant days.size == night - first
+    invariant earlier_turns == stored.turns_before(night) - stored.turns_before(first)
+    invariant every i, day in days { day.is_of(stored, first, first + i) }
+
     at = night - origin
-    turn = track.sharpest_turn(path[max(at - 1, 0)..min(at + 3, path.size)])
+    around = path[max(at - 1, 0)..min(at + 3, path.size)]
+    proof track.has_turn_of_day(stored, night, around)
+    turn = track.sharpest_turn(around)
+    prove turn == stored.turn_of_day(night)
     days.push(Day { start: path[at], end: path[at + 1], turn, earlier_turns })
     earlier_turns += turn
   }
 
-  Stretch { first, days }
+  Stretch { first, days, track: proof_only(stored) }
 }
 
 fn Stretch.day(self, instant: Instant) -> Day { @days[instant.night - @first] }
 
 pub fn Stretch.position(self, instant: Instant) -> Point {
+  claim result == @track.position(instant)
+
   day = @day(instant)
   day.start.toward(day.end, instant.ms, ms_per_day)
 }
 
 // Whether the track is within `reach` of the place, plus its own widening.
 pub fn Stretch.reaches(self, instant: Instant, place: Point, reach: Size) -> Bool {
+  claim result == @track.reaches(instant, place, reach)
+
   @position(instant).is_within(reach + track.widening_at(instant, @day(instant).turn), place)
 }
 
 // Adds up the day's turn for each millisecond from one time to another.
 pub fn Stretch.turns_between(self, from: Instant, to: Instant) -> i128 {
+  claim result == @track.turns_until(to) - @track.turns_until(from)
+
   @turns_until(to) - @turns_until(from)
 }
 

@@ -101,6 +101,29 @@ pub spec fn Track.turn_of_day(self, night: Int) -> Turn {
   max(@turn_at(night), @turn_at(night + 1))
 }
 
+// The sum of the day's turn, for each millisecond since the first night.
+pub spec fn Track.turns_until(self, instant: Instant) -> Int {
+  @turns_before(instant.night) * ms_per_day + @turn_of_day(instant.night) * instant.ms
+}
+
+pub spec fn Track.turns_before(self, night: Int) -> Int {
+  if night <= 0 { 0 } else { @turns_before(night - 1) + @turn_of_day(night - 1) }
+}
+
+pub proof fn turns_only_add_up(stored: Track, from: Instant, to: Instant) {
+  require from.elapsed_ms() <= to.elapsed_ms()
+  claim stored.turns_until(from) <= stored.turns_until(to)
+
+  if from.night < to.night { days_only_add_up(stored, from.night + 1, to.night) }
+}
+
+proof fn days_only_add_up(stored: Track, from: Int, to: Int) {
+  require 0 <= from <= to
+  claim stored.turns_before(from) <= stored.turns_before(to)
+
+  if from < to { days_only_add_up(stored, from, to - 1) }
+}
+
 // How far the object may be from `position`, on top of the tolerance.
 pub spec fn Track.widening(self, instant: Instant) -> Length {
   if instant.ms == 0 or instant.ms == ms_per_day {
@@ -126,6 +149,16 @@ pub fn Track.measure_turn(self, night: Night) -> Turn {
   claim result == @turn_of_day(night)
 
   sharpest_turn(@path(max(night - 1, 0), min(night + 2, @last_night())))
+}
+
+pub proof fn has_turn_of_day(stored: Track, night: Night, around: [Point]) {
+  spec first = max(night - 1, 0)
+
+  require night < stored.last_night()
+  require around.size == min(night + 2, stored.last_night()) - first + 1
+  require every i in 0..around.size { around[i] == stored.at(first + i) }
+
+  claim sharpest_turn(around) == stored.turn_of_day(night)
 }
 
 // The path's two ends have no turn, so it needs a night on each side of those that matter.

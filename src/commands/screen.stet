@@ -2,6 +2,7 @@ import cli
 import io
 import /src/comparison { Limits, Standing }
 import /src/index { Index }
+import /src/records
 import /src/screening { Listing, Screening }
 import ./arguments { Distance, hours_per_day }
 import ./outcome { Outcome }
@@ -32,6 +33,10 @@ data Answer { label: Text, found: Screening? }
 type Verdict = matched | only_nearby | clear | no_verdict
 
 pub fn run(options: Options) -> Outcome {
+  claim never uses files except [files.read]
+  claim if succeeds { not records.has_met_damage() }
+  claim before Console.print(_) { not records.has_met_damage() }
+
   known = Index.open(options.index.path())
   smudges = sightings_file.read_smudges(options.sightings.path())
 
