@@ -24,6 +24,14 @@ pub type Standing = matches | agrees | differs | seen_once
 // The distance is the length of the longest offset. Its square is exact, so ties are true ties.
 pub data Comparison { standing: Standing, near_count: Size, squared_distance: i128 }
 
+// Whether `check` would list the track for this sighting.
+pub fn is_in_field(stored: Track, tolerance: Length, seen: Observation, radius: Length) -> Bool {
+  claim result == seen.is_near(stored, tolerance, radius)
+
+  day = Stretch(stored, seen.instant.night, seen.instant.night)
+  day.reaches(seen.instant, seen.place, reach_for(radius, tolerance))
+}
+
 pub fn compare(stored: Track, tolerance: Length, trail: Trail, limits: Limits) -> Comparison {
   claim result.is_true_to(stored, tolerance, trail, limits)
 
@@ -124,6 +132,8 @@ pub spec fn Comparison.is_true_to(
   trail: Trail,
   limits: Limits,
 ) -> Bool {
+  opaque
+
   @standing == standing_of(stored, tolerance, trail, limits)
     and @near_count
       == near_count_of(stored, tolerance, trail, limits.radius, trail.observations.size)
@@ -144,6 +154,8 @@ spec fn near_count_of(stored: Track, tolerance: Int, trail: Trail, radius: Int, 
 }
 
 pub spec fn standing_of(stored: Track, tolerance: Int, trail: Trail, limits: Limits) -> Standing {
+  opaque
+
   if trail.observations.size == 1 { return :seen_once }
   if not keeps_pace(stored, tolerance, trail, limits) { return :differs }
   radius = min(limits.radius, limits.match_radius)
@@ -183,6 +195,8 @@ spec fn allowance_of(
 }
 
 spec fn is_longest(squared: Int, stored: Track, trail: Trail) -> Bool {
+  opaque
+
   (every seen in trail.observations { seen.squared_offset(stored) <= squared })
     and any seen in trail.observations { seen.squared_offset(stored) == squared }
 }

@@ -1,10 +1,14 @@
 // Decides which known objects a smudge could be, from all of its sightings together.
-import ./calendar { Calendar }
-import ./comparison { Comparison, Limits, Observation, Trail, compare }
+import io
+import ./calendar { Calendar, ms_per_day }
+import ./chart { Length }
+import ./comparison { Comparison, Limits, Observation, Trail, compare, is_in_field }
 import ./index { Index, Object }
-import ./search { reach_for }
-import ./smudge { Smudge }
+import ./index_builder { Built }
+import ./search { Candidate, Sighting, reach_for }
+import ./smudge { Frame, Smudge }
 import ./stretch { Stretch }
+import ./track_codec
 
 // `number` is the object's place in the catalog.
 pub data Listing { number: Size, name: Text, comparison: Comparison }
@@ -14,35 +18,44 @@ pub data Screening { listings: List<Listing>, tracks_decoded: Size }
 
 // Returns none, which is no verdict, if any sighting is outside the catalog.
 pub fn screen(known: Index, seen: Smudge, limits: Limits) -> Screening? {
+  claim if succeeds {
+    (result is none) == leaves_catalog(seen, known.layout.nights)
+  }
+
+  claim every built: Built {
+    if known.reads(built) { succeeds or fails io.Error }
+  }
+
+  claim every built: Built {
+    if succeeds and known.reads(built) and result is some(found) {
+      is_right_answer(found.listings, built, seen, limits)
+    }
+  }
+
+  claim if succeeds and result is some(found) {
+    track_codec.decode.calls.size == found.tracks_decoded
+  }
+
   trail = try trail_of(seen, known.layout.nights)
-  tolerance = known.layout.tolerance
-  var field = Field {}
-  for observation in trail.observations {
-    field.search(known, observation, reach_for(limits.radius, tolerance))
-  }
-
-  var listings = List<Listing>()
-  for number in field.near.keys() {
-    object = field.decoded[number]
-    comparison = compare(object.track, tolerance, trail, limits)
-    listings.push(Listing { number, name: object.name, comparison })
-  }
-
-  listings.sort_by(listing => listing.rank())
+  field = search_field(known, trail, limits.radius)
+  listings = field.list(known.layout.tolerance, trail, limits)
   Screening { listings, tracks_decoded: field.decoded.size }
 }
 
-fn Listing.rank(self) -> (Int, i128, Str, Size) {
-  (Int(@comparison.standing), @comparison.squared_distance, @name[..], @number)
-}
-
 fn trail_of(seen: Smudge, nights: Calendar) -> Trail? {
+  claim (result is none) == leaves_catalog(seen, nights)
+  claim if result is some(trail) { is_trail_of(trail, seen, nights) }
+
   var observations = List<Observation>()
-  for frame in seen.frames {
-    observations.push(Observation {
-      instant: try nights.instant(frame.unix_ms),
-      place: frame.place,
-    })
+  for done, frame in seen.frames {
+    invariant observations.size == done
+    invariant every i in 0..done {
+      nights.instant(seen.frames[i].unix_ms) == observations[i].instant
+        and seen.frames[i].place == observations[i].place
+    }
+
+    instant = try nights.instant(frame.unix_ms)
+    observations.push(Observation { instant, place: frame.place })
   }
 
   Trail { observations }
@@ -52,11 +65,216 @@ fn trail_of(seen: Smudge, nights: Calendar) -> Trail? {
 // Its sightings are usually close together, so the snapshots offer much the same ones for each.
 data Field { decoded: Map<Size, Object> = Map(), near: Set<Size> = Set() }
 
-fn Field.search(edit self, known: Index, observation: Observation, reach: Size) {
-  Observation { instant, place } = observation
-  for number in known.near(instant.night, place, reach) {
-    if not @decoded.has(number) { @decoded[number] = known.object(number) }
-    day = Stretch(@decoded[number].track, instant.night, instant.night)
-    if day.reaches(instant, place, reach) { @near.add(number) }
+fn search_field(known: Index, trail: Trail, radius: Length) -> Field {
+  claim every built: Built {
+    if known.reads(built) { fails io.Error or (succeeds and result.is_from(built)) }
   }
+
+  claim every built: Built, number: Size {
+    if succeeds and known.reads(built) {
+      result.near.has(number)
+        == any seen in trail.observations { is_near(built, number, seen, radius) }
+    }
+  }
+
+  claim if succeeds { track_codec.decode.calls.size == result.decoded.size }
+
+  var field = Field {}
+  for done, seen in trail.observations {
+    invariant track_codec.decode.calls.size == field.decoded.size
+    invariant every built: Built {
+      if known.reads(built) { field.is_from(built) }
+    }
+
+    invariant every built: Built, number: Size {
+      if known.reads(built) {
+        field.near.has(number)
+          == any i in 0..done { is_near(built, number, trail.observations[i], radius) }
+      }
+    }
+
+    field.search(known, seen, radius)
+  }
+
+  field
+}
+
+fn Field.search(edit self, known: Index, seen: Observation, radius: Length) {
+  claim every built: Built {
+    if known.reads(built) and (old self).is_from(built) {
+      fails io.Error or (succeeds and @is_from(built))
+    }
+  }
+
+  claim every built: Built, number: Size {
+    if succeeds and known.reads(built) and (old self).is_from(built) {
+      @near.has(number) == ((old @near).has(number) or is_near(built, number, seen, radius))
+    }
+  }
+
+  claim if succeeds {
+    track_codec.decode.calls.size == @decoded.size - old @decoded.size
+  }
+
+  offered = known.near(seen.instant.night, seen.place, reach_for(radius, known.layout.tolerance))
+  prove every built: Built, number: Size {
+    if known.reads(built) and is_near(built, number, seen, radius) { offered.has(number) }
+  }
+
+  for done, number in offered {
+    invariant track_codec.decode.calls.size == @decoded.size - old @decoded.size
+    invariant every built: Built {
+      if known.reads(built) and (old self).is_from(built) { @is_from(built) }
+    }
+
+    invariant every built: Built, other: Size {
+      if known.reads(built) and (old self).is_from(built) {
+        @near.has(other)
+          == ((old @near).has(other)
+            or (offered[..done].has(other) and is_near(built, other, seen, radius)))
+      }
+    }
+
+    @consider(known, number, seen, radius)
+  }
+}
+
+fn Field.consider(edit self, known: Index, number: Size, seen: Observation, radius: Length) {
+  require number < known.object_count
+  claim every built: Built {
+    if known.reads(built) and (old self).is_from(built) {
+      fails io.Error or (succeeds and @is_from(built))
+    }
+  }
+
+  claim every built: Built, other: Size {
+    if succeeds and known.reads(built) and (old self).is_from(built) {
+      @near.has(other)
+        == ((old @near).has(other) or (other == number and is_near(built, number, seen, radius)))
+    }
+  }
+
+  claim if succeeds {
+    track_codec.decode.calls.size == @decoded.size - old @decoded.size
+  }
+
+  if not @decoded.has(number) { @decoded[number] = known.object(number) }
+  if is_in_field(@decoded[number].track, known.layout.tolerance, seen, radius) { @near.add(number) }
+}
+
+fn Field.list(self, tolerance: Length, trail: Trail, limits: Limits) -> List<Listing> {
+  claim every number: Size { is_listed(result, number) == @near.has(number) }
+  claim every built: Built {
+    if @is_from(built) and tolerance == built.header.layout.tolerance {
+      every listing in result { listing.is_true_to(built, trail, limits) }
+    }
+  }
+
+  numbers = @near.keys()
+  var listings = List<Listing>()
+  for done, number in numbers {
+    invariant listings.size == done and every i in 0..done { listings[i].number == numbers[i] }
+    invariant every built: Built {
+      if @is_from(built) and tolerance == built.header.layout.tolerance {
+        every listing in listings { listing.is_true_to(built, trail, limits) }
+      }
+    }
+
+    listings.push(@listing(number, tolerance, trail, limits))
+  }
+
+  listings.sort_by(listing => listing.rank())
+  listings
+}
+
+fn Field.listing(self, number: Size, tolerance: Length, trail: Trail, limits: Limits) -> Listing {
+  claim result.number == number
+  claim every built: Built {
+    if @is_from(built) and tolerance == built.header.layout.tolerance {
+      result.is_true_to(built, trail, limits)
+    }
+  }
+
+  object = @decoded[number]
+  Listing { number, name: object.name, comparison: compare(object.track, tolerance, trail, limits) }
+}
+
+fn Listing.rank(self) -> (Int, i128, Str, Size) {
+  (Int(@comparison.standing), @comparison.squared_distance, @name[..], @number)
+}
+
+pub spec fn leaves_catalog(seen: Smudge, nights: Calendar) -> Bool {
+  any frame in seen.frames {
+    frame.unix_ms < nights.first.day_number() * ms_per_day
+      or frame.unix_ms > nights.last.day_number() * ms_per_day
+  }
+}
+
+// Whether just the objects that were near a sighting are listed, each with its own figures.
+pub spec fn is_right_answer(
+  listings: [Listing],
+  built: Built,
+  seen: Smudge,
+  limits: Limits,
+) -> Bool {
+  any trail: Trail {
+    is_trail_of(trail, seen, built.header.layout.nights)
+      and is_right_for(listings, built, trail, limits)
+  }
+}
+
+spec fn is_right_for(listings: [Listing], built: Built, trail: Trail, limits: Limits) -> Bool {
+  (every listing in listings { listing.is_true_to(built, trail, limits) }) and every number: Size {
+    is_listed(listings, number)
+      == any seen in trail.observations { is_near(built, number, seen, limits.radius) }
+  }
+}
+
+spec fn is_trail_of(trail: Trail, seen: Smudge, nights: Calendar) -> Bool {
+  trail.observations.size == seen.frames.size and every i, frame in seen.frames {
+    nights.instant(frame.unix_ms) == trail.observations[i].instant
+      and frame.place == trail.observations[i].place
+  }
+}
+
+spec fn is_listed(listings: [Listing], number: Int) -> Bool {
+  any listing in listings { listing.number == number }
+}
+
+spec fn is_near(built: Built, number: Int, seen: Observation, radius: Int) -> Bool {
+  opaque
+
+  built.objects.get(number) is some(object)
+    and seen.is_near(object.track, built.header.layout.tolerance, radius)
+}
+
+spec fn Listing.is_true_to(self, built: Built, trail: Trail, limits: Limits) -> Bool {
+  opaque
+
+  built.objects.get(@number) is some(object)
+    and @name == object.row.name
+    and @comparison.is_true_to(object.track, built.header.layout.tolerance, trail, limits)
+}
+
+spec fn Field.is_from(self, built: Built) -> Bool {
+  every number, decoded in @decoded {
+    built.objects.get(number) is some(object)
+      and decoded.name == object.row.name
+      and decoded.track == object.track
+  }
+}
+
+// Rule 10: every object that `check` would list for one of the sightings is listed.
+pub proof fn lists_all_that_check_does(
+  listings: [Listing],
+  candidates: [Candidate],
+  built: Built,
+  seen: Smudge,
+  sighting: Sighting,
+  limits: Limits,
+) {
+  require is_right_answer(listings, built, seen, limits)
+  require search.is_right_answer(candidates, built, sighting), sighting.radius == limits.radius
+  require seen.frames.has(Frame { unix_ms: sighting.unix_ms, place: sighting.place })
+  claim every candidate in candidates { is_listed(listings, candidate.number) }
 }

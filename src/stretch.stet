@@ -21,7 +21,7 @@ pub type Stretch { first: Night, days: List<Day>, pub readonly track: ProofOnly<
 // It has the day after each night from `first` to `last`, inclusive.
 pub fn Stretch.new(stored: Track, first: Night, last: Night) -> Stretch {
   require first <= last < stored.last_night()
-  claim result.track == stored
+  claim identical(result.track, stored)
 
   origin = max(first - 1, 0)
   path = stored.path(origin, min(last + 2, stored.last_night()))

@@ -35,7 +35,7 @@ type Verdict = matched | only_nearby | clear | no_verdict
 pub fn run(options: Options) -> Outcome {
   claim never uses files except [files.read]
   claim if succeeds { not records.has_met_damage() }
-  claim before Console.print(_) { not records.has_met_damage() }
+  claim before Console.print(_) { not records.has_met_damage() and Stdout.flush never called }
 
   known = Index.open(options.index.path())
   smudges = sightings_file.read_smudges(options.sightings.path())
