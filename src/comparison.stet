@@ -1,7 +1,11 @@
 // Compares one stored track with all the sightings of one smudge.
+part proofs/straight
+
 import ./calendar { Instant, ms_per_day }
+import ./catalog { Row }
 import ./chart { Length, Point, Step, is_no_longer, square }
-import ./search { reach_for, rounding_margin }
+import ./proofs/lengths
+import ./search { Leg, reach_for, rounding_margin }
 import ./stretch { Stretch }
 import ./track { Track }
 
@@ -209,4 +213,17 @@ spec fn Observation.offset(self, stored: Track) -> Step {
 spec fn Observation.squared_offset(self, stored: Track) -> Int {
   offset = @offset(stored)
   offset.x * offset.x + offset.y * offset.y
+}
+
+// Whether it's within the place error and both radii of where the object was, if that moved
+// straight between its supplied positions.
+pub spec fn Observation.is_of(self, row: Row, limits: Limits) -> Bool {
+  @is_within(row, limits.place_error)
+    and @is_within(row, limits.radius)
+    and @is_within(row, limits.match_radius)
+}
+
+spec fn Observation.is_within(self, row: Row, limit: Int) -> Bool {
+  search.supplied_leg(row, @instant) is some(leg)
+    and search.is_truly_within(leg, @instant.ms, @place, limit)
 }

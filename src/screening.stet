@@ -278,3 +278,38 @@ pub proof fn lists_all_that_check_does(
   require seen.frames.has(Frame { unix_ms: sighting.unix_ms, place: sighting.place })
   claim every candidate in candidates { is_listed(listings, candidate.number) }
 }
+
+// Rule 11: an object that moved straight matches two or more good sightings of it.
+pub proof fn matches_its_own_sightings(
+  listings: [Listing],
+  built: Built,
+  number: Size,
+  seen: Smudge,
+  limits: Limits,
+) {
+  require is_right_answer(listings, built, seen, limits)
+  require number < built.objects.size, seen.frames.size >= 2
+  require every frame in seen.frames {
+    built.header.layout.nights.instant(frame.unix_ms) is some(instant)
+      and Observation { instant, place: frame.place }.is_of(built.objects[number].row, limits)
+  }
+
+  claim has_match(listings, number)
+
+  (object, layout) = (built.objects[number], built.header.layout)
+  prove every trail: Trail {
+    if is_trail_of(trail, seen, layout.nights) and is_right_for(listings, built, trail, limits) {
+      has_match(listings, number)
+    }
+  } by {
+    comparison.straight_object_matches(object.track, object.row, layout.tolerance, trail, limits)
+    prove is_near(built, number, trail.observations[0], limits.radius)
+    prove is_listed(listings, number)
+  }
+}
+
+spec fn has_match(listings: [Listing], number: Int) -> Bool {
+  any listing in listings {
+    listing.number == number and listing.comparison.standing is :matches
+  }
+}

@@ -210,7 +210,7 @@ spec fn moved_as_seen(row: Row, instant: Instant, drift: Drift) -> Bool {
     )
 }
 
-spec fn supplied_leg(row: Row, instant: Instant) -> Leg? {
+pub spec fn supplied_leg(row: Row, instant: Instant) -> Leg? {
   Leg { start: try row.positions.get(instant.night), end: try row.positions.get(instant.night + 1) }
 }
 
@@ -254,4 +254,4 @@ pub spec fn is_truly_within(leg: Leg, ms: Int, place: Point, radius: Int) -> Boo
   )
 }
 
-spec fn blend(start: Int, end: Int, ms: Int) -> Int { start * (ms_per_day - ms) + end * ms }
+pub spec fn blend(start: Int, end: Int, ms: Int) -> Int { start * (ms_per_day - ms) + end * ms }
