@@ -5,6 +5,7 @@ import ./chart { Length }
 import ./comparison { Comparison, Limits, Observation, Trail, compare, is_in_field }
 import ./index { Index, Object }
 import ./index_builder { Built }
+import ./records
 import ./search { Candidate, Sighting, reach_for }
 import ./smudge { Frame, Smudge }
 import ./stretch { Stretch }
@@ -18,6 +19,7 @@ pub data Screening { listings: List<Listing>, tracks_decoded: Size }
 
 // Returns none, which is no verdict, if any sighting is outside the catalog.
 pub fn screen(known: Index, seen: Smudge, limits: Limits) -> Screening? {
+  claim if succeeds { not records.has_met_damage() }
   claim if succeeds {
     (result is none) == leaves_catalog(seen, known.layout.nights)
   }
@@ -66,6 +68,7 @@ fn trail_of(seen: Smudge, nights: Calendar) -> Trail? {
 data Field { decoded: Map<Size, Object> = Map(), near: Set<Size> = Set() }
 
 fn search_field(known: Index, trail: Trail, radius: Length) -> Field {
+  claim if succeeds { not records.has_met_damage() }
   claim every built: Built {
     if known.reads(built) { fails io.Error or (succeeds and result.is_from(built)) }
   }
@@ -100,6 +103,7 @@ fn search_field(known: Index, trail: Trail, radius: Length) -> Field {
 }
 
 fn Field.search(edit self, known: Index, seen: Observation, radius: Length) {
+  claim if succeeds { not records.has_met_damage() }
   claim every built: Built {
     if known.reads(built) and (old self).is_from(built) {
       fails io.Error or (succeeds and @is_from(built))
@@ -119,6 +123,8 @@ fn Field.search(edit self, known: Index, seen: Observation, radius: Length) {
   offered = known.near(seen.instant.night, seen.place, reach_for(radius, known.layout.tolerance))
   prove every built: Built, number: Size {
     if known.reads(built) and is_near(built, number, seen, radius) { offered.has(number) }
+  } by {
+    is_within_reach(built, number, seen, radius)
   }
 
   for done, number in offered {
@@ -217,6 +223,8 @@ pub spec fn is_right_answer(
   seen: Smudge,
   limits: Limits,
 ) -> Bool {
+  opaque
+
   any trail: Trail {
     is_trail_of(trail, seen, built.header.layout.nights)
       and is_right_for(listings, built, trail, limits)
@@ -246,6 +254,14 @@ spec fn is_near(built: Built, number: Int, seen: Observation, radius: Int) -> Bo
 
   built.objects.get(number) is some(object)
     and seen.is_near(object.track, built.header.layout.tolerance, radius)
+}
+
+proof fn is_within_reach(built: Built, number: Size, seen: Observation, radius: Length) {
+  require is_near(built, number, seen, radius)
+
+  spec reach = reach_for(radius, built.header.layout.tolerance)
+  claim number < built.objects.size
+    and built.objects[number].track.reaches(seen.instant, seen.place, reach)
 }
 
 spec fn Listing.is_true_to(self, built: Built, trail: Trail, limits: Limits) -> Bool {

@@ -2,12 +2,14 @@ import cli
 import io
 import /src/comparison { Limits, Standing }
 import /src/index { Index }
+import /src/index_builder { Built }
 import /src/records
 import /src/screening { Listing, Screening }
+import /src/smudge { Smudge }
 import ./arguments { Distance, hours_per_day }
 import ./outcome { Outcome }
 import ./output { in_arcseconds }
-import ./sightings_file
+import ./sightings_file { BadSighting, read_smudges }
 
 pub data Options {
   index: cli.File,              // made by comet build
@@ -36,24 +38,81 @@ pub fn run(options: Options) -> Outcome {
   claim never uses files except [files.read]
   claim if succeeds { not records.has_met_damage() }
   claim before Console.print(_) { not records.has_met_damage() and Stdout.flush never called }
+  claim before Console.print(_) { read_smudges returned _ and screen_all returned _ }
 
-  known = Index.open(options.index.path())
-  smudges = sightings_file.read_smudges(options.sightings.path())
-
-  // Nothing is printed until they're all screened, since the last may meet damage in the index.
-  var answers = List<Answer>()
-  for seen in smudges {
-    found = screening.screen(known, seen, options.limits())
-    answers.push(Answer { label: seen.label, found })
+  // What's printed is the right answer for the index and each smudge that were asked about.
+  claim before screen_all(_, smudges, _) {
+    last read_smudges(source) returned parsed
+      and source == options.sightings.path()
+      and parsed == smudges
   }
 
+  claim every built: Built {
+    if io.holds(options.index.path().display(), built.bytes) {
+      fails io.Error
+        or fails BadSighting
+        or (succeeds and any screen_all(_, smudges, limits) returned answers {
+          limits == options.limits()
+            and are_right(answers, built, smudges, limits)
+            and print_table(answers) returned _
+            and result == outcome_of(answers)
+        })
+    }
+  }
+
+  known = Index.open(options.index.path())
+  smudges = read_smudges(options.sightings.path())
+
+  // Nothing is printed until they're all screened, since the last may meet damage in the index.
+  answers = screen_all(known, smudges, options.limits())
   print_table(answers)
   output.flush()  // There's no summary of a table that was lost.
   io.print_error(summary(answers))
   outcome_of(answers)
 }
 
+fn screen_all(known: Index, smudges: [Smudge], limits: Limits) -> List<Answer> {
+  claim if succeeds { not records.has_met_damage() }
+  claim every built: Built {
+    if known.reads(built) {
+      fails io.Error or (succeeds and are_right(result, built, smudges, limits))
+    }
+  }
+
+  var answers = List<Answer>()
+  for done, seen in smudges {
+    invariant answers.size == done
+    invariant every built: Built, i: Size {
+      if known.reads(built) and i < done { answers[i].is_right(built, smudges[i], limits) }
+    }
+
+    answers.push(Answer { label: seen.label, found: screening.screen(known, seen, limits) })
+  }
+
+  answers
+}
+
+spec fn are_right(answers: [Answer], built: Built, smudges: [Smudge], limits: Limits) -> Bool {
+  answers.size == smudges.size
+    and every i, seen in smudges { answers[i].is_right(built, seen, limits) }
+}
+
+spec fn Answer.is_right(self, built: Built, seen: Smudge, limits: Limits) -> Bool {
+  opaque
+
+  @label == seen.label
+    and (@found is none) == screening.leaves_catalog(seen, built.header.layout.nights)
+    and if @found is some(found) {
+      screening.is_right_answer(found.listings, built, seen, limits)
+    } else {
+      true
+    }
+}
+
 fn Options.limits(self) -> Limits {
+  claim result.radius == @radius.units and result.match_radius == @match_radius.units
+  claim result.place_error == @place_error.units and result.drift_error == 24 * @drift_error.units
+
   Limits {
     radius: @radius.units,
     match_radius: @match_radius.units,
@@ -63,6 +122,10 @@ fn Options.limits(self) -> Limits {
 }
 
 fn print_table(answers: [Answer]) {
+  claim every answer in answers {
+    every row in answer.rows() { Console.print(row) called }
+  }
+
   Console.print("smudge,verdict,object,near,distance,drift")
   for answer in answers {
     for row in answer.rows() { Console.print(row) }
@@ -70,12 +133,33 @@ fn print_table(answers: [Answer]) {
 }
 
 fn Answer.rows(self) -> List<Text> {
+  claim if @found is none { result == ["{@label},no verdict,,,,"] }
+  claim if @found is some(found) and found.listings.is_empty() { result == ["{@label},clear,,,,"] }
+  claim if @found is some(found) and not found.listings.is_empty() {
+    result.size == found.listings.size
+      and every i, listing in found.listings { result[i] == listing_row(@label, listing) }
+  }
+
   some(found) = @found else return ["{@label},no verdict,,,,"]
   if found.listings.is_empty() { return ["{@label},clear,,,,"] }
   found.listings.map(listing => listing_row(@label, listing))
 }
 
 fn listing_row(label: Str, listing: Listing) -> Text {
+  spec standing = listing.comparison.standing
+  claim result.starts_with(
+    if standing is :matches {
+      "{label},match,{listing.name},"
+    } else {
+      "{label},nearby,{listing.name},"
+    }
+  )
+  claim result.ends_with(match standing {
+    :matches | :agrees => ",agrees"
+    :differs => ",differs"
+    :seen_once => ","
+  })
+
   fit = listing.comparison
   (verdict, drift) = words_for(fit.standing)
   distance = in_arcseconds(F64(fit.squared_distance).sqrt())
@@ -96,6 +180,13 @@ fn Answer.verdict(self) -> Verdict {
 }
 
 fn outcome_of(answers: [Answer]) -> Outcome {
+  claim result is :no_verdict | :unmatched | :success
+  claim (result is :no_verdict) == any answer in answers { answer.found is none }
+  claim (result is :success) == every answer in answers {
+    answer.found is some(found)
+      and any listing in found.listings { listing.comparison.standing is :matches }
+  }
+
   if answers.any(answer => answer.verdict() is :no_verdict) { return :no_verdict }
   if answers.all(answer => answer.verdict() is :matched) { :success } else { :unmatched }
 }

@@ -46,6 +46,9 @@ pub BadSighting is Shown {
 
 // Returns the smudges in order of first appearance. Reads standard input if there's no path.
 pub fn read_smudges(path: Path?) -> List<Smudge> {
+  claim never uses files except [files.read]
+  claim if succeeds { not result.is_empty() }
+
   var input = LineReader.open(path)
   if not (read_line(edit input) is some(first) and first.bytes == header) {
     fail BadSighting { line: 1, problem: :bad_header }
