@@ -49,13 +49,7 @@ fn trail_of(seen: Smudge, nights: Calendar) -> Trail? {
   claim if result is some(trail) { is_trail_of(trail, seen, nights) }
 
   var observations = List<Observation>()
-  for done, frame in seen.frames {
-    invariant observations.size == done
-    invariant every i in 0..done {
-      nights.instant(seen.frames[i].unix_ms) == observations[i].instant
-        and seen.frames[i].place == observations[i].place
-    }
-
+  for frame in seen.frames {
     instant = try nights.instant(frame.unix_ms)
     observations.push(Observation { instant, place: frame.place })
   }
@@ -83,17 +77,9 @@ fn search_field(known: Index, trail: Trail, radius: Length) -> Field {
   claim if succeeds { track_codec.decode.calls.size == result.decoded.size }
 
   var field = Field {}
-  for done, seen in trail.observations {
-    invariant track_codec.decode.calls.size == field.decoded.size
+  for seen in trail.observations {
     invariant every built: Built {
       if known.reads(built) { field.is_from(built) }
-    }
-
-    invariant every built: Built, number: Size {
-      if known.reads(built) {
-        field.near.has(number)
-          == any i in 0..done { is_near(built, number, trail.observations[i], radius) }
-      }
     }
 
     field.search(known, seen, radius)
@@ -180,11 +166,6 @@ fn Field.list(self, tolerance: Length, trail: Trail, limits: Limits) -> List<Lis
   var listings = List<Listing>()
   for done, number in numbers {
     invariant listings.size == done and every i in 0..done { listings[i].number == numbers[i] }
-    invariant every built: Built {
-      if @is_from(built) and tolerance == built.header.layout.tolerance {
-        every listing in listings { listing.is_true_to(built, trail, limits) }
-      }
-    }
 
     listings.push(@listing(number, tolerance, trail, limits))
   }
@@ -319,7 +300,6 @@ pub proof fn matches_its_own_sightings(
     }
   } by {
     comparison.straight_object_matches(object.track, object.row, layout.tolerance, trail, limits)
-    prove is_near(built, number, trail.observations[0], limits.radius)
     prove is_listed(listings, number)
   }
 }

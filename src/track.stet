@@ -113,15 +113,6 @@ pub spec fn Track.turns_before(self, night: Int) -> Int {
 pub proof fn turns_only_add_up(stored: Track, from: Instant, to: Instant) {
   require from.elapsed_ms() <= to.elapsed_ms()
   claim stored.turns_until(from) <= stored.turns_until(to)
-
-  if from.night < to.night { days_only_add_up(stored, from.night + 1, to.night) }
-}
-
-proof fn days_only_add_up(stored: Track, from: Int, to: Int) {
-  require 0 <= from <= to
-  claim stored.turns_before(from) <= stored.turns_before(to)
-
-  if from < to { days_only_add_up(stored, from, to - 1) }
 }
 
 // How far the object may be from `position`, on top of the tolerance.

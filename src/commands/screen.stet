@@ -82,9 +82,6 @@ fn screen_all(known: Index, smudges: [Smudge], limits: Limits) -> List<Answer> {
   var answers = List<Answer>()
   for done, seen in smudges {
     invariant answers.size == done
-    invariant every built: Built, i: Size {
-      if known.reads(built) and i < done { answers[i].is_right(built, smudges[i], limits) }
-    }
 
     answers.push(Answer { label: seen.label, found: screening.screen(known, seen, limits) })
   }

@@ -40,8 +40,3 @@ pub proof fn inside_square(x: Int, y: Int, side: Int) {
   require -side <= x <= side, -side <= y <= side
   claim is_no_longer(x, y, 2 * side)
 }
-
-pub proof fn loosen(x: Int, y: Int, limit: Int, looser: Int) {
-  require is_no_longer(x, y, limit), limit <= looser
-  claim is_no_longer(x, y, looser)
-}

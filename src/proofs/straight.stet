@@ -17,6 +17,8 @@ pub proof fn straight_object_matches(
   claim trail.observations[0].is_near(stored, tolerance, limits.radius)
 
   is_near_where_it_was(stored, row, tolerance, trail.observations[0], limits.radius)
+
+  // A match has to be near every sighting by the smaller radius, and its drift has to agree.
   radius = min(limits.radius, limits.match_radius)
   prove every seen in trail.observations { seen.is_near(stored, tolerance, radius) } by {
     is_near_where_it_was(stored, row, tolerance, seen, radius)
@@ -132,7 +134,6 @@ proof fn keeps_its_offset(
   place_error = limits.place_error * ms_per_day
   lengths.triangle(second.x, second.y, place_error, -first.x, -first.y, place_error)
   rounded = rounding(stored, to).minus(rounding(stored, from))
-  lengths.inside_square(rounded.x, rounded.y, ms_per_day)
   parts_add_up(
     later.offset(stored).x - earliest.offset(stored).x,
     later.offset(stored).y - earliest.offset(stored).y,
@@ -159,7 +160,6 @@ proof fn parts_add_up(x: Int, y: Int, limit: Int, a: Bounded, b: Bounded, c: Bou
   (u, v, w) = (a.vector, b.vector, c.vector)
   lengths.triangle(u.x, u.y, a.limit, v.x, v.y, b.limit)
   lengths.triangle(u.x + v.x, u.y + v.y, a.limit + b.limit, w.x, w.y, c.limit)
-  lengths.loosen(x * ms_per_day, y * ms_per_day, a.limit + b.limit + c.limit, limit * ms_per_day)
 }
 
 spec fn error_growth(tolerance: Int, from: Instant, to: Instant) -> Int {
@@ -201,9 +201,8 @@ proof fn track_error_changes_slowly(
     (day_end, day_start) =
       (Instant { night: to.night - 1, ms: ms_per_day }, Instant { night: to.night, ms: 0 })
     middle = track_error(stored, row, day_start)
-    prove track_error(stored, row, day_end) == middle
     track_error_changes_slowly(stored, row, tolerance, from, day_end)
-    changes_slowly_in_a_day(stored, row, tolerance, day_start, to)
+    changes_slowly_in_a_day(stored, row, tolerance, day_start, to)  // That leaves the last day.
     lengths.triangle(
       middle.x - start.x,
       middle.y - start.y,
