@@ -86,7 +86,7 @@ Every line has to end with a newline, even the last, so that a row that's cut sh
 - **Screening** (src/screening.stet, src/comparison.stet). Each sighting searches the snapshots as a check would, but a track is decoded only once for the smudge. Each object that was near is then compared with all the sightings.
 - **The file** (src/index.stet, src/records.stet). Each track and each block of cells is a record with its own checksum, and a check reads only those that it needs.
 
-For the example above, on four cores, the 786 MB catalog becomes a 36 MB index in 1.3 s, using 140 MB of memory. The check takes 3 ms. Screening 10,000 sightings takes 4 s if they're in fours, or 8 s if each is its own smudge, where checking each takes 20 s. `screen` keeps every row in memory until it has them all, and one smudge's decoded tracks at a time.
+For the example above, on four cores, the 786 MB catalog becomes a 36 MB index in 1.3 s, using 140 MB of memory. The check takes 3 ms. Screening 10,000 sightings takes 4 s if they're in fours, or 8 s if each is its own smudge, where checking each takes 20 s. `screen` keeps every row in memory until it has them all, at about 100 bytes each, and one smudge's decoded tracks at a time. That's 10 MB for those nights.
 
 ## What's proved
 The numbers are those of the rules in NOTES.md. The first four hold for every index that `build` can write, from the catalog's parsed rows, through the file's bytes, to what `check` reads back. Unless the disk fails, `check` never refuses such an index.
@@ -96,6 +96,12 @@ The numbers are those of the rules in NOTES.md. The first four hold for every in
 4. An object whose average drift that day is as you saw is marked `agrees`. That mark is given exactly when its stored drift is within your error plus, for each day, twice the tolerance and its day's turn.
 5. Whatever is in the file, a record is only used if it matches its checksum. Once one doesn't, no answer follows, and the exit code is 2. `verify` exits with 2 unless every record matches.
 6. A check decodes only the tracks that the snapshot offers for your field, and counts them truly.
+
+These hold for `screen`, with every index that `build` can write, from the parsed smudges to the lines that are printed:
+- A smudge lists exactly the objects that are near one of its sightings, and so every one that `check` would list (rule 10). It's `clear` if there are none, and has `no verdict` exactly when a sighting is outside the catalog (rule 3).
+- An object that moved straight between its supplied positions is a `match` for two or more sightings that are each within the place error and both radii of where it was (rule 11). That holds however far apart in time they are.
+- Each row says `match` or `nearby`, and `agrees`, `differs` or nothing, exactly as "Screen a night" describes. The allowance uses `check`'s rounded turns, is rounded up to 0.001″, and has 0.002″ more.
+- The exit code follows from those answers as the table above says. Nothing is printed until the file has been accepted and every smudge screened, or once a record has been refused (rule 5).
 
 These are proved too:
 - Turns and widenings are as defined above, rounded up to the next 0.001″.
@@ -107,12 +113,16 @@ These are proved too:
 
 ### Where the proofs stop
 - They start from parsed arguments and the rows that are given to `prepare`, and end where the table's rows go to the library that lines up the columns. Of each row, they cover the name and the drift's mark.
+- For `screen`, they show that each row is printed, with its label, verdict, name and drift. `near` and the longest offset are proved up to where they're turned into text.
 - They suppose that the file doesn't change while it's being read.
 - They don't show that a command ends, or that it can't crash outside the decoder of a track.
 
 ## What's only tested
 - That every line of a catalog is parsed correctly and given to `prepare`, that arguments are parsed correctly, that a time with a part left out is refused (rule 9), and that the defaults are as described.
 - That the listing is in order and has no object twice, and that its figures and the counts in its summary lines are right. Answers are also compared with a plain scan of the supplied positions, on generated cases and at full size (test/run.sh), where one check prints all 100,000 objects.
+- That a sightings file is read into the right smudges, or refused at its first faulty line.
+- That `screen` prints its rows in order, once each, with the right figures and no other line but the header, and that its summary is right. Its answers are compared with a plain version that asks `check` about each sighting. In test/run.sh, each of 2,500 smudges with measuring error matches its own object.
+- That a smudge's rows don't depend on other smudges, or on the order of the lines (rule 12).
 - That a snapshot offers few tracks, and none that's far out of range, and that a sharp turn doesn't make it offer other objects.
 - That at a tolerance of 0, an object on a parabola is found where it really was, with its drift at that moment.
 - That the index is small, and that its format hasn't changed.
