@@ -202,6 +202,7 @@ proof fn track_error_changes_slowly(
       (Instant { night: to.night - 1, ms: ms_per_day }, Instant { night: to.night, ms: 0 })
     middle = track_error(stored, row, day_start)
     track_error_changes_slowly(stored, row, tolerance, from, day_end)
+    is_steady_at_midnight(stored, row, day_end, day_start)
     changes_slowly_in_a_day(stored, row, tolerance, day_start, to)  // That leaves the last day.
     lengths.triangle(
       middle.x - start.x,
@@ -212,8 +213,13 @@ proof fn track_error_changes_slowly(
       error_growth(tolerance, day_start, to),
     )
   } else {
-    prove start == end  // They're the same midnight.
+    is_steady_at_midnight(stored, row, to, from)  // They're the same moment.
   }
+}
+
+proof fn is_steady_at_midnight(stored: Track, row: Row, day_end: Instant, day_start: Instant) {
+  require day_end.night + 1 == day_start.night, day_end.ms == ms_per_day, day_start.ms == 0
+  claim track_error(stored, row, day_end) == track_error(stored, row, day_start)
 }
 
 proof fn changes_slowly_in_a_day(
