@@ -1,7 +1,7 @@
 # Notes
 
 ## Open questions
-- Should `screen` add up turns as `check` rounds them? It does, since the ticket asks for `check`'s margin, never tightened. Against turns that aren't rounded, that's looser by under 0.001″ a day, which can pass the ticket's 0.01″ if a smudge's sightings span more than five days.
+- Should a Julian date with no decimals, such as `JD2461469` or `MJD61468`, be accepted? "Up to 12 decimals" could allow it, but it's also how a whole day is named, and reading it as noon or midnight would then break rule 9. So it's refused, as a date alone is, and `JD2461469.0` is accepted.
 
 ## Rules that must always hold
 1. Every position that I supplied lies within the tolerance of its stored track.
@@ -16,10 +16,14 @@
 10. If a smudge gets a verdict, every object that `check` would list for any of its sightings is listed.
 11. An object that moved straight between its supplied positions always matches my two or more sightings of it, if each is within the place error and both radii of where it was.
 12. A smudge's rows never depend on other smudges, or on the order of the lines.
+13. A moment gets the same answer, whichever form I write it in.
+14. A timestamp, such as 2027-03-04T21:00:00Z, keeps its meaning whatever other forms are accepted.
 
 ## Other rules
 - A catalog covers 00:00 UTC on its first date to 00:00 UTC on its last, inclusive. Later on the last date there's no verdict.
-- A time needs its seconds and a zone, and is exact to the millisecond: any further decimals have to be zeros. A leap second counts as its date's last millisecond.
+- A timestamp needs its seconds and a zone, and is exact to the millisecond: any further decimals have to be zeros. A leap second counts as its date's last millisecond.
+- A decimal day, Julian date or modified Julian date needs its whole days, a point and 1 to 12 decimals. A 13th is refused even if it's a zero. The two Julian forms may have leading zeros.
+- Those three forms are in UTC, with 86,400 seconds in every day, and are rounded to the nearest millisecond, with an exact half going to the later one. Every other rule goes by the rounded time, even the limit of the years 0000 to 9999. So `9999-12-31.999999999` is refused.
 - A catalog needs at least one object and two nights, and its dates have to be consecutive. One bad line refuses it all. Empty lines are skipped.
 - Every object needs a position for every night, or the catalog is refused.
 - `objects=N` is optional. Without it, a catalog that's cut between two rows looks whole.
@@ -34,7 +38,7 @@
 - A sightings file's header has to be its first line, as a catalog's does. Nothing is trimmed or unquoted, and two labels are the same only if their bytes are.
 - A sightings file is refused whole, at its first faulty line. Empty lines count in the numbering. Two sightings in one leap second are at the same moment.
 - An offset is measured from the stored position that `check` uses, which is rounded down to 0.001″ on each axis.
-- A smudge's drift allowance is rounded up to 0.001″, and has 0.002″ more for the rounding of positions.
+- A smudge's drift allowance adds up turns as `check` rounds them. It's rounded up to 0.001″, and has 0.002″ more for the rounding of positions.
 - A smudge's rows that tie on distance and name are in the catalog's order.
 - `screen` decodes a track at most once for each smudge, and its summary adds those up. A smudge counts as matched if any of its rows is a match.
 - `check` and `screen` needn't notice damage that can't change their answers, since `verify` refuses damage anywhere.
