@@ -18,7 +18,7 @@ That makes up 100,000 objects for the nights of 2027, indexes them, checks the w
     Asteroid 65729     700.8  120615.9  -9334.4   -7.1   1.0  differs
     Decoded 569 of 100,000 tracks.
 
-`--time` needs the time of day, so a date alone is refused. Lengths are in arcseconds, and drift is in arcseconds an hour. The radius is 900 by default, and `--drift-error` is 5. The drift is optional: it ranks objects, and never removes one. The figures come from the stored tracks, which may be off by the build's `--tolerance` (30 by default), so the search is widened by that much, and by more for a track that bends (see below). Each command has `--help`.
+`--time` takes any of the forms under "Times". Lengths are in arcseconds, and drift is in arcseconds an hour. The radius is 900 by default, and `--drift-error` is 5. The drift is optional: it ranks objects, and never removes one. The figures come from the stored tracks, which may be off by the build's `--tolerance` (30 by default), so the search is widened by that much, and by more for a track that bends (see below). Each command has `--help`.
 
 | Exit code | Meaning |
 |-|-|
@@ -27,6 +27,22 @@ That makes up 100,000 objects for the nights of 2027, indexes them, checks the w
 | 2 | A bad argument, catalog or sightings file, a damaged or outdated index, a file that can't be read or saved, or output that can't be written |
 | 3 | No verdict, since the time is outside the catalog. For `screen`, that's any smudge, and it outranks 1 |
 | 141 | The output's reader went away, as `head` does |
+
+## Times
+`check --time` and the time column of `screen` take four forms. These are all the same moment, and get the same answer:
+
+| Form | Example | Meaning |
+|-|-|-|
+| Timestamp | `2027-03-04T21:00:00Z` | The date, the time of day with its seconds, and a zone, to the millisecond at most |
+| Decimal day | `2027-03-04.875` | The date, and how much of it has passed since 00:00 |
+| Julian date | `JD2461469.375` | Days, where `JD2451545.0` is 2000-01-01T12:00:00Z |
+| Modified Julian date | `MJD61468.875` | The Julian date less 2400000.5 |
+
+The last three are in UTC, with 86,400 seconds in every day. They have 1 to 12 decimals, and no space, sign, exponent or zone. They're rounded to the nearest millisecond, with an exact half going to the later one, and then have to be in the years 0000 to 9999.
+
+Every form needs the time of day, so `2027-03-04`, `JD2461469` and `MJD61468` are refused. Add `.0` if you mean the very start of that day, which for a Julian date is noon.
+
+Times are always printed as timestamps. A catalog's header and `generate --start` take only plain dates.
 
 ## Screen a night
 Put each sighting on a line. Lines with the same label are one smudge's, in any order.
@@ -61,7 +77,7 @@ The summary goes to standard error:
 
 Smudges come in order of first appearance. Within one, matches come first, then other agreeing drifts, then the rest, each by distance and then by name.
 
-Times and places are written as for `check`, and `-` reads standard input. Every line has to end with a newline. A faulty line, or a second sighting of one smudge at the same moment, refuses the whole file. A refused file or a damaged index leaves standard output empty.
+Times and places are written as for `check`, and one smudge may mix all four forms of time. `-` reads standard input. Every line has to end with a newline. A faulty line, or a second sighting of one smudge that rounds to the same millisecond, refuses the whole file. A refused file or a damaged index leaves standard output empty.
 
 ## Between two nights
 The table's figures come from the straight line between one night and the next. An object may curve away from that line, so each one gets an allowance, which is measured on its stored track:

@@ -634,3 +634,139 @@ fn screened_rows(lines: [Text]) -> List<Text> {
   result = run_command("screen index -", input: "smudge,time,x,y\n{lines.join("")}")
   result.stdout.lines()[1..].map(row => "{row}")
 }
+
+// Dash moves an arcsecond a second, so its position shows the time that was read.
+fn with_dash(scene: fn()) {
+  input = """
+    object,2027-01-01,2027-01-02,2027-01-03
+    Ceres,0 0,960 0,1920 0
+    Dash,0 50000,86400 50000,172800 50000
+
+    """
+
+  with_tool(() => {
+    expect run_command("build - -o index --tolerance 0", input: input).exit_code == 0
+    scene()
+  })
+}
+
+test "check takes a decimal day or a Julian date" with scenarios {
+  with_dash(() => {
+    expect run_command("check index --time 2027-01-01.89583 --place 77400 50030") == CommandResult {
+      stdout: """
+        1 known object nearby.
+        object  distance        x        y    dx/h  dy/h
+        Dash        30.0  77399.7  50000.0  3600.0   0.0
+        Decoded 1 of 2 tracks.
+
+        """,
+    }
+
+    result = run_command("check index --time JD2461407.75 --place 108000 50040 --drift 3600 0")
+    expect result == CommandResult {
+      stdout: """
+        1 known object nearby, 1 with that drift.
+        object  distance         x        y    dx/h  dy/h  drift
+        Dash        40.0  108000.0  50000.0  3600.0   0.0  agrees
+        Decoded 1 of 2 tracks.
+
+        """,
+    }
+  })
+}
+
+test "a Julian date outside the catalog is printed as a timestamp" with scenarios {
+  with_dash(() => {
+    expect run_command("check index --time JD2461469.37500015625 --place 0 0") == CommandResult {
+      exit_code: 3,
+      stdout: "No verdict: 2027-03-04T21:00:00.014Z is outside the catalog, which runs from "
+        + "2027-01-01T00:00:00.000Z to 2027-01-03T00:00:00.000Z.\n",
+    }
+  })
+}
+
+test "a time that rounds to the last midnight gets a verdict, and no widening" with scenarios {
+  with_bend(() => {
+    for (time, exit_code) in [
+      ("2027-01-03.99999999", 0),
+      ("2027-01-03.999999999", 1),
+      ("JD2461409.5", 1),
+      ("MJD61409.000000001", 1),
+      ("MJD61409.00000001", 3),
+    ] {
+      expect run_command("check index --time {time} --place 36000 8099").exit_code == exit_code
+    }
+  })
+}
+
+test "a file, and a smudge, may mix all four forms of time" with scenarios {
+  input = """
+    smudge,time,x,y
+    A,2027-01-01.875,843,4
+    B,MJD61407.0,86400,50012
+    A,JD2461407.416667,880,1
+    B,2027-01-02T00:30:00+01:00,84600,50011
+    C,MJD61406.5,9000,9000
+    D,2027-01-03.25,2160,0
+    B,JD2461407.53125,89100,50010
+
+    """
+
+  with_dash(() => {
+    result = run_command("screen index -", input: input)
+    expect result.exit_code == 3
+    expect result.stdout == """
+      smudge,verdict,object,near,distance,drift
+      A,match,Ceres,2,5.0,agrees
+      B,match,Dash,3,12.0,agrees
+      C,clear,,,,
+      D,no verdict,,,,
+
+      """
+  })
+}
+
+test "two sightings that round to one millisecond are at the same moment" with scenarios {
+  input = """
+    smudge,time,x,y
+    A,MJD61406.895833333,860,0
+    B,2027-01-01T21:30:00Z,9000,9000
+    A,2027-01-01T21:30:00Z,861,0
+
+    """
+
+  with_dash(() => {
+    result = run_command("screen index -", input: input)
+    expect is_refused(result, "line 4") and result.stderr.contains("same moment")
+  })
+}
+
+fn shows_every_form(text: Str) -> Bool {
+  examples = ["2027-03-04T21:", "2027-03-04.875", "JD2461469.375", "MJD61468.875"]
+  examples.all(example => text.contains(example))
+}
+
+test "check's help, and the refusal of a bad time, show every form" with scenarios {
+  with_dash(() => {
+    help = run_command("check --help").stdout
+    expect help.lines().any(line => line.contains("--time") and shows_every_form(line))
+
+    for bad in ["2027-02-29.5", "JD61406.875", "JD2461407", "MJD61407"] {
+      checked = run_command("check index --time {bad} --place 840 0")
+      expect is_refused(checked, "--time") and shows_every_form(checked.stderr)
+
+      input = "smudge,time,x,y\nA,2027-01-01.875000000000,840,0\nA,{bad},880,0\n"
+      screened = run_command("screen index -", input: input)
+      expect is_refused(screened, "line 3") and shows_every_form(screened.stderr)
+    }
+  })
+}
+
+test "a catalog's header and generate take only plain dates" with scenarios {
+  start = each("2027-01-01.0", "JD2461406.5", "MJD61406.0")
+  with_tool(() => {
+    expect is_refused(run_command("generate --start {start}"), "--start")
+    input = sample.replace("2027-01-01", start)
+    expect is_refused(run_command("build - -o index", input: input), "expected a header")
+  })
+}

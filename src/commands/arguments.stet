@@ -1,6 +1,7 @@
 // The values that options take.
 import time { Timestamp }
 import /src/chart { Arcseconds, edge, max_length }
+import /src/decimal_days
 
 pub const hours_per_day = 24
 
@@ -21,20 +22,24 @@ pub Time is Shown {
 }
 
 pub Time is FromText {
-  misfit = "needs a date, time of day and zone, like 2027-03-04T21:30:00Z, with at most 3 decimals"
+  misfit = "needs a date and time of day in the years 0000 to 9999, like 2027-03-04T21:30:00Z "
+    + "(with a zone and at most 3 decimals), "
+    + "or 2027-03-04.875, JD2461469.375 or MJD61468.875 (with 1 to 12 decimals)"
 
   fn read(text: Str) -> Time? {
-    timestamp = Timestamp.parse(text) catch _ { return none }
-    if is_finer_than_ms(text) { return none }
-    moment = timestamp.moment()
-
-    // `Timestamp.parse` moves a leap second to the next date, so take it back to just before that.
-    if is_leap_second(text) {
-      return Time { moment: Moment.from_seconds(moment.seconds()) - 1ms }
-    }
-
-    Time { moment }
+    Time { moment: parse_timestamp(text) else Moment.from_ms(try decimal_days.parse(text)) }
   }
+}
+
+fn parse_timestamp(text: Str) -> Moment? {
+  timestamp = Timestamp.parse(text) catch _ { return none }
+  if is_finer_than_ms(text) { return none }
+  moment = timestamp.moment()
+
+  // `Timestamp.parse` moves a leap second to the next date, so take it back to just before that.
+  if is_leap_second(text) { return Moment.from_seconds(moment.seconds()) - 1ms }
+
+  moment
 }
 
 fn is_leap_second(timestamp: Str) -> Bool { timestamp.contains(":60") }

@@ -63,3 +63,43 @@ test "no part of a time is guessed if it's left out" (
     }
   }
 }
+
+type AnyDay = Int where first_day <= it <= last_day
+type Trillionths = Int where 0 <= it < trillion
+type MsOfDay = Int where 0 <= it < ms_per_day
+
+const trillion = 1_000_000_000_000
+
+// Writes a time in each form that counts days, by the definitions in README.md.
+fn in_days(day: AnyDay, fraction: Trillionths) -> List<Text> {
+  date = Date.from_day_number(day)
+  since_2000 = time.days_between(Date { year: 2000, month: 1, day: 1 }, date)
+  julian = i128(2_451_545 + since_2000) * trillion - trillion / 2 + fraction
+  modified = julian - (2_400_000 * trillion + trillion / 2)
+
+  var forms: List<Text> = ["{date}.{fraction.zero_pad(12)}", "JD{with_point(julian)}"]
+  if modified >= 0 { forms.push("MJD{with_point(modified)}") }
+  forms
+}
+
+fn with_point(trillionths: i128) -> Text {
+  "{trillionths / trillion}.{Int(trillionths % trillion).zero_pad(12)}"
+}
+
+test "a moment reads the same in every form" (day: AnyDay, ms: MsOfDay) {
+  written = Time { moment: Moment.from_ms(day * ms_per_day + ms) }
+  expect Time.read("{written}") == written
+
+  // Nine decimals are enough to tell one millisecond from the next.
+  for form in in_days(day, Int(i128(ms) * trillion / ms_per_day)) {
+    for dropped in 0..=3 { expect Time.read(form[..form.size - dropped]) == written }
+  }
+}
+
+test "every form of days rounds to the nearest millisecond" (day: Day, fraction: Trillionths) {
+  tenths_of_ns = fraction * 864
+  nearest = day * ms_per_day + (tenths_of_ns + 5_000_000) / 10_000_000
+  for form in in_days(day, fraction) {
+    expect Time.read(form) == Time { moment: Moment.from_ms(nearest) }
+  }
+}

@@ -11,8 +11,9 @@ import ./outcome { Outcome }
 import ./output { in_arcseconds }
 
 pub data Options {
-  index: cli.File,              // made by comet build
-  time: Time,                   // when you saw it, such as 2027-03-04T21:30:00Z
+  index: cli.File,  // made by comet build
+  // when you saw it, such as 2027-03-04T21:00:00Z, 2027-03-04.875, JD2461469.375 or MJD61468.875
+  time: Time,
   place: (Position, Position),  // where, in arcseconds
   radius: Distance = 900,       // how far from there to search
   drift: (Rate, Rate)?,         // how it moved, in arcseconds an hour
