@@ -119,22 +119,27 @@ These hold for `screen`, with every index that `build` can write, from the parse
 - Each row says `match` or `nearby`, and `agrees`, `differs` or nothing, exactly as "Screen a night" describes. The allowance uses `check`'s rounded turns, is rounded up to 0.001″, and has 0.002″ more.
 - The exit code follows from those answers as the table above says. Nothing is printed until the file has been accepted and every smudge screened, or once a record has been refused (rule 5).
 
+These hold for the reader of a time, which `check` and `screen` share:
+- A decimal day or either Julian date is accepted exactly when "Times" says, and is read as the nearest millisecond, with a half going to the later one. Nothing else is accepted but a timestamp.
+- So two of them that round to one millisecond are read as the same time. So is a timestamp for that millisecond, if it's accepted and isn't a leap second (rule 13).
+- The other forms never change what a timestamp means, or whether it's accepted (rule 14). Which timestamps are accepted, and what a leap second means, are only tested.
+
 These are proved too:
 - Turns and widenings are as defined above, rounded up to the next 0.001″.
 - `build` opens the catalog that you named, and saves every object that the reader hands it, in order, under the reader's dates and at the tolerance that you asked for.
 - If the header has a count, the reader ends without an error only after it has handed over that many rows. Reading the count is only tested.
 - `verify`'s comparison of a row covers every night, and it exits with 0 only if its comparison ended without a mismatch.
 - Each command's outcome gets the exit code in the table above. If it fails, or its output can't be written, the code is 2, unless a closed pipe has ended it first.
-- No bytes can crash the decoder of a track.
+- No bytes can crash the decoder of a track, or the reader of decimal days and Julian dates.
 
 ### Where the proofs stop
-- They start from parsed arguments and the rows that are given to `prepare`, and end where the table's rows go to the library that lines up the columns. Of each row, they cover the name and the drift's mark.
+- Apart from those about reading a time, they start from parsed arguments and the rows that are given to `prepare`, and end where the table's rows go to the library that lines up the columns. Of each row, they cover the name and the drift's mark.
 - For `screen`, they show that each row is printed, with its label, verdict, name and drift. `near` and the longest offset are proved up to where they're turned into text.
 - They suppose that the file doesn't change while it's being read.
-- They don't show that a command ends, or that it can't crash outside the decoder of a track.
+- They don't show that a command ends, or that it can't crash outside the decoder of a track and the reader of decimal days and Julian dates.
 
 ## What's only tested
-- That every line of a catalog is parsed correctly and given to `prepare`, that arguments are parsed correctly, that a time with a part left out is refused (rule 9), and that the defaults are as described.
+- That every line of a catalog is parsed correctly and given to `prepare`, that arguments are parsed correctly, that a timestamp with a part left out is refused (rule 9), and that the defaults are as described.
 - That the listing is in order and has no object twice, and that its figures and the counts in its summary lines are right. Answers are also compared with a plain scan of the supplied positions, on generated cases and at full size (test/run.sh), where one check prints all 100,000 objects.
 - That a sightings file is read into the right smudges, or refused at its first faulty line.
 - That `screen` prints its rows in order, once each, with the right figures and no other line but the header, and that its summary is right. Its answers are compared with a plain version that asks `check` about each sighting. In test/run.sh, each of 2,500 smudges with measuring error matches its own object.

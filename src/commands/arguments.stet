@@ -27,11 +27,33 @@ pub Time is FromText {
     + "or 2027-03-04.875, JD2461469.375 or MJD61468.875 (with 1 to 12 decimals)"
 
   fn read(text: Str) -> Time? {
+    // Rule 14: the other forms have no say in what a timestamp means, or whether it's refused.
+    claim if time.is_valid_timestamp(text) { result?.moment == parse_timestamp(text) }
+    claim if not time.is_valid_timestamp(text) and decimal_days.parse(text) is none {
+      result is none
+    }
+
+    claim if decimal_days.parse(text) is some(ms) { result?.moment == Moment.from_ms(ms) }
+
     Time { moment: parse_timestamp(text) else Moment.from_ms(try decimal_days.parse(text)) }
   }
 }
 
+// Rule 13. A `Time` doesn't keep its form, so no command can answer differently for these two.
+pub proof fn forms_agree(timestamp: Str, in_days: Str) {
+  require Time.read(timestamp) is not none, not timestamp.contains(":60")
+  require time.parsed_timestamp(timestamp) is some((seconds, ns, _))
+    and decimal_days.exact_time(in_days) is some(exact)
+    and decimal_days.nearest_ms(exact) * 1_000_000 == seconds * 1_000_000_000 + ns
+  claim Time.read(in_days) == Time.read(timestamp)
+}
+
 fn parse_timestamp(text: Str) -> Moment? {
+  claim if result is some(moment) and not text.contains(":60") {
+    time.parsed_timestamp(text) is some((seconds, ns, _))
+      and moment.micros() == seconds * 1_000_000 + ns / 1000
+  }
+
   timestamp = Timestamp.parse(text) catch _ { return none }
   if is_finer_than_ms(text) { return none }
   moment = timestamp.moment()
