@@ -143,6 +143,7 @@ These are proved too:
 - That the listing is in order and has no object twice, and that its figures and the counts in its summary lines are right. Answers are also compared with a plain scan of the supplied positions, on generated cases and at full size (test/run.sh), where one check prints all 100,000 objects.
 - That a sightings file is read into the right smudges, or refused at its first faulty line.
 - That `screen` prints its rows in order, once each, with the right figures and no other line but the header, and that its summary is right. Its answers are compared with a plain version that asks `check` about each sighting. In test/run.sh, each of 2,500 smudges with measuring error matches its own object.
+- That `check` and `screen` pass each time to its reader unchanged. In test/run.sh, 10,000 sightings give the same rows as timestamps and in a mix of all four forms.
 - That a smudge's rows don't depend on other smudges, or on the order of the lines (rule 12).
 - That a snapshot offers few tracks, and none that's far out of range, and that a sharp turn doesn't make it offer other objects.
 - That at a tolerance of 0, an object on a parabola is found where it really was, with its drift at that moment.

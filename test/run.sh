@@ -65,6 +65,18 @@ awk -F, 'BEGIN { print "smudge,time,x,y" } NR % 40 == 1 {
 # Checking each sighting would decode about four times as many as screening does.
 [ "$(awk '{ print $(NF - 1) }' summary | tr -d ,)" -lt 1500000 ] || fail "$(cat summary)"
 
+# The rows are the same if each smudge has one sighting in each form of time.
+awk -F, -v OFS=, 'NR > 1 {
+  split($2, clock, /[TZ:]/)
+  passed = (clock[2] * 3600 + clock[3] * 60 + clock[4]) / 86400
+  if (NR % 4 == 1) $2 = sprintf("2027-03-0%.9f", 6 + passed)
+  if (NR % 4 == 2) $2 = sprintf("JD%.9f", 2461470.5 + passed)
+  if (NR % 4 == 3) $2 = sprintf("MJD%.9f", 61470 + passed)
+} { print }' night.csv > mixed.csv
+
+"$PROGRAM" screen sky.index mixed.csv > rescreened 2> summary || fail "$(cat summary)"
+cmp -s rescreened screened || fail "the form of a time changed an answer"
+
 # For the first 50 smudges, an object is near just as many sightings as check lists it for.
 sed -n 2,201p night.csv | while IFS=, read -r label time x y; do
   "$PROGRAM" check sky.index --time "$time" --place "$x" "$y" | sed '1,2d;$d' |
