@@ -105,47 +105,54 @@ Every line has to end with a newline, even the last, so that a row that's cut sh
 For the example above, on four cores, the 786 MB catalog becomes a 36 MB index in 1.3 s, using 140 MB of memory. The check takes 3 ms. Screening 10,000 sightings takes 4 s if they're in fours, or 8 s if each is its own smudge, where checking each takes 20 s. `screen` keeps every row in memory until it has them all, at about 100 bytes each, and one smudge's decoded tracks at a time. That's 10 MB for those nights.
 
 ## What's proved
-The numbers are those of the rules in NOTES.md. The first four hold for every index that `build` can write, from the catalog's parsed rows, through the file's bytes, to what `check` reads back. Unless the disk fails, `check` never refuses such an index.
-1. Every supplied position is within the tolerance of the track that's read from the file (`Index.object`).
-2. An object that was within the radius gets a row in the table that's printed, if it was within the tolerance plus its widening of its stored track, or on the straight line between two of its positions. That holds at any millisecond and any speed, wherever the snapshots fall. The verdict above the table is never "No known object", and the exit code is 0 if the output could be written. An object is listed exactly when its stored track is within the radius plus the tolerance plus its own widening plus 0.002″ (`identify`, and src/commands/check.stet).
-3. There's no verdict, which is exit code 3, exactly when the time is outside the catalog.
-4. An object whose average drift that day is as you saw is marked `agrees`. That mark is given exactly when its stored drift is within your error plus, for each day, twice the tolerance and its day's turn.
-5. Whatever is in the file, a record is only used if it matches its checksum. Once one doesn't, no answer follows, and the exit code is 2. `verify` exits with 2 unless every record matches.
-6. A check decodes only the tracks that the snapshot offers for your field, and counts them truly.
+Rule numbers are those in NOTES.md. "Where the proofs stop" gives the limits that these share.
 
-These hold for `screen`, with every index that `build` can write, from the parsed smudges to the lines that are printed:
-- A smudge lists exactly the objects that are near one of its sightings, and so every one that `check` would list (rule 10). It's `clear` if there are none, and has `no verdict` exactly when a sighting is outside the catalog (rule 3).
-- An object that moved straight between its supplied positions is a `match` for two or more sightings that are each within the place error and both radii of where it was (rule 11). That holds however far apart in time they are.
-- Each row says `match` or `nearby`, and `agrees`, `differs` or nothing, exactly as "Screen a night" describes. The allowance uses `check`'s rounded turns, is rounded up to 0.001″, and has 0.002″ more.
-- The exit code follows from those answers as the table above says. Nothing is printed until the file has been accepted and every smudge screened, or once a record has been refused (rule 5).
+For `check`, with any index that `build` can write:
+- Every supplied position is within the tolerance of the track that's read back from the file (rule 1).
+- An object that was within your radius is listed, if it moved straight between its supplied positions, or strayed from its stored track by no more than the tolerance plus its widening (rule 2). That holds at any speed and any time in the catalog, wherever the snapshots fall.
+- An object is listed exactly when its stored track is within the radius plus the tolerance plus its own widening plus 0.002″. If any is, you're never told "No known object".
+- There's no verdict exactly when the time is outside the catalog (rule 3).
+- A listed object is marked `agrees` if its average drift that day is as you saw (rule 4). It gets that mark exactly when its stored drift is within your `--drift-error` plus, for each day, twice the tolerance and its day's turn.
+- The index is never refused, unless the file can't be read.
 
-These hold for the reader of a time, which `check` and `screen` share:
+For `screen`, with any such index:
+- A smudge has `no verdict` exactly when one of its sightings is outside the catalog (rule 3). The next three are about the other smudges.
+- A smudge lists exactly the objects that are near one of its sightings, and so every one that `check` would list (rule 10). It's `clear` if there are none.
+- An object that moved straight between its supplied positions is a `match` if the smudge has two or more sightings, all within the place error and both radii of where it was (rule 11). That holds however far apart in time they are.
+- Each row's verdict and drift are as "Screen a night" describes. The allowance uses `check`'s rounded turns, is rounded up to 0.001″, and has 0.002″ more.
+- No row is printed until the sightings file has been accepted and every smudge screened.
+
+For the times that you give either command:
 - A decimal day or either Julian date is accepted exactly when "Times" says, and is read as the nearest millisecond, with a half going to the later one. Nothing else is accepted but a timestamp.
-- So two of them that round to one millisecond are read as the same time. So is a timestamp for that millisecond, if it's accepted and isn't a leap second (rule 13).
+- A moment is read as the same time in every form that's accepted, leap seconds aside (rule 13).
 - The other forms never change what a timestamp means, or whether it's accepted (rule 14). Which timestamps are accepted, and what a leap second means, are only tested.
 
+These rules are proved only in part:
+- **A damaged index is refused (rule 5).** It's proved that a command gives no answer, and exits with 2, if any part that it reads fails its checksum, and that `verify` checks every part. That a checksum notices damage is only tested.
+- **A check decodes only nearby tracks (rule 6).** It's proved to decode only those that a snapshot picks out for your search. That those are few, and nearby, is only tested.
+- **A catalog that's cut short is refused (rule 7).** It's proved that a catalog with `objects=N` is accepted only with that many rows. Reading N, and noticing a cut inside a row, are only tested.
+- **`verify` succeeds only if the index matches the catalog.** It's proved that a row passes only with the same name, and with every night within the tolerance. That `verify` compares every row of the catalog that you named, and reports one that fails, is only tested.
+
 These are proved too:
-- Turns and widenings are as defined above, rounded up to the next 0.001″.
-- `build` opens the catalog that you named, and saves every object that the reader hands it, in order, under the reader's dates and at the tolerance that you asked for.
-- If the header has a count, the reader ends without an error only after it has handed over that many rows. Reading the count is only tested.
-- `verify`'s comparison of a row covers every night, and it exits with 0 only if its comparison ended without a mismatch.
-- Each command's outcome gets the exit code in the table above. If it fails, or its output can't be written, the code is 2, unless a closed pipe has ended it first.
-- No bytes can crash the decoder of a track, or the reader of decimal days and Julian dates.
+- Turns and widenings are as "Between two nights" defines them, rounded up to the next 0.001″.
+- `build` opens the catalog that you named, and saves every object that it reads, in order, under the dates that it read and at the tolerance that you asked for.
+- Each answer gets its exit code from the table under "Try it". If a command fails, or its output can't be written, the code is 2, unless a closed pipe has ended it first.
+- No bytes can cause a crash in decoding a track, or in reading a decimal day or a Julian date.
 
 ### Where the proofs stop
-- Apart from those about reading a time, they start from parsed arguments and the rows that are given to `prepare`, and end where the table's rows go to the library that lines up the columns. Of each row, they cover the name and the drift's mark.
-- For `screen`, they show that each row is printed, with its label, verdict, name and drift. `near` and the longest offset are proved up to where they're turned into text.
-- They suppose that the file doesn't change while it's being read.
-- They don't show that a command ends, or that it can't crash outside the decoder of a track and the reader of decimal days and Julian dates.
+- They take it that your arguments, catalog and sightings were read correctly. Apart from times, that's only tested.
+- They cover a row's words: its label, verdict, name and drift mark. The printed numbers and counts, the order of the rows, and lining up `check`'s columns are only tested.
+- They suppose that the index doesn't change while it's being read.
+- They don't show that a command ends, or rule out a crash anywhere but in the two places above.
 
 ## What's only tested
-- That every line of a catalog is parsed correctly and given to `prepare`, that arguments are parsed correctly, that a timestamp with a part left out is refused (rule 9), and that the defaults are as described.
+- That every line of a catalog is read correctly and passed on unchanged, that arguments are read correctly, that a timestamp with a part left out is refused (rule 9), and that the defaults are as described.
 - That the listing is in order and has no object twice, and that its figures and the counts in its summary lines are right. Answers are also compared with a plain scan of the supplied positions, on generated cases and at full size (test/run.sh), where one check prints all 100,000 objects.
 - That a sightings file is read into the right smudges, or refused at its first faulty line.
 - That `screen` prints its rows in order, once each, with the right figures and no other line but the header, and that its summary is right. Its answers are compared with a plain version that asks `check` about each sighting. In test/run.sh, each of 2,500 smudges with measuring error matches its own object.
 - That `check` and `screen` pass each time to its reader unchanged. In test/run.sh, 10,000 sightings give the same rows as timestamps and in a mix of all four forms.
 - That a smudge's rows don't depend on other smudges, or on the order of the lines (rule 12).
-- That a snapshot offers few tracks, and none that's far out of range, and that a sharp turn doesn't make it offer other objects.
+- That a snapshot picks out few tracks, and none that's far out of range, and that a sharp turn doesn't make it pick out other objects.
 - That at a tolerance of 0, an object on a parabola is found where it really was, with its drift at that moment.
 - That the index is small, and that its format hasn't changed.
 - That the checksums notice a flipped bit anywhere, a file that's cut short, and a run of zeros.
