@@ -30,3 +30,27 @@ Each of these follows the rules as written, but could hurt. The first three call
 - Every cut and every flipped bit of a small index. `verify` refused all 3,834, and `check` either refused or gave the same answer.
 - Links, a full or closed output, two builds at once, a killed build, and an index that's rebuilt or copied over during `screen`.
 - The generated year, and three objects over all the years 0000 to 9999. Screening 10,000 scattered sightings took 17 s as separate smudges and 9 s as one, where checking each took 40 s.
+
+## 2027-01-08, a second review, at 5fff943
+No new bug. The code hasn't changed since the review above, so its two bugs are still open.
+
+### For the owner to decide
+Each of these follows the rules as written, but could hurt. The first two call a new object known, so a discovery could be dropped.
+- **`screen` can match a smudge to an object that's nearly 2° away, and moving the other way.** A match gets the object's whole widening and turn. With README.md's index, the smudge below gets `New,match,NEO 72043,2,6817.8,agrees` and exit 0, even with all four options at 0. Its x fell by 65″ in that hour, while the NEO's rose by about 780″. Of 10,000 made-up smudges, 3 matched, and 2 of those were over 1,700″ away. Should a match that needs its widening get a weaker verdict, and exit 1?
+
+      smudge,time,x,y
+      New,2027-12-13T21:45:00Z,-395996,25061
+      New,2027-12-13T22:45:00Z,-396061,25153
+
+- **With x written from 0° to 360°, most new objects get `match`.** A jump counts as a turn, so it widens its object by 90° on that day, and on the days before and after too. With 1296000 added to each negative x in the generated year and the sightings, 843 of 1,000 made-up smudges matched, where none did before. `build` gave no warning. For a small case, index `W,1294500 0,1295500 0,500 0` from 2027-01-01. On that date, the day before the jump, a smudge at `1100000,200000` at 21:00 and `1099900,200100` at 22:00 matches W from 78° away. You've settled that a jump isn't refused, and README.md advises against one, but calls it only "a dash across the chart". Should `build` warn of jumps, and README.md say what they cost?
+- **On a catalog's first and last days, an object's true drift can be marked `differs`.** By the generator's formula, NEO 14350 is at `-194313.532 15581.063` at `2027-01-01T00:00:00Z`, and moves by `1637.561 -232.639` in the next hour. Given just that, `check` says "0 with that drift", and `screen` finds no match. Rule 4 says "never", which holds only because another rule makes a drift the whole day's average. Should rule 4 say so?
+- **A label that begins with `"` can hide other smudges from a CSV reader.** With the labels `"fuzzy`, `New` and `12" scope`, Python's reader saw one `nearby` row, and no `clear` row for New. You asked for labels to be unquoted. Should such a label be refused?
+- **A catalog can't have a plus sign, though declinations often do.** The cell `0 +5` is refused, with a message about the range and the decimals, both of which it meets. `check` and `screen` take `+5`. `--place` also takes `.5`, `1e3` and `1.0000`, which a catalog doesn't. Should they all take the same numbers?
+
+### What was tried, and held
+- The true, curved motion of all 4,888 comets and NEOs in the generated year, each screened against its own track at every hour: 42.7 million smudges of two frames. None was `clear` at the default radius. All but 133 matched, and those were on the first or last day.
+- Sizes: three million objects, all printed by one check; ten years of nights; one smudge of 100,000 frames (23 s); and the year at tolerances of 0 and 3,600, and with snapshots every 1 and 365 days. No build from a file took over 5 s. The most memory was 1.4 GB, for daily snapshots.
+- 4,000 altered indexes with their checksums mended crashed none of `check`, `screen` and `verify`. One small index partly copied over another of the same size was refused at all 458 points.
+- Input that comes a byte at a time with a byte-order mark and CR LF, standard input that's closed or partly read, UTF-16, CR endings, an index in a pipe, and a full or closed standard error.
+- `build -o` aimed at its own catalog through /dev/stdout, /dev/stdin and /dev/fd, odd file names, a limit on file size, one core, and the extremes of `generate`'s and `build`'s options.
+- The only blemish was that `check` prints `-0.0` for a tiny negative figure, in 520 of 100,000 rows.
