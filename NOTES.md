@@ -1,7 +1,7 @@
 # Notes
 
 ## Open questions
-- Should a Julian date with no decimals, such as `JD2461469` or `MJD61468`, be accepted? "Up to 12 decimals" could allow it, but it's also how a whole day is named, and reading it as noon or midnight would then break rule 9. So it's refused, as a date alone is, and `JD2461469.0` is accepted.
+None.
 
 ## Rules that must always hold
 1. Every position that I supplied lies within the tolerance of its stored track.
@@ -23,6 +23,7 @@
 - A catalog covers 00:00 UTC on its first date to 00:00 UTC on its last, inclusive. Later on the last date there's no verdict.
 - A timestamp needs its seconds and a zone, and is exact to the millisecond: any further decimals have to be zeros. A leap second counts as its date's last millisecond.
 - A decimal day, Julian date or modified Julian date needs its whole days, a point and 1 to 12 decimals. A 13th is refused even if it's a zero. The two Julian forms may have leading zeros.
+- A Julian date with no decimals, such as `JD2461469` or `MJD61468`, is refused, as a date alone is. `JD2461469.0` is accepted.
 - Those three forms are in UTC, with 86,400 seconds in every day, and are rounded to the nearest millisecond, with an exact half going to the later one. Every other rule goes by the rounded time, even the limit of the years 0000 to 9999. So `9999-12-31.999999999` is refused.
 - A catalog needs at least one object and two nights, and its dates have to be consecutive. One bad line refuses it all. Empty lines are skipped.
 - Every object needs a position for every night, or the catalog is refused.
