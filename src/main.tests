@@ -519,6 +519,35 @@ test "just past the defaults, at any of its sightings, a smudge has no match" wi
   })
 }
 
+test "a sharp turn lists a far object, but doesn't make it a match" with scenarios {
+  bolt = "object,2027-01-01,2027-01-02,2027-01-03\nBolt,0 0,0 0,24000 32000\n"
+  input = """
+    smudge,time,x,y
+    Edge,2027-01-01T21:00:00Z,0,0
+    Edge,2027-01-01T22:00:00Z,36,48
+    Over,2027-01-01T21:00:00Z,0,0
+    Over,2027-01-01T22:00:00Z,0,60.1
+    Far,2027-01-01T21:00:00Z,0,7000
+    Far,2027-01-01T22:00:00Z,0,6900
+
+    """
+
+  with_tool(() => {
+    expect run_command("build - -o index --tolerance 0", input: bolt).exit_code == 0
+    for (options, over) in [("", "nearby"), (" --match-radius 8000", "match")] {
+      result = run_command("screen index -{options}", input: input)
+      expect result.stdout == """
+        smudge,verdict,object,near,distance,drift
+        Edge,match,Bolt,2,60.0,agrees
+        Over,{over},Bolt,2,60.1,agrees
+        Far,nearby,Bolt,2,7000.0,agrees
+
+        """
+      expect result.exit_code == 1
+    }
+  })
+}
+
 test "screen takes both radii and both errors" with scenarios {
   input = """
     smudge,time,x,y

@@ -89,6 +89,16 @@ awk -F, 'NR > 1 {
   for (i = 0; i < $4; i++) print label "," $3
 }' screened | sort | cmp -s - expected || fail "screen and check list different objects"
 
+# NEO 72043 turns so sharply that it's listed from nearly 2° away. That's no match.
+code=0
+"$PROGRAM" screen sky.index - > screened 2> summary <<END || code=$?
+smudge,time,x,y
+New,2027-12-13T21:45:00Z,-395996,25061
+New,2027-12-13T22:45:00Z,-396061,25153
+END
+[ "$code" -eq 1 ] && grep -qx 'New,nearby,NEO 72043,2,6817.8,agrees' screened ||
+  fail "a far object on a sharp bend wasn't just nearby"
+
 # Zero most of the last snapshots, and leave every track and the header as they are.
 cp sky.index damaged.index
 dd if=/dev/zero of=damaged.index bs=1000 seek=$(($(wc -c < sky.index) / 1000 - 400)) count=399 \
