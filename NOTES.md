@@ -18,6 +18,7 @@ None.
 12. A smudge's rows never depend on other smudges, or on the order of the lines.
 13. A moment gets the same answer, whichever form I write it in.
 14. A timestamp, such as 2027-03-04T21:00:00Z, keeps its meaning whatever other forms are accepted.
+15. A match is never farther from any of my sightings than the match radius plus the tolerance plus 0.002″, however its track turns.
 
 ## Other rules
 - A catalog covers 00:00 UTC on its first date to 00:00 UTC on its last, inclusive. Later on the last date there's no verdict.

@@ -9,6 +9,7 @@ import ./records
 import ./search { Candidate, Sighting, reach_for }
 import ./smudge { Frame, Smudge }
 import ./stretch { Stretch }
+import ./track
 import ./track_codec
 
 // `number` is the object's place in the catalog.
@@ -308,4 +309,22 @@ spec fn has_match(listings: [Listing], number: Int) -> Bool {
   any listing in listings {
     listing.number == number and listing.comparison.standing is :matches
   }
+}
+
+// Rule 15: however its track turns, a match is never far from any of the sightings.
+pub proof fn no_match_is_far(listings: [Listing], built: Built, seen: Smudge, limits: Limits) {
+  require is_right_answer(listings, built, seen, limits)
+
+  spec farthest = limits.match_radius + built.header.layout.tolerance + 2
+  claim every listing in listings {
+    if listing.comparison.standing is :matches {
+      every frame in seen.frames { was_within(built, listing.number, frame, farthest) }
+    }
+  }
+}
+
+spec fn was_within(built: Built, number: Int, frame: Frame, limit: Int) -> Bool {
+  built.objects.get(number) is some(object)
+    and built.header.layout.nights.instant(frame.unix_ms) is some(instant)
+    and track.is_near(object.track.position(instant), frame.place, limit)
 }
