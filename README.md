@@ -72,7 +72,7 @@ The summary goes to standard error:
 - An object is **near** a sighting if `check` would list it there, with the same `--radius`. It gets a row if it's near any of the smudge's sightings, and `near` counts those.
 - A sighting's **offset** is its place minus the object's stored position. `distance` is the length of the longest, over all the sightings.
 - The drift `agrees` if every later offset is within its allowance of the earliest. That's twice `--place-error` (2 by default), plus `check`'s drift margin added up over the time between the two, each day with its own turn. With one sighting, the drift is blank.
-- An object is a `match` if its drift agrees, and it's near every sighting by the smaller of `--radius` and `--match-radius` (60 by default). Otherwise it's `nearby`. So one sighting is never enough for a match.
+- An object is a `match` if its drift agrees, and no offset is longer than the smaller of `--radius` and `--match-radius` (60 by default), plus the tolerance, plus 0.002″. Otherwise it's `nearby`. So one sighting is never enough for a match. A match gets no widening (see "Between two nights"), so **a known object on a sharp bend may be only `nearby`.**
 - A smudge is `clear` if nothing is listed, and gets `no verdict` if any of its sightings is outside the catalog.
 
 Smudges come in order of first appearance. Within one, matches come first, then other agreeing drifts, then the rest, each by distance and then by name.
@@ -119,6 +119,7 @@ For `screen`, with any such index:
 - A smudge has `no verdict` exactly when one of its sightings is outside the catalog (rule 3). The next three are about the other smudges.
 - A smudge lists exactly the objects that are near one of its sightings, and so every one that `check` would list (rule 10). It's `clear` if there are none.
 - An object that moved straight between its supplied positions is a `match` if the smudge has two or more sightings, all within the place error and both radii of where it was (rule 11). That holds however far apart in time they are.
+- A match's stored position is never farther from any of the sightings than the match radius plus the tolerance plus 0.002″, however its track turns (rule 15).
 - Each row's verdict and drift are as "Screen a night" describes. The allowance uses `check`'s rounded turns, is rounded up to 0.001″, and has 0.002″ more.
 - No row is printed until the sightings file has been accepted and every smudge screened.
 

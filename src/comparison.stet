@@ -53,22 +53,25 @@ fn judge(days: Stretch, tolerance: Length, trail: Trail, limits: Limits) -> Stan
 
   if trail.observations.size == 1 { return :seen_once }
   if not drift_agrees(days, tolerance, trail, limits) { return :differs }
-  close = count_near(days, tolerance, trail, min(limits.radius, limits.match_radius))
-  if close == trail.observations.size { :matches } else { :agrees }
+  radius = min(limits.radius, limits.match_radius)
+  if stays_close(days, tolerance, trail, radius) { :matches } else { :agrees }
+}
+
+// A match gets no widening. That can be degrees, and a wrong match loses a discovery.
+fn stays_close(days: Stretch, tolerance: Length, trail: Trail, radius: Length) -> Bool {
+  claim result == every seen in trail.observations { seen.is_close(days.track, tolerance, radius) }
+
+  reach = reach_for(radius, tolerance)
+  trail.observations.all(seen => days.position(seen.instant).is_within(reach, seen.place))
 }
 
 fn count_near(days: Stretch, tolerance: Length, trail: Trail, radius: Length) -> Size {
   claim result == near_count_of(days.track, tolerance, trail, radius, trail.observations.size)
-  claim (result == trail.observations.size)
-    == every seen in trail.observations { seen.is_near(days.track, tolerance, radius) }
 
   reach = reach_for(radius, tolerance)
   var count: Size = 0
   for done, seen in trail.observations {
     invariant count == near_count_of(days.track, tolerance, trail, radius, done)
-    invariant count <= done
-    invariant (count == done)
-      == every i in 0..done { trail.observations[i].is_near(days.track, tolerance, radius) }
 
     if days.reaches(seen.instant, seen.place, reach) { count += 1 }
   }
@@ -150,6 +153,12 @@ pub spec fn Observation.is_near(self, stored: Track, tolerance: Int, radius: Int
   stored.reaches(@instant, @place, radius + tolerance + 2)
 }
 
+spec fn Observation.is_close(self, stored: Track, tolerance: Int, radius: Int) -> Bool {
+  opaque
+
+  track.is_near(stored.position(@instant), @place, radius + tolerance + 2)
+}
+
 // How many of the sightings before `end` the track is near.
 spec fn near_count_of(stored: Track, tolerance: Int, trail: Trail, radius: Int, end: Int) -> Int {
   latest = trail.observations.get(end - 1) else return 0
@@ -163,8 +172,21 @@ pub spec fn standing_of(stored: Track, tolerance: Int, trail: Trail, limits: Lim
   if trail.observations.size == 1 { return :seen_once }
   if not keeps_pace(stored, tolerance, trail, limits) { return :differs }
   radius = min(limits.radius, limits.match_radius)
-  is_always_near = every seen in trail.observations { seen.is_near(stored, tolerance, radius) }
-  if is_always_near { :matches } else { :agrees }
+  is_always_close = every seen in trail.observations { seen.is_close(stored, tolerance, radius) }
+  if is_always_close { :matches } else { :agrees }
+}
+
+pub proof fn match_is_close(
+  fit: Comparison,
+  stored: Track,
+  tolerance: Length,
+  trail: Trail,
+  limits: Limits,
+) {
+  require fit.is_true_to(stored, tolerance, trail, limits), fit.standing is :matches
+  claim every seen in trail.observations {
+    track.is_near(stored.position(seen.instant), seen.place, limits.match_radius + tolerance + 2)
+  }
 }
 
 spec fn keeps_pace(stored: Track, tolerance: Int, trail: Trail, limits: Limits) -> Bool {

@@ -464,7 +464,7 @@ test "screen gives each smudge its rows, in order of first appearance" with scen
   })
 }
 
-test "smudges at the very edge of the defaults match, and screen exits with 0" with scenarios {
+test "at the very edge of the defaults, a smudge matches and a drift agrees" with scenarios {
   input = """
     smudge,time,x,y
     Edge,2027-01-03T20:00:00Z,2720,51
@@ -476,13 +476,15 @@ test "smudges at the very edge of the defaults match, and screen exits with 0" w
 
   with_night(() => {
     result = run_command("screen index -", input: input)
-    expect result.exit_code == 0
+    expect result.exit_code == 1
     expect result.stdout == """
       smudge,verdict,object,near,distance,drift
       Edge,match,Ceres,2,60.0,agrees
-      Overnight,match,Bolt,2,119.0,agrees
+      Overnight,nearby,Bolt,2,119.0,agrees
 
       """
+
+    expect run_command("screen index - --match-radius 119", input: input).exit_code == 0
   })
 }
 

@@ -321,6 +321,18 @@ pub proof fn no_match_is_far(listings: [Listing], built: Built, seen: Smudge, li
       every frame in seen.frames { was_within(built, listing.number, frame, farthest) }
     }
   }
+
+  layout = built.header.layout
+  prove every trail: Trail, listing: Listing {
+    if is_trail_of(trail, seen, layout.nights)
+        and listing.is_true_to(built, trail, limits)
+        and listing.comparison.standing is :matches {
+      every frame in seen.frames { was_within(built, listing.number, frame, farthest) }
+    }
+  } by {
+    stored = built.objects[listing.number].track
+    comparison.match_is_close(listing.comparison, stored, layout.tolerance, trail, limits)
+  }
 }
 
 spec fn was_within(built: Built, number: Int, frame: Frame, limit: Int) -> Bool {

@@ -52,12 +52,12 @@ fn plain_comparison(known: Index, number: Size, frames: [Frame], limits: Limits)
     plain_allowance(stored, known.layout.tolerance, frames[0].unix_ms, frame.unix_ms, limits)
   })
 
-  smaller = min(limits.radius, limits.match_radius)
+  match_limit = min(limits.radius, limits.match_radius) + known.layout.tolerance + 2
   standing: Standing = if frames.size == 1 {
     :seen_once
   } else if any i in 1..frames.size { not offsets[i].is_within(allowances[i], offsets[0]) } {
     :differs
-  } else if frames.all(frame => check_lists(known, number, frame, smaller)) {
+  } else if offsets.all(offset => offset.is_within(match_limit, origin)) {
     :matches
   } else {
     :agrees

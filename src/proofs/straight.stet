@@ -18,9 +18,9 @@ pub proof fn straight_object_matches(
 
   is_near_where_it_was(stored, row, tolerance, trail.observations[0], limits.radius)
 
-  // A match has to be near every sighting by the smaller radius, and its drift has to agree.
+  // A match has to be close to every sighting by the smaller radius, and its drift has to agree.
   radius = min(limits.radius, limits.match_radius)
-  prove every seen in trail.observations { seen.is_near(stored, tolerance, radius) } by {
+  prove every seen in trail.observations { seen.is_close(stored, tolerance, radius) } by {
     is_near_where_it_was(stored, row, tolerance, seen, radius)
   }
 
@@ -39,7 +39,7 @@ proof fn is_near_where_it_was(
   radius: Length,
 ) {
   require stored.stands_for(row.positions, tolerance), seen.is_within(row, radius)
-  claim seen.is_near(stored, tolerance, radius)
+  claim seen.is_close(stored, tolerance, radius) and seen.is_near(stored, tolerance, radius)
 
   night = seen.instant.night
   search.is_never_dropped(
@@ -48,7 +48,7 @@ proof fn is_near_where_it_was(
     seen.instant,
     search.Sighting { unix_ms: 0, place: seen.place, radius, drift: none },
     tolerance,
-    stored.widening(seen.instant),
+    widening: 0,
   )
 }
 
