@@ -143,6 +143,45 @@ test "whatever fails, the index is the old one or the new one" with scenarios {
   with_index(() => check_all_or_nothing("build sky.csv -o index --tolerance 60"))
 }
 
+test "build warns of a jump, and the object matches only its own sightings" with scenarios {
+  wrapped = "object,2027-01-01,2027-01-02,2027-01-03\nW,1293000 0,1295400 0,1800 0\n"
+  input = """
+    smudge,time,x,y
+    New,2027-01-01T21:00:00Z,1145200,199900
+    New,2027-01-01T22:00:00Z,1145200,200000
+    Own,2027-01-01T21:00:00Z,1295100,1
+    Own,2027-01-01T22:00:00Z,1295200,0
+
+    """
+
+  with_tool(() => {
+    built = run_command("build - -o index --tolerance 0", input: wrapped)
+    expect built.exit_code == 0 and built.stdout.is_empty()
+    expect built.stderr.lines()[1..].join("\n")
+      == "Warning: x has a jump of over half the sky for 1 object, which spoils answers. "
+        + "The first is W, from 2027-01-02 to 2027-01-03. "
+        + "Use negative x for a track that crosses zero."
+
+    result = run_command("screen index -", input: input)
+    expect result.exit_code == 1
+    expect result.stdout == """
+      smudge,verdict,object,near,distance,drift
+      New,nearby,W,2,250000.0,agrees
+      Own,match,W,2,1.0,agrees
+
+      """
+  })
+}
+
+test "a build that fails gives no warning of jumps" with scenarios {
+  wrapped = "{sample}W,1294500 0,1295500 0,500 0\n"
+  (input, out) = each(("{wrapped}Short,0 0\n", "index"), ("{wrapped}", "missing/index"))
+  with_tool(() => {
+    result = run_command("build - -o {out}", input: input)
+    expect result.exit_code == 2 and not result.stderr.contains("jump")
+  })
+}
+
 const at_noon = "check index --time 2027-01-02T12:00:00Z"
 
 test "check lists what was nearby, with the agreeing drift first" with scenarios {
