@@ -4,6 +4,7 @@ import random
 import server/scenarios {
   CommandResult, check_all_or_nothing, read_file, read_file_bytes, run_command, write_file,
 }
+import ./chart { Arcseconds }
 
 // At noon on the 2nd, Slow and Fast are both at (360, 0), and Backward is 100 above them.
 const sample = """
@@ -170,6 +171,33 @@ test "build warns of a jump, and the object matches only its own sightings" with
       Own,match,W,2,1.0,agrees
 
       """
+  })
+}
+
+test "build warns once if any objects jump, with their count and the first" (seed: u32)
+    with scenarios {
+  var rng = random.new(seed), input = "{four_nights}\n", jumps = List<Text>()
+  places = [0, 0, 0, 1, -1, 648_000_000, -648_000_000, 1_296_000_000]
+  for _ in 0..rng.between(1, 4) {
+    name = "N{rng.below(3)}"
+    xs = List.filled_by(4, _ => places[rng.below(places.size)])
+    cells = xs.map(x => "{Arcseconds.units(x)} {rng.between(-1296000, 1296000)}")
+    input.add("{name},{cells.join(",")}\n")
+    if [1, 2, 3].first_where(day => (xs[day] - xs[day - 1]).abs() > 648_000_000) is some(day) {
+      jumps.push("{name}, from 2027-01-0{day} to 2027-01-0{day + 1}")
+    }
+  }
+
+  // At the largest tolerance, a stored track needn't jump at all.
+  tolerance = [0, 30, 3888000][rng.below(3)]
+  with_tool(() => {
+    result = run_command("build - -o index --tolerance {tolerance}", input: input)
+    expect result.exit_code == 0
+    warnings = result.stderr.lines()[1..]
+    expect warnings.size == min(jumps.size, 1)
+    for warning in warnings {
+      expect warning.contains(" {jumps.size} object") and warning.contains(jumps[0])
+    }
   })
 }
 
