@@ -29,7 +29,7 @@ None.
 - A catalog needs at least one object and two nights, and its dates have to be consecutive. One bad line refuses it all. Empty lines are skipped.
 - Every object needs a position for every night, or the catalog is refused.
 - `objects=N` is optional. Without it, a catalog that's cut between two rows looks whole.
-- The chart doesn't wrap, and a jump isn't refused. An object that jumps from 360° to 0° is taken to cross the chart that day.
+- A jump is found in the supplied x, whatever the tolerance. Its warning comes after the build's summary.
 - A name is any text that isn't blank and has no commas, control characters or marks that change its direction. Two rows with one name are two objects.
 - A number with too many decimals is refused, and never rounded.
 - An object is listed if its stored track is within the radius plus the tolerance plus its widening, plus 0.002″ for rounding.

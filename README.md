@@ -89,12 +89,17 @@ The table's figures come from the straight line between one night and the next. 
 Nightly positions can't settle where an object was between them. **One that strays from its stored track by more than the tolerance plus its widening can still be missed.** A catalog of only two nights has no turns, and so no widening.
 
 ## Your own catalog
-Give each object a row, and each night a column. A cell is x and y at 00:00 UTC, from -1296000 to 1296000 (±360°), with at most three decimals. The chart is flat, and doesn't wrap around. So write a track that crosses 0° with negative x on one side, and not with a jump of 360°. A jump isn't refused, but is taken as a dash across the chart.
+Give each object a row, and each night a column. A cell is x and y at 00:00 UTC, from -1296000 to 1296000 (±360°), with at most three decimals. The chart is flat, and doesn't wrap around. So write a track that crosses 0° with negative x on one side, and not with a jump of 360°.
 
     object,2027-01-01,2027-01-02,2027-01-03
     2P/Encke,1000.5 -200,1900 -150.25,2790 -98
 
 Every line has to end with a newline, even the last, so that a row that's cut short is refused. To have missing rows noticed too, begin with the number of objects, as `generate` does: `objects=100000,2027-01-01,…`. The catalog is then refused unless it has exactly that many.
+
+### Jumps
+A **jump** is a change of more than 648000 (180°) in an object's x from one night to the next. It isn't refused. `build` warns on standard error of how many objects jump, and gives the first of them and the dates of its first jump. A jump of 360° costs you this:
+- **On its day,** the object is taken to dash across the chart. It can be missed where it really was, so a known object can look new.
+- **On that day, and the days before and after,** the jump counts as a turn, so the object is listed for any smudge within about 90° of its stored track, and its drift mark means little. A few such objects leave hardly any new smudge `clear`, and `check` seldom says "No known object". A `match` still has to be close to the stored track.
 
 ## How it works
 - **Pieces** (src/track.stet, src/track_codec.stet). A piece runs until the track has bent by the tolerance. Its end is predicted from the piece before, so it takes about three bytes.
@@ -159,6 +164,7 @@ These are proved too:
 - That the checksums notice a flipped bit anywhere, a file that's cut short, and a run of zeros.
 - That `verify` accepts an index's own catalog, and notices a stray position, other nights, or a missing or extra object.
 - That a generated catalog is refused wherever it's cut (rule 7), and that `build` doesn't overwrite a catalog (rule 8).
+- That `build` warns exactly when a catalog has jumps, with the right count, object and dates.
 - That an interrupted build leaves the old index or the new one.
 
 ## What's checked at run time

@@ -3,15 +3,17 @@ import parallel
 import ./catalog { Row }
 import ./index_header { Header }
 import ./index_layout { Layout }
+import ./jumps { Jump }
 import ./records
 import ./snapshot { Encoded, Filing }
 import ./track { Track }
 import ./track_codec
 
-// All that an index needs of one object: its record, and its filing in each snapshot.
+// All that a build needs of one object: its record, its filing in each snapshot and its first jump.
 pub type Prepared {
   pub readonly record: List<u8>,
   pub readonly filings: List<Filing>,
+  pub readonly first_jump: Jump?,
   pub readonly layout: Layout,
   pub readonly row: ProofOnly<Row>,
   pub readonly track: ProofOnly<Track>,
@@ -35,7 +37,8 @@ pub fn prepare(row: Row, layout: Layout) -> Prepared {
   record.extend(row.name)
 
   filings = layout.filings(stored)
-  Prepared { record, filings, layout, row: proof_only(row), track: proof_only(stored) }
+  first_jump = jumps.first_in(row)
+  Prepared { record, filings, first_jump, layout, row: proof_only(row), track: proof_only(stored) }
 }
 
 pub type Builder {

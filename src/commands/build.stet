@@ -4,6 +4,7 @@ import io
 import /src/catalog_file { CatalogFile }
 import /src/index_builder { Builder, Prepared, prepare }
 import /src/index_layout { Interval, Layout }
+import /src/jumps { Jump }
 import /src/snapshot
 import ./arguments { Distance }
 
@@ -64,7 +65,7 @@ pub fn run(options: Options) {
     interval: options.snapshot_every,
   }
 
-  var builder = Builder(layout)
+  var builder = Builder(layout), first_jumps = List<Jump>()
   while input.next_rows(row => prepare(row, layout)) is some(batch) {
     invariant builder.layout == layout and builder.objects == objects_read()
 
@@ -73,6 +74,7 @@ pub fn run(options: Options) {
       invariant builder.layout == layout and builder.objects == earlier + batch[..done]
 
       builder.add(object)
+      if object.first_jump is some(jump) { first_jumps.push(jump) }
     }
   }
 
@@ -86,4 +88,8 @@ pub fn run(options: Options) {
       + "{layout.nights.last}: {layout.snapshot_count().with_noun("snapshot", "snapshots")}, "
       + "{built.bytes.size.with_commas()} bytes."
   )
+
+  if first_jumps.first() is some(first) {
+    io.print_error(jumps.warning(first, first_jumps.size, layout.nights))
+  }
 }
