@@ -2,7 +2,8 @@
 import codec
 import random
 import server/scenarios {
-  CommandResult, check_all_or_nothing, read_file, read_file_bytes, run_command, write_file,
+  CommandResult, check_all_or_nothing, read_file, read_file_bytes, run_command, start_command,
+  write_file,
 }
 import ./chart { Arcseconds }
 
@@ -100,6 +101,18 @@ test "whatever build reads, it replaces any file but a catalog" with scenarios {
       expect run_command("build {source} -o out --tolerance 4", input: sample).exit_code == 0
       expect read_file_bytes("out") == index
     }
+  })
+}
+
+test "build keeps a catalog that reaches its output while it's reading" with scenarios {
+  with_tool(() => {
+    building = start_command("build - -o w.csv")
+    building.type_text(sample)
+    expect building.wait_for_exit(1s) is none
+    write_file("w.csv", sample)
+    building.close_input()
+    expect building.wait_for_exit(1m) == 2 and building.stderr().contains("w.csv")
+    expect read_file("w.csv") == sample
   })
 }
 

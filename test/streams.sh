@@ -13,6 +13,11 @@ printf 'object,2027-01-01,2027-01-02\nSlow,0 0,240 0\n' > sky.csv
 "$PROGRAM" build sky.csv -o /dev/stdout | cmp -s - index ||
   fail "the index that was piped isn't the one that was saved"
 
+code=0
+"$PROGRAM" generate --objects 1000 | tee w.csv | "$PROGRAM" build - -o w.csv || code=$?
+[ "$code" -eq 2 ] && "$PROGRAM" generate --objects 1000 | cmp -s - w.csv ||
+  fail "build didn't keep the catalog that tee was writing"
+
 # This has more rows than a pipe can hold.
 awk 'BEGIN {
   print "smudge,time,x,y"
