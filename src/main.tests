@@ -116,6 +116,16 @@ test "build keeps a catalog that reaches its output while it's reading" with sce
   })
 }
 
+test "build keeps sightings, and a catalog whose header skips a date" with scenarios {
+  skips = "object,2027-01-01,2027-01-03\nCeres,0 0,1920 0\n"
+  (name, contents) = each(("night.csv", night), ("skips.csv", skips))
+  with_tool(() => {
+    write_file(name, contents)
+    expect is_refused(run_command("build sky.csv -o {name}"), name)
+    expect read_file(name) == contents
+  })
+}
+
 test "a catalog that ends inside its last number is refused" with scenarios {
   with_tool(() => {
     cut = "object,2027-01-01,2027-01-02\nFast,0 0,0 120"  // It was to end with 120000.
