@@ -5,6 +5,7 @@ import server/scenarios {
   CommandResult, check_all_or_nothing, read_file, read_file_bytes, run_command, start_command,
   write_file,
 }
+import sim
 import ./chart { Arcseconds }
 
 // At noon on the 2nd, Slow and Fast are both at (360, 0), and Backward is 100 above them.
@@ -123,6 +124,58 @@ test "build keeps sightings, and a catalog whose header skips a date" with scena
     write_file(name, contents)
     expect is_refused(run_command("build sky.csv -o {name}"), name)
     expect read_file(name) == contents
+  })
+}
+
+test "build replaces a file exactly if it's empty or begins as an index does" (
+  length: u8,
+  rest: List<u8>,
+  arrives_late: Bool,
+) with scenarios {
+  with_index(() => {
+    for start in ["COMETIX1", "COMETIX2", "COMETIX3", "COMETIX2"[..length % 8], "\nCOMETIX2"] {
+      contents = concat([start, rest])
+      write_file("out", if arrives_late { [] } else { contents })
+      building = start_command("build - -o out --tolerance 4")
+      if building.wait_for_exit(1s) is none {
+        write_file("out", contents)
+        building.type_text(sample)
+        building.close_input()
+      }
+
+      exit_code = building.wait_for_exit(1m)
+      if contents.is_empty()
+          or contents.starts_with("COMETIX1")
+          or contents.starts_with("COMETIX2") {
+        expect exit_code == 0 and read_file_bytes("out") == read_file_bytes("index")
+      } else {
+        expect exit_code == 2 and read_file_bytes("out") == contents
+      }
+    }
+  })
+}
+
+test "a file is kept whenever it arrives, but for the instant that replaces an index"
+    with scenarios {
+  has_old_index = each(false, true)
+  with_tool(() => {
+    var losses = 0, operation = 0
+    loop {
+      operation += 1
+      out = "out{operation}"
+      if has_old_index { expect run_command("build sky.csv -o {out}").exit_code == 0 }
+      (_, arrival) = sim.pause_at_file_operation(
+        operation,
+        1m,
+        () => run_command("build sky.csv -o {out}"),
+        _ => write_file(out, night),
+      )
+
+      if arrival is none { break }
+      if read_file_bytes(out) != night.bytes { losses += 1 }
+    }
+
+    expect operation > 1 and losses <= Int(has_old_index)
   })
 }
 
