@@ -11,7 +11,7 @@ None.
 5. A damaged index is refused. It never tells me that my smudge is new.
 6. A check decodes only the tracks that could have been nearby. One object that turns sharply doesn't widen the search for all the rest.
 7. A catalog that's cut inside a row, or has fewer objects than it says, is refused.
-8. A build never overwrites my catalog.
+8. A build replaces nothing of mine but an index or an empty file.
 9. I never get a verdict for a time of day that I didn't give.
 10. If a smudge gets a verdict, every object that `check` would list for any of its sightings is listed.
 11. An object that moved straight between its supplied positions always matches my two or more sightings of it, if each is within the place error and both radii of where it was.
@@ -45,6 +45,7 @@ None.
 - `screen` decodes a track at most once for each smudge, and its summary adds those up. A smudge counts as matched if any of its rows is a match.
 - `check` and `screen` needn't notice damage that can't change their answers, since `verify` refuses damage anywhere.
 - `verify` expects the same objects in the same order. If the index is damaged and the catalog differs too, it reports the damage.
-- `build` replaces its output file, unless that begins with a catalog's header, or can't be read to find out. Its summary goes to standard error.
+- `build` keeps an output file that it can't read. It judges a link, or a name such as /dev/stdout, by the file that it leads to, so `-o /dev/stdout >> night.csv` is refused too.
+- `build`'s summary goes to standard error.
 - `check`, `screen` and `verify` refuse an index in an earlier format, with exit 2 and advice to build it again.
 - An index holds at most 2³² objects.

@@ -24,7 +24,7 @@ That makes up 100,000 objects for the nights of 2027, indexes them, checks the w
 |-|-|
 | 0 | `check` listed something, `screen` matched every smudge, or another command succeeded |
 | 1 | `check` found no known object, `screen` left a smudge without a match, or `verify` found a mismatch |
-| 2 | A bad argument, catalog or sightings file, a damaged or outdated index, a file that can't be read or saved, or output that can't be written |
+| 2 | A bad argument, catalog or sightings file, a damaged or outdated index, a file that can't be read, saved or replaced, or output that can't be written |
 | 3 | No verdict, since the time is outside the catalog. For `screen`, that's any smudge, and it outranks 1 |
 | 141 | The output's reader went away, as `head` does |
 
@@ -101,6 +101,11 @@ A **jump** is a change of more than 648000 (180°) in an object's x from one nig
 - **On its day,** the object is taken to dash across the chart. It can be missed where it really was, so a known object can look new.
 - **On that day, and the days before and after,** the jump counts as a turn, so the object is listed for any smudge within about 90° of its stored track, and its drift mark means little. A few such objects leave hardly any new smudge `clear`, and `check` seldom says "No known object". A `match` still has to be close to the stored track.
 
+## What a build replaces
+`build -o` replaces only an empty file, or one that begins as an index does (`COMETIX2`, or the earlier `COMETIX1`), even if it's damaged further on. For any other file it exits with 2, names the file and leaves it untouched. That includes a file that arrives while the build is working. You can also send the index to a device, or down a pipe with `-o /dev/stdout`.
+
+**An instant remains in which a file can't be protected.** To replace an index or an empty file, or to save through a link, `build` writes the new index beside it, takes a last look, and then renames the new one into place. Anything that arrives between that look and the rename is lost. So is whatever a program that still has the old file open writes afterward. A name that's still free when the save begins has no such instant, except on a disk with neither hard links nor an exclusive rename. A file behind a name such as /dev/fd/3 is written in place, straight after the last look.
+
 ## How it works
 - **Pieces** (src/track.stet, src/track_codec.stet). A piece runs until the track has bent by the tolerance. Its end is predicted from the piece before, so it takes about three bytes.
 - **Snapshots** (src/snapshot.stet). Every 16 days, objects are grouped by speed and by widening, and filed by cell. A check looks as far around as each group's limits allow, so objects that are fast or turn sharply don't widen the search for the rest.
@@ -137,6 +142,7 @@ These rules are proved only in part:
 - **A damaged index is refused (rule 5).** It's proved that a command gives no answer, and exits with 2, if any part that it reads fails its checksum, and that `verify` checks every part. That a checksum notices damage is only tested.
 - **A check decodes only nearby tracks (rule 6).** It's proved to decode only those that a snapshot picks out for your search. That those are few, and nearby, is only tested.
 - **A catalog that's cut short is refused (rule 7).** It's proved that a catalog with `objects=N` is accepted only with that many rows. Reading N, and noticing a cut inside a row, are only tested.
+- **A build replaces only an index or an empty file (rule 8).** It's proved to write in just three ways: to a free name, in place of contents that it has read and that are empty or begin as an index does, or directly, once it has checked the path. That the last is only for pipes and names such as /dev/stdout, that its check is right, and that a file that arrives during the save is noticed, are only tested.
 - **`verify` succeeds only if the index matches the catalog.** It's proved that a row passes only with the same name, and with every night within the tolerance. That `verify` compares every row of the catalog that you named, and reports one that fails, is only tested.
 
 These are proved too:
@@ -163,9 +169,9 @@ These are proved too:
 - That the index is small, and that its format hasn't changed.
 - That the checksums notice a flipped bit anywhere, a file that's cut short, and a run of zeros.
 - That `verify` accepts an index's own catalog, and notices a stray position, other nights, or a missing or extra object.
-- That a generated catalog is refused wherever it's cut (rule 7), and that `build` doesn't overwrite a catalog (rule 8).
+- That a generated catalog is refused wherever it's cut (rule 7).
 - That `build` warns exactly when a catalog has jumps, with the right count, object and dates.
-- That an interrupted build leaves the old index or the new one.
+- That an interrupted build leaves the old index or the new one, and that two builds of one index can run at once.
 
 ## What's checked at run time
 Damage is found by a CRC-32 on each record, which random damage passes about once in four billion times, and which is no defense against a forged file. `verify` checks every record. `check` looks only at those that it needs, so it doesn't notice damage elsewhere, which can't change its answer.

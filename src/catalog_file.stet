@@ -1,5 +1,4 @@
 // Reads a catalog a batch of rows at a time, since a year of one can be most of a gigabyte.
-import io
 import parallel
 import ./calendar { Calendar }
 import ./catalog { Problem, Row }
@@ -29,19 +28,6 @@ pub fn CatalogFile.open(path: Path?) -> CatalogFile {
   line = reader.read(max_header_size) else fail BadLine { number: 1, problem: :bad_header }
   header = catalog.parse_header(line.bytes) catch problem { fail BadLine { number: 1, problem } }
   CatalogFile { reader, stated_count: header.object_count, nights: header.nights }
-}
-
-// Whether there's a file here that begins with a catalog's header.
-pub fn is_catalog(path: Path) -> Bool {
-  if io.stat(path)?.kind != :file { return false }  // Reading a pipe or a terminal would wait.
-  _ = CatalogFile.open(path) catch e {
-    match e {
-      BadLine(_) | io.Error { reason: :too_large, .. } => return false
-      else => fail e
-    }
-  }
-
-  true
 }
 
 // Parses the next batch of rows and calls `work` on each, on all cores. Returns the results in

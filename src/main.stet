@@ -1,5 +1,6 @@
 // The command line. Each command has a module of its own in commands/.
 import cli
+import file_changes { Snapshot }
 import io
 import system
 import ./commands/build
@@ -9,6 +10,7 @@ import ./commands/outcome { Outcome }
 import ./commands/output
 import ./commands/screen
 import ./commands/verify
+import ./destination
 import ./records { has_met_damage }
 
 // Tells an observer which known object a smudge could be.
@@ -20,6 +22,17 @@ type Command =
   | verify(verify.Options)      // look for damage in an index, and compare it with its catalog
 
 Command is cli.Cli
+
+// Rule 8: nothing is replaced but an index or an empty file. `io.save_new` replaces nothing, and
+// `io.save` is for pipes and devices.
+claim never uses files except [files.read, io.save_new, Snapshot.replace_if_unchanged, io.save]
+claim before io.save(path, _, _) { last destination.check(path) returned _ }
+
+claim before Snapshot.replace_if_unchanged(found, _, _, _) {
+  if found.bytes is some(bytes) {
+    bytes.is_empty() or bytes.starts_with("COMETIX1") or bytes.starts_with("COMETIX2")
+  }
+}
 
 fn run(command: Command) -> Outcome {
   claim if succeeds { not has_met_damage() }

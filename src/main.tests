@@ -2,8 +2,8 @@
 import codec
 import random
 import server/scenarios {
-  CommandResult, check_all_or_nothing, read_file, read_file_bytes, run_command, start_command,
-  write_file,
+  CommandResult, check_all_or_nothing, check_concurrent, read_file, read_file_bytes, run_command,
+  start_command, write_file,
 }
 import sim
 import ./chart { Arcseconds }
@@ -70,7 +70,7 @@ test "a refused build says why, and changes no file" with scenarios {
     expect is_refused(run_command("build missing -o index"), "no such file")
     expect is_refused(run_command("build sky.csv -o index --tolerance -1"), "--tolerance")
     expect is_refused(run_command("build sky.csv -o index --snapshot-every 0"), "--snapshot-every")
-    expect is_refused(run_command("build sky.csv -o ./sky.csv"), "would overwrite the catalog")
+    expect is_refused(run_command("build sky.csv -o ./sky.csv"), "would overwrite ./sky.csv")
     expect read_file_bytes("index") == before and read_file("sky.csv") == sample
   })
 }
@@ -82,7 +82,7 @@ test "build doesn't overwrite the catalog that's on its standard input" with sce
   })
 }
 
-test "whatever build reads, it replaces any file but a catalog" with scenarios {
+test "whatever build reads, it replaces only an index or an empty file" with scenarios {
   source = each("-", "sky.csv")
   with_index(() => {
     for kept in [
@@ -97,7 +97,13 @@ test "whatever build reads, it replaces any file but a catalog" with scenarios {
     }
 
     index = read_file_bytes("index") else panic("it was just built")
-    for replaced in [index[..], index[1..], index[..0], "object,mass\n".bytes] {
+    for kept in [index[1..], index[..7], "object,mass\n".bytes, "\n".bytes] {
+      write_file("out", kept)
+      expect is_refused(run_command("build {source} -o out", input: sample), "would overwrite")
+      expect read_file_bytes("out") == kept
+    }
+
+    for replaced in [index[..], index[..8], index[..0]] {
       write_file("out", replaced)
       expect run_command("build {source} -o out --tolerance 4", input: sample).exit_code == 0
       expect read_file_bytes("out") == index
@@ -175,7 +181,10 @@ test "a file is kept whenever it arrives, but for the instant that replaces an i
       if read_file_bytes(out) != night.bytes { losses += 1 }
     }
 
-    expect operation > 1 and losses <= Int(has_old_index)
+    // No system call replaces a file only if it's unchanged. The library's last look comes after
+    // the new index is synced, and five operations before its rename is done.
+    instant = if has_old_index { 5 } else { 0 }
+    expect operation > 1 and losses <= instant
   })
 }
 
@@ -217,7 +226,13 @@ test "wherever a generated catalog is cut, it's refused, and the index stays" wi
 }
 
 test "whatever fails, the index is the old one or the new one" with scenarios {
-  with_index(() => check_all_or_nothing("build sky.csv -o index --tolerance 60"))
+  out = each("index", "new")
+  with_index(() => check_all_or_nothing("build sky.csv -o {out} --tolerance 60"))
+}
+
+test "two builds of one index at once both succeed" with scenarios {
+  command = "build sky.csv -o {each("index", "new")} --tolerance"
+  with_index(() => check_concurrent("{command} 60", "{command} 90"))
 }
 
 test "build warns of a jump, and the object matches only its own sightings" with scenarios {

@@ -15,6 +15,7 @@ import ./fields { Damaged }
 
 const magic = "COMETIX2"
 const outdated_magic = "COMETIX1"  // Its snapshots have no widenings.
+pub const magic_size = magic.size
 const prelude_size = 28
 const entry_size = 12
 
@@ -30,6 +31,11 @@ pub Outdated is Shown {
   fn text(self) -> Text {
     "the index was made by an earlier version of comet, so build it again"
   }
+}
+
+// Whether the bytes begin as an index does, in this format or an earlier one.
+pub fn has_magic(bytes: [u8]) -> Bool {
+  bytes.starts_with(magic) or bytes.starts_with(outdated_magic)
 }
 
 // This covers more than the record's bytes, so that a sound record from another place in the file,

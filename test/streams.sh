@@ -13,6 +13,23 @@ printf 'object,2027-01-01,2027-01-02\nSlow,0 0,240 0\n' > sky.csv
 "$PROGRAM" build sky.csv -o /dev/stdout | cmp -s - index ||
   fail "the index that was piped isn't the one that was saved"
 
+"$PROGRAM" build sky.csv -o /dev/null
+"$PROGRAM" build sky.csv -o /dev/stdout > redirected
+cmp -s redirected index || fail "the index that was redirected isn't the one that was saved"
+
+ln -s linked link
+for target in missing present; do
+  "$PROGRAM" build sky.csv -o link
+  [ -L link ] && cmp -s linked index || fail "build didn't follow a link whose target was $target"
+done
+
+echo mine > linked
+for out in link /dev/fd/3; do
+  code=0
+  "$PROGRAM" build sky.csv -o "$out" 3>> linked || code=$?
+  [ "$code" -eq 2 ] && [ "$(cat linked)" = mine ] || fail "build didn't keep the file behind $out"
+done
+
 code=0
 "$PROGRAM" generate --objects 1000 | tee w.csv | "$PROGRAM" build - -o w.csv || code=$?
 [ "$code" -eq 2 ] && "$PROGRAM" generate --objects 1000 | cmp -s - w.csv ||

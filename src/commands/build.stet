@@ -2,6 +2,7 @@ import cli
 import error
 import io
 import /src/catalog_file { CatalogFile }
+import /src/destination
 import /src/index_builder { Builder, Prepared, prepare }
 import /src/index_layout { Interval, Layout }
 import /src/jumps { Jump }
@@ -32,7 +33,7 @@ spec fn objects_read() -> List<Prepared> {
 
 pub fn run(options: Options) {
   // What's saved has every row that was read, in order, at the tolerance that was asked for.
-  claim before io.save(path, bytes, _) {
+  claim before destination.save(path, bytes) {
     last Builder.finish returned built
       and path == options.out.path()
       and bytes == built.bytes
@@ -48,15 +49,13 @@ pub fn run(options: Options) {
     }
   }
 
-  claim if succeeds { io.save returned _ }
+  claim if succeeds { destination.save returned _ }
 
   // The index may be going to standard output, so nothing else does.
   claim never uses Console
   claim never uses Stdout
 
-  if catalog_file.is_catalog(options.out.path()) {
-    fail error.other("the index would overwrite the catalog {options.out}")
-  }
+  destination.check(options.out.path())  // The save checks too, but only after all the work.
 
   var input = CatalogFile.open(options.catalog.path())
   layout = Layout {
@@ -82,7 +81,7 @@ pub fn run(options: Options) {
   if objects > snapshot.max_objects { fail error.other("the catalog has too many objects") }
 
   built = builder.finish()
-  io.save(options.out.path(), built.bytes)
+  destination.save(options.out.path(), built.bytes)
   io.print_error(
     "Indexed {objects.with_noun("object", "objects")} from {layout.nights.first} to "
       + "{layout.nights.last}: {layout.snapshot_count().with_noun("snapshot", "snapshots")}, "
