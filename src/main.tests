@@ -759,6 +759,31 @@ test "a smudge that leaves the catalog gets no verdict, and the rest do" with sc
   })
 }
 
+test "screen quotes a label or a name that has a quotation mark" with scenarios {
+  odd = "object,2027-01-01,2027-01-02,2027-01-03\n\"Odd,-90000 0,-90000 0,-90000 0\n"
+  input = """
+    smudge,time,x,y
+    "fuzzy,2027-01-04T21:00:00Z,0,0
+    New,2027-01-01T21:00:00Z,90000,90000
+    "B",2027-01-01T21:00:00Z,90000,0
+    12" scope,2027-01-01T21:00:00Z,-90000,5
+
+    """
+
+  with_tool(() => {
+    expect run_command("build - -o index --tolerance 0", input: odd).exit_code == 0
+    result = run_command("screen index -", input: input)
+    expect result.exit_code == 3
+    expect result.stdout.lines() == [
+      `smudge,verdict,object,near,distance,drift`,
+      `"""fuzzy",no verdict,,,,`,
+      `New,clear,,,,`,
+      `"""B""",clear,,,,`,
+      `"12"" scope",nearby,"""Odd",1,5.0,`,
+    ]
+  })
+}
+
 test "screen refuses a faulty file or option, and prints no rows" with scenarios {
   start = "smudge,time,x,y\nA,2027-01-01T21:00:00Z,843,4\n"
   repeated = "{start}B,2027-01-01T21:00:00Z,9000,9000\nA,2027-01-01T22:00:00+01:00,880,1\n"
