@@ -1,6 +1,7 @@
 // These tests run the real main on a simulated machine.
 import codec
-import random
+import csv
+import random { Rng }
 import server/scenarios {
   CommandResult, check_all_or_nothing, check_concurrent, read_file, read_file_bytes, run_command,
   start_command, write_file,
@@ -781,6 +782,50 @@ test "screen quotes a label or a name that has a quotation mark" with scenarios 
       `"""B""",clear,,,,`,
       `"12"" scope",nearby,"""Odd",1,5.0,`,
     ]
+  })
+}
+
+fn any_name(edit rng: Rng) -> Text {
+  pieces = ["\"", "\"", "!", "A", " ", "'", "\\", ";", "=", "\u{2033}", "\u{feff}"]
+  loop {
+    name = List.filled_by(rng.between(1, 4), _ => pieces[rng.below(pieces.size)]).join("")
+    if not name.is_blank() { return name }
+  }
+}
+
+test "a CSV reader gets back every row, label and name, in order" (seed: u32) with scenarios {
+  var rng = random.new(seed), input = "smudge,time,x,y\n"
+  var expected: List<List<Text>> = [["smudge", "verdict", "object", "near", "distance", "drift"]]
+  names = List.filled_by(3, _ => any_name(edit rng))
+  for label in Set.of(List.filled_by(5, _ => any_name(edit rng))) {
+    match rng.below(3) {
+      0 => {
+        input.add("{label},2026-01-01.0,0,0\n")
+        expected.push([label, "no verdict", "", "", "", ""])
+      }
+      1 => {
+        input.add("{label},2027-01-01.0,9000,0\n")
+        expected.push([label, "clear", "", "", "", ""])
+      }
+      else => {
+        input.add("{label},2027-01-01.0,0,0\n")
+        for name in names.sorted() { expected.push([label, "nearby", name, "1", "0.0", ""]) }
+      }
+    }
+  }
+
+  with_tool(() => {
+    rows = names.map(name => "{name},0 0,0 0,0 0,0 0\n").join("")
+    expect run_command("build - -o index", input: "{four_nights}\n{rows}").exit_code == 0
+    printed = run_command("screen index -", input: input).stdout
+    expect csv.rows(printed, ',') == expected
+
+    // Nothing else is quoted.
+    for row, line in printed.lines() {
+      for column, cell in expected[row] {
+        expect cell.has('"') or line.split(',').get(column) == cell
+      }
+    }
   })
 }
 
