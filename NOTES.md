@@ -19,6 +19,7 @@ None.
 13. A moment gets the same answer, whichever form I write it in.
 14. A timestamp, such as 2027-03-04T21:00:00Z, keeps its meaning whatever other forms are accepted.
 15. A match is never farther from any of my sightings than the match radius plus the tolerance plus 0.002″, however its track turns.
+16. A CSV reader gets back every row of `screen`'s table, with each label and name as I wrote it.
 
 ## Other rules
 - A catalog covers 00:00 UTC on its first date to 00:00 UTC on its last, inclusive. Later on the last date there's no verdict.

@@ -57,7 +57,7 @@ Put each sighting on a line. Lines with the same label are one smudge's, in any 
     END
     ./comet screen sky.index night.csv
 
-Standard output has only the table, with nothing quoted:
+Standard output has only the table:
 
     smudge,verdict,object,near,distance,drift
     A,match,Asteroid 7492,2,8.6,agrees
@@ -75,7 +75,9 @@ The summary goes to standard error:
 - An object is a `match` if its drift agrees, and no offset is longer than the smaller of `--radius` and `--match-radius` (60 by default), plus the tolerance, plus 0.002″. Otherwise it's `nearby`. So one sighting is never enough for a match. A match gets no widening (see "Between two nights"), so **a known object on a sharp bend may be only `nearby`.**
 - A smudge is `clear` if nothing is listed, and gets `no verdict` if any of its sightings is outside the catalog.
 
-Smudges come in order of first appearance. Within one, matches come first, then other agreeing drifts, then the rest, each by distance and then by name.
+Smudges come in order of first appearance. Within one, matches come first, then other agreeing drifts, then the rest, each by distance and then by the name as you supplied it.
+
+The table is CSV. A label or a name that contains `"` is put in quotation marks, with its own doubled, as in `"12"" scope"`. Nothing else is quoted, and input is never unquoted.
 
 Times and places are written as for `check`, and one smudge may mix all four forms of time. `-` reads standard input. Every line has to end with a newline. A faulty line, or a second sighting of one smudge that rounds to the same millisecond, refuses the whole file. A refused file or a damaged index leaves standard output empty.
 
@@ -153,7 +155,7 @@ These are proved too:
 
 ### Where the proofs stop
 - They take it that your arguments, catalog and sightings were read correctly. Apart from times, that's only tested.
-- They cover a row's words: its label, verdict, name and drift mark. The printed numbers and counts, the order of the rows, and lining up `check`'s columns are only tested.
+- They cover a row's words: its label, verdict, name and drift mark. The printed numbers and counts, the quoting of a label or a name that has a `"`, the order of the rows, and lining up `check`'s columns are only tested.
 - They suppose that the index doesn't change while it's being read.
 - They don't show that a command ends, or rule out a crash anywhere but in the two places above.
 
@@ -162,6 +164,7 @@ These are proved too:
 - That the listing is in order and has no object twice, and that its figures and the counts in its summary lines are right. Answers are also compared with a plain scan of the supplied positions, on generated cases and at full size (test/run.sh), where one check prints all 100,000 objects.
 - That a sightings file is read into the right smudges, or refused at its first faulty line.
 - That `screen` prints its rows in order, once each, with the right figures and no other line but the header, and that its summary is right. Its answers are compared with a plain version that asks `check` about each sighting. In test/run.sh, each of 2,500 smudges with measuring error matches its own object.
+- That a CSV reader gets back every row of `screen`'s table, with each label and name as you wrote it (rule 16).
 - That `check` and `screen` pass each time to its reader unchanged. In test/run.sh, 10,000 sightings give the same rows as timestamps and in a mix of all four forms.
 - That a smudge's rows don't depend on other smudges, or on the order of the lines (rule 12).
 - That a snapshot picks out few tracks, and none that's far out of range, and that a sharp turn doesn't make it pick out other objects.

@@ -130,15 +130,18 @@ fn print_table(answers: [Answer]) {
 }
 
 fn Answer.rows(self) -> List<Text> {
-  claim if @found is none { result == ["{@label},no verdict,,,,"] }
-  claim if @found is some(found) and found.listings.is_empty() { result == ["{@label},clear,,,,"] }
+  claim if @found is none { result == ["{as_cell(@label)},no verdict,,,,"] }
+  claim if @found is some(found) and found.listings.is_empty() {
+    result == ["{as_cell(@label)},clear,,,,"]
+  }
+
   claim if @found is some(found) and not found.listings.is_empty() {
     result.size == found.listings.size
       and every i, listing in found.listings { result[i] == listing_row(@label, listing) }
   }
 
-  some(found) = @found else return ["{@label},no verdict,,,,"]
-  if found.listings.is_empty() { return ["{@label},clear,,,,"] }
+  some(found) = @found else return ["{as_cell(@label)},no verdict,,,,"]
+  if found.listings.is_empty() { return ["{as_cell(@label)},clear,,,,"] }
   found.listings.map(listing => listing_row(@label, listing))
 }
 
@@ -146,9 +149,9 @@ fn listing_row(label: Str, listing: Listing) -> Text {
   spec standing = listing.comparison.standing
   claim result.starts_with(
     if standing is :matches {
-      "{label},match,{listing.name},"
+      "{as_cell(label)},match,{as_cell(listing.name)},"
     } else {
-      "{label},nearby,{listing.name},"
+      "{as_cell(label)},nearby,{as_cell(listing.name)},"
     }
   )
   claim result.ends_with(match standing {
@@ -160,7 +163,17 @@ fn listing_row(label: Str, listing: Listing) -> Text {
   fit = listing.comparison
   (verdict, drift) = words_for(fit.standing)
   distance = in_arcseconds(F64(fit.squared_distance).sqrt())
-  "{label},{verdict},{listing.name},{fit.near_count},{distance},{drift}"
+  "{as_cell(label)},{verdict},{as_cell(listing.name)},{fit.near_count},{distance},{drift}"
+}
+
+// A label or a name has no comma or line break, so only a quotation mark calls for quoting. The
+// csv library's writer would also quote one that begins with a byte-order mark.
+fn as_cell(text: Str) -> Text {
+  claim if not text.has('"') { result == text }
+
+  if not text.has('"') { return text }
+  doubled = text.replace(`"`, `""`)
+  "\"{doubled}\""
 }
 
 table words_for(standing: Standing) -> (Str, Str) {
