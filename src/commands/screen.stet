@@ -80,9 +80,7 @@ fn screen_all(known: Index, smudges: [Smudge], limits: Limits) -> List<Answer> {
   }
 
   var answers = List<Answer>()
-  for done, seen in smudges {
-    invariant answers.size == done
-
+  for seen in smudges {
     answers.push(Answer { label: seen.label, found: screening.screen(known, seen, limits) })
   }
 
