@@ -114,7 +114,7 @@ A **jump** is a change of more than 648000 (180°) in an object's x from one nig
 - **Screening** (src/screening.stet, src/comparison.stet). Each sighting searches the snapshots as a check would, but a track is decoded only once for the smudge. Each object that was near is then compared with all the sightings.
 - **The file** (src/index.stet, src/records.stet). Each track and each block of cells is a record with its own checksum, and a check reads only those that it needs.
 
-For the example above, on four cores, the 786 MB catalog becomes a 36 MB index in 1.3 s, using 140 MB of memory. The check takes 3 ms. Screening 10,000 sightings takes 4 s if they're in fours, or 8 s if each is its own smudge, where checking each takes 20 s. `screen` keeps every row in memory until it has them all, at about 100 bytes each, and one smudge's decoded tracks at a time. That's 10 MB for those nights.
+For the example above, on four cores, the 786 MB catalog becomes a 36 MB index in 1.3 s, using 140 MB of memory. Replacing an index of that size adds about 0.1 s, since it's read to see that it hasn't changed. The check takes 3 ms. Screening 10,000 sightings takes 4 s if they're in fours, or 8 s if each is its own smudge, where checking each takes 20 s. `screen` keeps every row in memory until it has them all, at about 100 bytes each, and one smudge's decoded tracks at a time. That's 10 MB for those nights.
 
 ## What's proved
 Rule numbers are those in NOTES.md. "Where the proofs stop" gives the limits that these share.
