@@ -101,7 +101,7 @@ Every line has to end with a newline, even the last, so that a row that's cut sh
 ### Jumps
 A **jump** is a change of more than 648000 (180°) in an object's x from one night to the next. It isn't refused. `build` warns on standard error of how many objects jump, and gives the first of them and the dates of its first jump. A jump of 360° costs you this:
 - **On its day,** the object is taken to dash across the chart. It can be missed where it really was, so a known object can look new.
-- **On that day, and the days before and after,** the jump counts as a turn, so the object is listed for any smudge within about 90° of its stored track, and its drift mark means little. A few such objects leave hardly any new smudge `clear`, and `check` seldom says "No known object". A `match` still has to be close to the stored track.
+- **On that day, and the days before and after,** the jump counts as a turn, so the object is listed for any smudge within about 90° of its stored track, and its drift mark means little. If many objects jump, hardly any new smudge is `clear`, and `check` seldom says "No known object". A `match` still has to be close to the stored track.
 
 ## What a build replaces
 `build -o` replaces only an empty file, or one that begins as an index does (`COMETIX2`, or the earlier `COMETIX1`), even if it's damaged further on. For any other file it exits with 2, names the file and leaves it untouched. That includes a file that arrives while the build is working. You can also send the index to a device, or down a pipe with `-o /dev/stdout`.
