@@ -131,14 +131,14 @@ For `screen`, with any such index:
 - A smudge has `no verdict` exactly when one of its sightings is outside the catalog (rule 3). The next three are about the other smudges.
 - A smudge lists exactly the objects that are near one of its sightings, and so every one that `check` would list (rule 10). It's `clear` if there are none.
 - An object that moved straight between its supplied positions is a `match` if the smudge has two or more sightings, all within the place error and both radii of where it was (rule 11). That holds however far apart in time they are.
-- A match's stored position is never farther from any of the sightings than the match radius plus the tolerance plus 0.002″, however its track turns (rule 15).
+- A match's stored position is never farther from any of the sightings than the match radius plus the tolerance plus 0.002″, however its track turns (rule 14).
 - Each row's verdict and drift are as "Screen a night" describes. The allowance uses `check`'s rounded turns, is rounded up to 0.001″, and has 0.002″ more.
 - No row is printed until the sightings file has been accepted and every smudge screened.
 
 For the times that you give either command:
 - A decimal day or either Julian date is accepted exactly when "Times" says, and is read as the nearest millisecond, with a half going to the later one. Nothing else is accepted but a timestamp.
 - A moment is read as the same time in every form that's accepted, leap seconds aside (rule 13).
-- The other forms never change what a timestamp means, or whether it's accepted (rule 14). Which timestamps are accepted, and what a leap second means, are only tested.
+- The other forms never change what a timestamp means, or whether it's accepted (rule 13). Which timestamps are accepted, and what a leap second means, are only tested.
 
 These rules are proved only in part:
 - **A damaged index is refused (rule 5).** It's proved that a command gives no answer, and exits with 2, if any part that it reads fails its checksum, and that `verify` checks every part. That a checksum notices damage is only tested.
@@ -164,7 +164,7 @@ These are proved too:
 - That the listing is in order and has no object twice, and that its figures and the counts in its summary lines are right. Answers are also compared with a plain scan of the supplied positions, on generated cases and at full size (test/run.sh), where one check prints all 100,000 objects.
 - That a sightings file is read into the right smudges, or refused at its first faulty line.
 - That `screen` prints its rows in order, once each, with the right figures and no other line but the header, and that its summary is right. Its answers are compared with a plain version that asks `check` about each sighting. In test/run.sh, each of 2,500 smudges with measuring error matches its own object.
-- That a CSV reader gets back every row of `screen`'s table, with each label and name as you wrote it (rule 16).
+- That a CSV reader gets back every row of `screen`'s table, with each label and name as you wrote it (rule 15).
 - That `check` and `screen` pass each time to its reader unchanged. In test/run.sh, 10,000 sightings give the same rows as timestamps and in a mix of all four forms.
 - That a smudge's rows don't depend on other smudges, or on the order of the lines (rule 12).
 - That a snapshot picks out few tracks, and none that's far out of range, and that a sharp turn doesn't make it pick out other objects.

@@ -311,7 +311,7 @@ spec fn has_match(listings: [Listing], number: Int) -> Bool {
   }
 }
 
-// Rule 15: however its track turns, a match is never far from any of the sightings.
+// Rule 14: however its track turns, a match is never far from any of the sightings.
 pub proof fn no_match_is_far(listings: [Listing], built: Built, seen: Smudge, limits: Limits) {
   require is_right_answer(listings, built, seen, limits)
 

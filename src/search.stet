@@ -148,7 +148,7 @@ pub spec fn is_right_answer(candidates: [Candidate], built: Built, sighting: Sig
     and every candidate in candidates { candidate.is_true_to(built, instant, sighting) }
 }
 
-// The margins are written out as NOTES.md gives them, so that a slip in the code can't move them.
+// The margins are written out as README.md gives them, so that a slip in the code can't move them.
 spec fn Candidate.is_true_to(self, built: Built, instant: Instant, sighting: Sighting) -> Bool {
   opaque
 

@@ -27,7 +27,7 @@ pub Time is FromText {
     + "or 2027-03-04.875, JD2461469.375 or MJD61468.875 (with 1 to 12 decimals)"
 
   fn read(text: Str) -> Time? {
-    // Rule 14: the other forms have no say in what a timestamp means, or whether it's refused.
+    // Rule 13: the other forms have no say in what a timestamp means, or whether it's refused.
     claim if time.is_valid_timestamp(text) { result?.moment == parse_timestamp(text) }
     claim if not time.is_valid_timestamp(text) and decimal_days.parse(text) is none {
       result is none
