@@ -10,7 +10,7 @@ import sim
 import ./chart { Arcseconds }
 
 // At noon on the 2nd, Slow and Fast are both at (360, 0), and Backward is 100 above them.
-const sample = """
+pub const sample = """
   object,2027-01-01,2027-01-02,2027-01-03
   Slow,0 0,240 0,480 0
   Backward,720 100,480 100,240 100
@@ -19,19 +19,47 @@ const sample = """
 
   """
 
-fn with_tool(scene: fn()) {
+pub const four_nights = "object,2027-01-01,2027-01-02,2027-01-03,2027-01-04"
+
+pub const night = """
+  smudge,time,x,y
+  B,2027-01-01T21:00:00Z,9000,9000
+  A,2027-01-01T22:00:00Z,880,1
+
+  Lone,2027-01-02T00:00:00Z,-20000,30
+  A,2027-01-01T21:00:00Z,843,4
+  B,2027-01-01T22:00:00Z,9050,9000
+
+  """
+
+pub fn with_tool(scene: fn()) {
   scenarios.run(main, autostart: false, files: [("sky.csv", sample)], scene)
 }
 
-fn with_index(scene: fn()) {
+pub fn with_index(scene: fn()) {
   with_tool(() => {
     expect run_command("build sky.csv -o index --tolerance 4").exit_code == 0
     scene()
   })
 }
 
-fn is_refused(result: CommandResult, reason: Str) -> Bool {
+pub fn is_refused(result: CommandResult, reason: Str) -> Bool {
   result.exit_code == 2 and result.stdout.is_empty() and result.stderr.contains(reason)
+}
+
+pub fn index_bytes() -> List<u8> {
+  read_file_bytes("index") else panic("the scene has built it")
+}
+
+// Runs the scene once for each byte of the index, with a bit of that byte flipped in "damaged".
+pub fn with_each_byte_damaged(scene: fn()) {
+  sound = index_bytes()
+  for at in 0..sound.size {
+    var bytes = copy sound
+    bytes[at] ^= 1
+    write_file("damaged", bytes)
+    scene()
+  }
 }
 
 test "generate prints a row for each object" with scenarios {
@@ -378,8 +406,6 @@ test "every object in a crowded field is printed, with its own drift" with scena
   })
 }
 
-const four_nights = "object,2027-01-01,2027-01-02,2027-01-03,2027-01-04"
-
 // Bend follows a parabola, and is at (18000, 0) at noon on the 2nd. That day's turn is 8000.
 fn with_bend(scene: fn()) {
   with_tool(() => {
@@ -508,13 +534,9 @@ test "a damaged index gets no verdict" with scenarios {
   with_index(() => {
     whole_chart = "--time 2027-01-02T00:00:00Z --place 0 0 --radius 3888000"
     expect is_refused(run_command("check sky.csv {whole_chart}"), "isn't an index")
-    sound = read_file_bytes("index") else panic("it was just built")
-    for at in 0..sound.size {
-      var bytes = copy sound
-      bytes[at] ^= 1
-      write_file("damaged", bytes)
+    with_each_byte_damaged(() => {
       expect is_refused(run_command("check damaged {whole_chart}"), "index")
-    }
+    })
   })
 }
 
@@ -564,14 +586,10 @@ test "verify refuses damage anywhere, even if the catalog differs too" with scen
   with_tool(() => {
     expect run_command("build sky.csv -o index --snapshot-every 1").exit_code == 0
     write_file("other.csv", sample.replace("Slow", "Other"))
-    sound = read_file_bytes("index") else panic("it was just built")
-    for at in 0..sound.size {
-      var bytes = copy sound
-      bytes[at] ^= 1
-      write_file("damaged", bytes)
+    with_each_byte_damaged(() => {
       expect is_refused(run_command("verify damaged sky.csv"), "index")
       expect is_refused(run_command("verify damaged other.csv"), "index")
-    }
+    })
   })
 }
 
@@ -582,17 +600,6 @@ const night_sky = """
   Bolt,50000 0,50000 0,50000 0,51440 1920
   Twin,-20000 0,-20000 0,-20000 0,-20000 0
   Twin,-20000 100,-20000 100,-20000 100,-20000 100
-
-  """
-
-const night = """
-  smudge,time,x,y
-  B,2027-01-01T21:00:00Z,9000,9000
-  A,2027-01-01T22:00:00Z,880,1
-
-  Lone,2027-01-02T00:00:00Z,-20000,30
-  A,2027-01-01T21:00:00Z,843,4
-  B,2027-01-01T22:00:00Z,9050,9000
 
   """
 
@@ -857,13 +864,9 @@ test "screen prints no rows, however late it meets damage" with scenarios {
   with_night(() => {
     // Between them, these smudges need every record. Only the last needs Bolt's track.
     write_file("night.csv", "{night}Last,2027-01-01T21:00:00Z,50000,0\n")
-    sound = read_file_bytes("index") else panic("it was just built")
-    for at in 0..sound.size {
-      var bytes = copy sound
-      bytes[at] ^= 1
-      write_file("damaged", bytes)
+    with_each_byte_damaged(() => {
       expect is_refused(run_command("screen damaged night.csv"), "index")
-    }
+    })
   })
 }
 
