@@ -1,67 +1,60 @@
 // What a build replaces, tried through the real main.
 import server/scenarios {
-  check_all_or_nothing, check_concurrent, read_file, read_file_bytes, run_command, start_command,
-  write_file,
+  CommandResult, check_all_or_nothing, check_concurrent, read_file_bytes, run_command,
+  start_command, write_file,
 }
 import sim
-import ./main { is_refused, night, sample, with_index, with_tool }
+import ./main { index_bytes, is_refused, night, sample, with_index, with_tool }
 
-test "build doesn't overwrite the catalog that's on its standard input" with scenarios {
-  with_tool(() => {
-    expect is_refused(run_command("build - -o sky.csv", input: sample), "would overwrite")
-    expect read_file("sky.csv") == sample
-  })
+// These two build the scene's index again, as "out". Here the contents are there from the start.
+fn build_over(contents: [u8], source: Str) -> CommandResult {
+  write_file("out", contents)
+  run_command("build {source} -o out --tolerance 4", input: sample)
+}
+
+// Here they arrive while the build is waiting for the end of its input.
+fn build_over_late_arrival(contents: [u8]) -> CommandResult {
+  building = start_command("build - -o out --tolerance 4")
+  building.type_text(sample)
+  expect building.wait_for_exit(1s) is none
+  write_file("out", contents)
+  building.close_input()
+  exit_code = building.wait_for_exit(1m) else panic("the build didn't end")
+  CommandResult { exit_code, stdout: building.stdout(), stderr: building.stderr() }
+}
+
+fn expect_kept(result: CommandResult, contents: [u8]) {
+  expect is_refused(result, "would overwrite out,") and read_file_bytes("out") == contents
+}
+
+fn expect_replaced(result: CommandResult) {
+  expect result.exit_code == 0 and read_file_bytes("out") == index_bytes()
 }
 
 test "whatever build reads, it replaces only an index or an empty file" with scenarios {
   source = each("-", "sky.csv")
   with_index(() => {
     for kept in [
-      sample,
+      sample,  // It's the catalog that's being read.
       "\u{feff}{sample.replace("\n", "\r\n")}",
       "{sample}Unfinished,0",
       run_command("generate --objects 1 --nights 400").stdout,
+      "object,2027-01-01,2027-01-03\nCeres,0 0,1920 0\n",  // Its header skips a date.
+      "object,mass\n",
+      night,
+      "\n",
     ] {
-      write_file("out", kept)
-      expect is_refused(run_command("build {source} -o out", input: sample), "would overwrite")
-      expect read_file("out") == kept
+      expect_kept(build_over(kept, source), kept)
     }
 
-    index = read_file_bytes("index") else panic("it was just built")
-    for kept in [index[1..], index[..7], "object,mass\n".bytes, "\n".bytes] {
-      write_file("out", kept)
-      expect is_refused(run_command("build {source} -o out", input: sample), "would overwrite")
-      expect read_file_bytes("out") == kept
-    }
-
-    for replaced in [index[..], index[..8], index[..0]] {
-      write_file("out", replaced)
-      expect run_command("build {source} -o out --tolerance 4", input: sample).exit_code == 0
-      expect read_file_bytes("out") == index
-    }
+    index = index_bytes()
+    for kept in [index[1..], index[..7]] { expect_kept(build_over(kept, source), kept) }
+    for size in [index.size, 8, 0] { expect_replaced(build_over(index[..size], source)) }
   })
 }
 
 test "build keeps a catalog that reaches its output while it's reading" with scenarios {
-  with_tool(() => {
-    building = start_command("build - -o w.csv")
-    building.type_text(sample)
-    expect building.wait_for_exit(1s) is none
-    write_file("w.csv", sample)
-    building.close_input()
-    expect building.wait_for_exit(1m) == 2 and building.stderr().contains("w.csv")
-    expect read_file("w.csv") == sample
-  })
-}
-
-test "build keeps sightings, and a catalog whose header skips a date" with scenarios {
-  skips = "object,2027-01-01,2027-01-03\nCeres,0 0,1920 0\n"
-  (name, contents) = each(("night.csv", night), ("skips.csv", skips))
-  with_tool(() => {
-    write_file(name, contents)
-    expect is_refused(run_command("build sky.csv -o {name}"), name)
-    expect read_file(name) == contents
-  })
+  with_tool(() => expect_kept(build_over_late_arrival(sample), sample))
 }
 
 test "build replaces a file exactly if it's empty or begins as an index does" (
@@ -72,21 +65,19 @@ test "build replaces a file exactly if it's empty or begins as an index does" (
   with_index(() => {
     for start in ["COMETIX1", "COMETIX2", "COMETIX3", "COMETIX2"[..length % 8], "\nCOMETIX2"] {
       contents = concat([start, rest])
-      write_file("out", if arrives_late { [] } else { contents })
-      building = start_command("build - -o out --tolerance 4")
-      if building.wait_for_exit(1s) is none {
-        write_file("out", contents)
-        building.type_text(sample)
-        building.close_input()
+      write_file("out", "")
+      result = if arrives_late {
+        build_over_late_arrival(contents)
+      } else {
+        build_over(contents, "-")
       }
 
-      exit_code = building.wait_for_exit(1m)
       if contents.is_empty()
           or contents.starts_with("COMETIX1")
           or contents.starts_with("COMETIX2") {
-        expect exit_code == 0 and read_file_bytes("out") == read_file_bytes("index")
+        expect_replaced(result)
       } else {
-        expect exit_code == 2 and read_file_bytes("out") == contents
+        expect_kept(result, contents)
       }
     }
   })
