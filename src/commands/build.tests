@@ -1,6 +1,6 @@
 // The tests of what a build replaces are in destination.tests.
 import random
-import server/scenarios { CommandResult, read_file, read_file_bytes, run_command }
+import server/scenarios { CommandResult, read_file, read_file_bytes, run_command, write_file }
 import /src/chart { Arcseconds }
 import /src/main { four_nights, is_refused, sample, with_index, with_tool }
 
@@ -9,6 +9,16 @@ test "build takes standard input, CR LF and empty lines" with scenarios {
     result = run_command("build - -o piped --tolerance 4", input: sample.replace("\n", "\r\n\r\n"))
     expect result.stderr.starts_with("Indexed 4 objects from 2027-01-01 to 2027-01-03: 1 snapshot,")
     expect read_file_bytes("piped") == read_file_bytes("index")
+  })
+}
+
+test "by default, the tolerance is 30 and a snapshot serves 16 days" with scenarios {
+  with_tool(() => {
+    for (nights, snapshots) in [(17, ": 1 snapshot,"), (18, ": 2 snapshots,")] {
+      write_file("made.csv", run_command("generate --objects 1 --nights {nights}").stdout)
+      expect run_command("build made.csv -o index").stderr.contains(snapshots)
+      expect run_command("verify index made.csv").stdout.contains("within 30\"")
+    }
   })
 }
 
