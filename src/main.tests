@@ -13,6 +13,16 @@ pub const sample = """
 
   """
 
+// It says how many objects it has. At noon on the 2nd, Ceres and Vesta are equally far from Juno.
+pub const counted = """
+  objects=4,2027-01-01,2027-01-02,2027-01-03
+  Vesta,0 100,240 100,480 100
+  Juno,720 0,480 0,240 0
+  Ceres,0 -100,240 -100,480 -100
+  Pallas,30 40,270 40,510 40
+
+  """
+
 pub const four_nights = "object,2027-01-01,2027-01-02,2027-01-03,2027-01-04"
 
 pub const night = """
@@ -35,6 +45,14 @@ pub fn with_tool(scene: fn()) {
 pub fn with_index(scene: fn()) {
   with_tool(() => {
     expect run_command("build sky.csv -o index --tolerance 4").exit_code == 0
+    scene()
+  })
+}
+
+// The stored tracks are the catalog's own, since there's no tolerance.
+pub fn with_exact_index(input: Str, scene: fn()) {
+  with_tool(() => {
+    expect run_command("build - -o index --tolerance 0", input: input).exit_code == 0
     scene()
   })
 }

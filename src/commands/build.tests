@@ -2,7 +2,7 @@
 import random
 import server/scenarios { CommandResult, read_file, read_file_bytes, run_command, write_file }
 import /src/chart { Arcseconds }
-import /src/main { four_nights, is_refused, sample, with_index, with_tool }
+import /src/main { counted, four_nights, is_refused, sample, with_index, with_tool }
 
 test "build takes standard input, CR LF and empty lines" with scenarios {
   with_index(() => {
@@ -52,6 +52,20 @@ test "a generated catalog that ends between two rows is refused" with scenarios 
     whole = run_command("generate --objects 3 --nights 2").stdout
     cut = whole.lines()[..3].join("\n") + "\n"
     expect is_refused(run_command("build - -o index", input: cut), "3 objects, but it has 2")
+  })
+}
+
+test "a catalog with fewer objects than its header says leaves the old index" with scenarios {
+  with_tool(() => {
+    write_file("four.csv", counted)
+    built = run_command("build four.csv -o index --tolerance 0")
+    expect built.exit_code == 0 and built.stdout.is_empty()
+    expect built.stderr.contains("Indexed 4 objects")
+
+    cut = counted.lines()[..4].join("\n") + "\n"
+    expect is_refused(run_command("build - -o index", input: cut), "but it has 3")
+    expect run_command("verify index four.csv")
+      == CommandResult { stdout: "All 12 positions are within 0\" of their tracks.\n" }
   })
 }
 

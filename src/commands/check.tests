@@ -1,5 +1,8 @@
 import server/scenarios { CommandResult, run_command, write_file }
-import /src/main { at_noon, four_nights, is_refused, with_each_byte_damaged, with_index, with_tool }
+import /src/main {
+  at_noon, counted, four_nights, is_refused, with_each_byte_damaged, with_exact_index, with_index,
+  with_tool,
+}
 
 // Bend follows a parabola, and is at (18000, 0) at noon on the 2nd. That day's turn is 8000.
 fn with_bend(scene: fn()) {
@@ -20,6 +23,23 @@ test "check lists what was nearby, with the agreeing drift first" with scenarios
         Fast           0.0  360.0    0.0    0.0  10000.0  differs
         Slow           0.0  360.0    0.0   10.0      0.0  differs
         Decoded 3 of 4 tracks.
+
+        """,
+    }
+  })
+}
+
+test "check lists by drift, then by distance, and then by name" with scenarios {
+  with_exact_index(counted, () => {
+    expect run_command("{at_noon} --place 360 0 --drift 10 0") == CommandResult {
+      stdout: """
+        4 known objects nearby, 3 with that drift.
+        object  distance      x       y   dx/h  dy/h  drift
+        Pallas      50.0  390.0    40.0   10.0   0.0  agrees
+        Ceres      100.0  360.0  -100.0   10.0   0.0  agrees
+        Vesta      100.0  360.0   100.0   10.0   0.0  agrees
+        Juno         0.0  360.0     0.0  -10.0   0.0  differs
+        Decoded 4 of 4 tracks.
 
         """,
     }
@@ -150,7 +170,11 @@ test "only a time inside the catalog gets a verdict" with scenarios {
 
 test "the leap second before a catalog begins gets no verdict" with scenarios {
   with_index(() => {
-    expect run_command("check index --place 0 0 --time 2026-12-31T23:59:60.5Z").exit_code == 3
+    expect run_command("check index --place 0 0 --time 2026-12-31T23:59:60.5Z") == CommandResult {
+      exit_code: 3,
+      stdout: "No verdict: 2026-12-31T23:59:59.999Z is outside the catalog, which runs from "
+        + "2027-01-01T00:00:00.000Z to 2027-01-03T00:00:00.000Z.\n",
+    }
   })
 }
 
@@ -207,6 +231,8 @@ test "a damaged index gets no verdict" with scenarios {
   with_index(() => {
     whole_chart = "--time 2027-01-02T00:00:00Z --place 0 0 --radius 3888000"
     expect is_refused(run_command("check sky.csv {whole_chart}"), "isn't an index")
+    write_file("text", "COMETIX2 begins as an index does, but the rest is only text.\n")
+    expect is_refused(run_command("check text {whole_chart}"), "damaged")
     with_each_byte_damaged(() => {
       expect is_refused(run_command("check damaged {whole_chart}"), "index")
     })

@@ -14,5 +14,7 @@ test "generate refuses an impossible catalog" with scenarios {
     expect is_refused(run_command("generate --objects 0"), "at least 1")
     expect is_refused(run_command("generate --nights 1"), "at least 2")
     expect is_refused(run_command("generate --start 9999-12-31"), "past the year 9999")
+    just_over = "generate --objects 1 --nights 2 --start 9999-12-31"
+    expect is_refused(run_command(just_over), "past the year 9999")
   })
 }

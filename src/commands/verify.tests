@@ -1,5 +1,7 @@
 import server/scenarios { CommandResult, run_command, write_file }
-import /src/main { is_refused, sample, with_each_byte_damaged, with_index, with_tool }
+import /src/main {
+  counted, is_refused, sample, with_each_byte_damaged, with_exact_index, with_index, with_tool,
+}
 
 test "verify accepts the index's own catalog, and says how another differs" with scenarios {
   with_index(() => {
@@ -17,6 +19,16 @@ test "verify accepts the index's own catalog, and says how another differs" with
     ] {
       result = run_command("verify index -", input: other)
       expect result.exit_code == 1 and result.stdout.contains(reason)
+    }
+  })
+}
+
+test "with no tolerance, verify notices the smallest change" with scenarios {
+  with_exact_index(counted, () => {
+    moved = counted.replace("480 0", "480.001 0")
+    expect run_command("verify index -", input: moved) == CommandResult {
+      exit_code: 1,
+      stdout: "The index doesn't match the catalog: Juno is beyond the tolerance on 2027-01-02.\n",
     }
   })
 }
