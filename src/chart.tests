@@ -1,4 +1,4 @@
-const origin = Point { x: 0, y: 0 }
+import ./fixtures { origin }
 
 test "a point exactly at the limit is within it" {
   expect origin.is_within(5, Point { x: 3, y: -4 })

@@ -1,31 +1,28 @@
 import ./calendar { max_nights }
 import ./chart { edge, max_length }
+import ./fixtures { exact, track_along_x }
 import ./track { Knot }
-
-const exact = Limits { radius: 0, match_radius: 0, place_error: 0, drift_error: 0 }
 
 fn at_hour(hour: Int, x: Int, y: Int) -> Observation {
   instant = Instant { night: hour / 24, ms: hour % 24 * 3_600_000 }
   Observation { instant, place: Point { x, y } }
 }
 
-fn along_x(xs: [Int]) -> Track { track.simplify(xs.map(x => Point { x, y: 0 }), 0) }
-
 test "one sighting has no drift, and is never a match" {
-  expect compare(along_x([0, 2400]), 0, Trail { observations: [at_hour(1, 100, 0)] }, exact)
+  expect compare(track_along_x([0, 2400]), 0, Trail { observations: [at_hour(1, 100, 0)] }, exact)
     == Comparison { standing: :seen_once, near_count: 1, squared_distance: 0 }
 }
 
 test "the distance is the longest offset, even from a sighting that isn't near" {
   trail = Trail { observations: [at_hour(0, 0, 10), at_hour(1, 400, -400), at_hour(2, 200, 0)] }
-  expect compare(along_x([0, 2400]), 0, trail, Limits { ..exact, radius: 10 })
+  expect compare(track_along_x([0, 2400]), 0, trail, Limits { ..exact, radius: 10 })
     == Comparison { standing: :differs, near_count: 2, squared_distance: 500 * 500 }
 }
 
 test "an allowance, worked by hand" {
   // The days' turns are 0, 2400 and 2400. The sightings have 2 hours of the first, 24 of the
   // second and 1 of the third, and the drift error and twice the tolerance add 10 and 2 an hour.
-  stored = along_x([0, 0, 0, 2400])
+  stored = track_along_x([0, 0, 0, 2400])
   limits = Limits { ..exact, place_error: 7, drift_error: 240 }
   allowed = 2 * 7 + 27 * 12 + 25 * 100 + 2
   for (y, standing) in [(allowed, Standing.agrees), (allowed + 1, Standing.differs)] {
@@ -39,7 +36,7 @@ test "a match is near every sighting by the smaller radius" {
   limits = Limits { ..exact, radius, match_radius, place_error: 100 }
   for (y, standing) in [(112, Standing.matches), (113, Standing.agrees)] {
     trail = Trail { observations: [at_hour(0, 0, 0), at_hour(1, 0, y), at_hour(2, 0, 0)] }
-    expect compare(along_x([0, 0]), 10, trail, limits).standing == standing
+    expect compare(track_along_x([0, 0]), 10, trail, limits).standing == standing
   }
 }
 

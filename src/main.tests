@@ -107,10 +107,7 @@ fn with_dash(scene: fn()) {
 
     """
 
-  with_tool(() => {
-    expect run_command("build - -o index --tolerance 0", input: input).exit_code == 0
-    scene()
-  })
+  with_exact_index(input, scene)
 }
 
 test "check takes a decimal day or a Julian date" with scenarios {

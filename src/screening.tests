@@ -4,16 +4,13 @@ import ./calendar { ms_per_day }
 import ./catalog { Row }
 import ./chart { Point, arcsecond, degree, square }
 import ./comparison { Standing }
-import ./fixtures { index_of }
+import ./fixtures { exact, index_of, origin }
 import ./search { Sighting }
 import ./sky
 import ./smudge { Frame }
 import ./track { Track }
 
 with Fs, Disk, FileInfo, FileControl = FakeDisk.new()
-
-const exact = Limits { radius: 0, match_radius: 0, place_error: 0, drift_error: 0 }
-const origin = Point { x: 0, y: 0 }
 
 fn screened(known: Index, frames: [Frame], limits: Limits) -> Screening {
   screen(known, Smudge { label: "A", frames }, limits) else panic("the times are in the catalog")

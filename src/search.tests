@@ -3,7 +3,7 @@ import random { Rng }
 import system { FakeDisk }
 import ./catalog { Row }
 import ./chart { arcsecond, degree }
-import ./fixtures { index_of }
+import ./fixtures { index_of, origin, points_along_x }
 import ./sky
 
 with Fs, Disk, FileInfo, FileControl = FakeDisk.new()
@@ -130,7 +130,7 @@ test "an object on any parabola is found at any hour, with its drift at that hou
 
 // Each day it may carry on, stop, or set off another way at quite another speed.
 fn zigzag(last_night: Int, edit rng: Rng) -> List<Point> {
-  var positions: List<Point> = [Point { x: 0, y: 0 }], step = Step { x: 0, y: 0 }
+  var positions: List<Point> = [origin], step = Step { x: 0, y: 0 }
   for night in 0..last_night {
     speed = if rng.chance(0.5) { 0 } else { (10 * degree) >> rng.below(20) }
     if rng.chance(0.5) { step = any_way(F64(speed), edit rng) }
@@ -181,21 +181,21 @@ test "each object has its own day's allowances, wherever the snapshots fall" (se
 
 test "drift changes the order, and leaves nothing out" {
   rows = [
-    Row { name: "Still", positions: [Point { x: 0, y: 0 }, Point { x: 0, y: 0 }] },
+    Row { name: "Still", positions: [origin, origin] },
     Row { name: "Further", positions: [Point { x: 0, y: 20 }, Point { x: 505, y: 20 }] },
     Row { name: "Nearer", positions: [Point { x: 0, y: 10 }, Point { x: 500, y: 10 }] },
     Row { name: "Too quick", positions: [Point { x: 0, y: 5 }, Point { x: 506, y: 5 }] },
   ]
 
   drift = Drift { step: Step { x: 500, y: 0 }, error: 5 }
-  sighting = Sighting { unix_ms: 0, place: Point { x: 0, y: 0 }, radius: 20, drift }
+  sighting = Sighting { unix_ms: 0, place: origin, radius: 20, drift }
   found = findings(index_of(rows, 0, 16), sighting)
   expect found.candidates.map(candidate => "{candidate.name} {candidate.drift_agrees}").join(", ")
     == "Nearer true, Further true, Still false, Too quick false"
 }
 
 test "two rows with one name and one track are two objects" {
-  twin = Row { name: "Twin", positions: [Point { x: 0, y: 0 }, Point { x: 9, y: 9 }] }
+  twin = Row { name: "Twin", positions: [origin, Point { x: 9, y: 9 }] }
   sighting = Sighting { unix_ms: 0, place: twin.positions[0], radius: 0, drift: none }
   found = findings(index_of([twin, twin], 0, 16), sighting)
   expect found.candidates.map(candidate => candidate.number) == [0, 1]
@@ -203,7 +203,7 @@ test "two rows with one name and one track are two objects" {
 
 test "a true drift agrees even if the track is off in opposite ways on the two nights" {
   // No piece is tried that ends on night 5 or 6, so the wobble is dropped.
-  positions = [0, 0, 0, 0, 0, -400, 400, 0, 0, 0, 0, 0].map(x => Point { x, y: 0 })
+  positions = points_along_x([0, 0, 0, 0, 0, -400, 400, 0, 0, 0, 0, 0])
   known = index_of([Row { name: "Wobbler", positions }], 400, 16)
   drift = Drift { step: Step { x: 800, y: 0 }, error: 0 }
   sighting = Sighting { unix_ms: 5 * ms_per_day, place: positions[5], radius: 0, drift }
@@ -212,7 +212,6 @@ test "a true drift agrees even if the track is off in opposite ways on the two n
 }
 
 test "a drift agrees up to its error plus twice the tolerance, and no further" {
-  origin = Point { x: 0, y: 0 }
   known = index_of([Row { name: "Still", positions: [origin, origin] }], 200, 16)
   for (x, y, agrees) in [(500, 0, true), (501, 0, false), (-300, 400, true), (-300, 401, false)] {
     drift = Drift { step: Step { x, y }, error: 100 }
@@ -222,7 +221,7 @@ test "a drift agrees up to its error plus twice the tolerance, and no further" {
 }
 
 test "midnight has the drift of the day after it, unless it's the last" {
-  positions = [0, 100, 300].map(x => Point { x, y: 0 })
+  positions = points_along_x([0, 100, 300])
   known = index_of([Row { name: "Quickening", positions }], 0, each(1, 16))
   for (unix_ms, x) in [(ms_per_day - 1, 100), (ms_per_day, 200), (2 * ms_per_day, 200)] {
     sighting = Sighting { unix_ms, place: positions[0], radius: 300, drift: none }

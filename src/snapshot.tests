@@ -1,7 +1,6 @@
 import random
 import ./chart { degree }
-
-const origin = Point { x: 0, y: 0 }
+import ./fixtures { origin }
 
 fn found_by(probe: Probe, filings: [Filing]) -> List<Size> {
   encoded = encode(filings)

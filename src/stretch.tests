@@ -1,3 +1,5 @@
+import ./fixtures { track_along_x }
+
 type DayOfSix = Int where 0 <= it < 6
 
 test "any stretch of any track has the track's own positions and turns" (
@@ -17,7 +19,7 @@ test "any stretch of any track has the track's own positions and turns" (
 
 test "each day's share of a span has that day's own turn" {
   // The days' turns are 100, 100, 50, 0, 900 and 900.
-  stored = track.simplify([0, 100, 300, 450, 600, 750, 0].map(x => Point { x, y: 0 }), 0)
+  stored = track_along_x([0, 100, 300, 450, 600, 750, 0])
   (from, to) = (Instant { night: 1, ms: ms_per_day - 3 }, Instant { night: 4, ms: 7 })
   expect Stretch(stored, each(0, 1), each(4, 5)).turns_between(from, to)
     == 100 * 3 + 50 * ms_per_day + 900 * 7

@@ -1,4 +1,4 @@
-fn along_x(xs: [Coordinate]) -> List<Point> { xs.map(x => Point { x, y: 0 }) }
+import ./fixtures { points_along_x, track_along_x }
 
 fn knot_nights(positions: [Point], tolerance: Length) -> List<Night> {
   simplify(positions, tolerance).knots.map(knot => knot.night)
@@ -10,7 +10,7 @@ test "a steady track is one piece, however long it is" {
 }
 
 test "a wobble is dropped only if it's within the tolerance" {
-  positions = along_x([0, 13, 20])
+  positions = points_along_x([0, 13, 20])
   expect knot_nights(positions, 3) == [0, 2]
   expect knot_nights(positions, 2) == [0, 1, 2]
 }
@@ -18,12 +18,12 @@ test "a wobble is dropped only if it's within the tolerance" {
 // Every position here is on one line, so measuring only the distance to the line would lose the
 // turn.
 test "a track that doubles back keeps its turn" {
-  expect knot_nights(along_x([0, 100, 200, 300, 200, 100, 0]), 4) == [0, 3, 6]
+  expect knot_nights(points_along_x([0, 100, 200, 300, 200, 100, 0]), 4) == [0, 3, 6]
 }
 
 test "a path can start and end inside pieces" {
-  track = simplify(along_x([0, 100, 200, 300, 200, 100, 0]), 0)
-  expect track.path(2, 5) == along_x([200, 300, 200, 100])
+  track = track_along_x([0, 100, 200, 300, 200, 100, 0])
+  expect track.path(2, 5) == points_along_x([200, 300, 200, 100])
 }
 
 test "a knot at the chart's edge stays on the chart" {
@@ -44,9 +44,9 @@ test "every position is within the tolerance" (
 }
 
 test "a day has the larger of the turns at its ends, and the track's own ends have none" {
-  track = simplify(along_x([0, 100, 300, 450, 600, 750, 0]), 0)
+  track = track_along_x([0, 100, 300, 450, 600, 750, 0])
   expect List.filled_by(6, night => track.measure_turn(night)) == [100, 100, 50, 0, 900, 900]
-  expect simplify(along_x([0, 100]), 0).measure_turn(0) == 0
+  expect track_along_x([0, 100]).measure_turn(0) == 0
 }
 
 test "the sharpest turn that the chart allows is measured exactly" {

@@ -6,11 +6,7 @@ import /src/main {
 
 // Bend follows a parabola, and is at (18000, 0) at noon on the 2nd. That day's turn is 8000.
 fn with_bend(scene: fn()) {
-  with_tool(() => {
-    write_file("bend.csv", "{four_nights}\nBend,0 9000,12000 1000,24000 1000,36000 9000\n")
-    expect run_command("build bend.csv -o index --tolerance 0").exit_code == 0
-    scene()
-  })
+  with_exact_index("{four_nights}\nBend,0 9000,12000 1000,24000 1000,36000 9000\n", scene)
 }
 
 test "check lists what was nearby, with the agreeing drift first" with scenarios {

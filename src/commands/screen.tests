@@ -1,7 +1,9 @@
 import csv
 import random { Rng }
 import server/scenarios { CommandResult, run_command, write_file }
-import /src/main { four_nights, is_refused, night, with_each_byte_damaged, with_tool }
+import /src/main {
+  four_nights, is_refused, night, with_each_byte_damaged, with_exact_index, with_tool,
+}
 
 const night_sky = """
   object,2027-01-01,2027-01-02,2027-01-03,2027-01-04
@@ -14,9 +16,8 @@ const night_sky = """
   """
 
 fn with_night(scene: fn()) {
-  with_tool(() => {
+  with_exact_index(night_sky, () => {
     write_file("night.csv", night)
-    expect run_command("build - -o index --tolerance 0", input: night_sky).exit_code == 0
     scene()
   })
 }
@@ -110,8 +111,7 @@ test "a sharp turn lists a far object, but doesn't make it a match" with scenari
 
     """
 
-  with_tool(() => {
-    expect run_command("build - -o index --tolerance 0", input: bolt).exit_code == 0
+  with_exact_index(bolt, () => {
     for (options, over) in [("", "nearby"), (" --match-radius 8000", "match")] {
       result = run_command("screen index -{options}", input: input)
       expect result.stdout == """
@@ -188,8 +188,7 @@ test "screen quotes a label or a name that has a quotation mark" with scenarios 
 
     """
 
-  with_tool(() => {
-    expect run_command("build - -o index --tolerance 0", input: odd).exit_code == 0
+  with_exact_index(odd, () => {
     result = run_command("screen index -", input: input)
     expect result.exit_code == 3
     expect result.stdout.lines() == [
