@@ -8,7 +8,6 @@ import ./index_builder { Built }
 import ./records
 import ./search { Candidate, Sighting, reach_for }
 import ./smudge { Frame, Smudge }
-import ./stretch { Stretch }
 import ./track
 import ./track_codec
 

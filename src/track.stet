@@ -27,7 +27,6 @@ pub spec fn Track.position(self, instant: Instant) -> Point {
 pub fn Track.path(self, first: Night, last: Night) -> List<Point> {
   require first <= last <= @last_night()
   claim result.size == last - first + 1
-  claim every i in 0..result.size { passes(@knots, first + i, result[i]) }
   claim every i in 0..result.size { result[i] == @at(first + i) }
 
   var points = List<Point>(), piece = 1
@@ -35,7 +34,6 @@ pub fn Track.path(self, first: Night, last: Night) -> List<Point> {
   for night in first..last + 1 {
     invariant 1 <= piece < @knots.size and @knots[piece - 1].night <= night
     invariant points.size == night - first
-    invariant every i in 0..points.size { passes(@knots, first + i, points[i]) }
     invariant every i in 0..points.size { points[i] == @at(first + i) }
     invariant piece == 1 or @knots[piece - 1].night < night
 
@@ -59,17 +57,6 @@ proof fn is_at_piece(stored: Track, piece: Int, night: Night) {
   claim stored.at(night) == on_piece(stored.knots[piece - 1], stored.knots[piece], night)
 
   prove every i in 0..piece { stored.knots[i].night <= stored.knots[piece - 1].night }
-}
-
-// Whether one of the pieces is at this point on this night.
-pub spec fn passes(knots: [Knot], night: Int, point: Point) -> Bool {
-  any i in 1..knots.size { piece_passes(knots[i - 1], knots[i], night, point) }
-}
-
-spec fn piece_passes(start: Knot, end: Knot, night: Int, point: Point) -> Bool {
-  start.night <= night <= end.night
-    and start.night < end.night
-    and point == on_piece(start, end, night)
 }
 
 fn on_piece(start: Knot, end: Knot, night: Night) -> Point {
@@ -201,23 +188,7 @@ pub fn simplify(positions: [Point], tolerance: Length) -> Track {
   Track { knots }
 }
 
-// Rule 1: every supplied position lies within the tolerance of its stored track.
-pub proof fn stays_within_tolerance(
-  positions: [Point],
-  tolerance: Length,
-  first: Night,
-  night: Night,
-  last: Night,
-) {
-  require 2 <= positions.size <= max_nights, first <= night <= last < positions.size
-  claim is_near(
-    simplify(positions, tolerance).path(first, last)[night - first],
-    positions[night],
-    tolerance,
-  )
-}
-
-// What rule 1 says of one object.
+// Rule 1, for one object: every supplied position lies within the tolerance of its stored track.
 pub spec fn Track.stands_for(self, positions: [Point], tolerance: Int) -> Bool {
   positions.size == @last_night() + 1
     and every night, supplied in positions { is_near(@at(night), supplied, tolerance) }
