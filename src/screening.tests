@@ -5,20 +5,15 @@ import ./catalog { Row }
 import ./chart { Point, arcsecond, degree, square }
 import ./comparison { Standing }
 import ./fixtures { exact, index_of, origin }
+import ./plain
 import ./search { Sighting }
 import ./sky
 import ./smudge { Frame }
-import ./track { Track }
 
 with Fs, Disk, FileInfo, FileControl = FakeDisk.new()
 
 fn screened(known: Index, frames: [Frame], limits: Limits) -> Screening {
   screen(known, Smudge { label: "A", frames }, limits) else panic("the times are in the catalog")
-}
-
-fn position_on(path: [Point], unix_ms: Int) -> Point {
-  day = min(unix_ms / ms_per_day, path.size - 2)
-  path[day].toward(path[day + 1], unix_ms - day * ms_per_day, ms_per_day)
 }
 
 fn check_lists(known: Index, number: Size, frame: Frame, radius: Int) -> Bool {
@@ -27,26 +22,33 @@ fn check_lists(known: Index, number: Size, frame: Frame, radius: Int) -> Bool {
   found.candidates.any(candidate => candidate.number == number)
 }
 
-fn plain_allowance(stored: Track, tolerance: Int, from: Int, to: Int, limits: Limits) -> Int {
+fn plain_allowance(path: [Point], tolerance: Int, from: Int, to: Int, limits: Limits) -> Int {
   var margin = 0
-  for day in 0..stored.last_night() {
+  for day in 0..path.size - 1 {
     share = max(min(to, (day + 1) * ms_per_day) - max(from, day * ms_per_day), 0)
-    margin += share * (limits.drift_error + 2 * tolerance + stored.measure_turn(day))
+    margin += share * (limits.drift_error + 2 * tolerance + plain.turn(path, day))
   }
 
   2 * limits.place_error + margin.ceil_div(ms_per_day) + 2
 }
 
-// The plain version, which asks `check` about each sighting.
+fn plain_near_count(path: [Point], tolerance: Int, frames: [Frame], radius: Int) -> Size {
+  frames.count(frame => {
+    turn = plain.turn(path, plain.day_of(path, frame.unix_ms))
+    widening = if frame.unix_ms % ms_per_day == 0 { 0 } else { turn.ceil_div(4) }
+    plain.position(path, frame.unix_ms).is_within(radius + tolerance + 2 + widening, frame.place)
+  })
+}
+
 fn plain_comparison(known: Index, number: Size, frames: [Frame], limits: Limits) -> Comparison {
-  stored = known.object(number).track
+  path = known.object(number).track.path(0, known.layout.nights.last_night())
   offsets = frames.map(frame => {
-    position = position_on(stored.path(0, stored.last_night()), frame.unix_ms)
+    position = plain.position(path, frame.unix_ms)
     Point { x: frame.place.x - position.x, y: frame.place.y - position.y }
   })
 
   allowances = frames.map(frame => {
-    plain_allowance(stored, known.layout.tolerance, frames[0].unix_ms, frame.unix_ms, limits)
+    plain_allowance(path, known.layout.tolerance, frames[0].unix_ms, frame.unix_ms, limits)
   })
 
   match_limit = min(limits.radius, limits.match_radius) + known.layout.tolerance + 2
@@ -62,7 +64,7 @@ fn plain_comparison(known: Index, number: Size, frames: [Frame], limits: Limits)
 
   Comparison {
     standing,
-    near_count: frames.count(frame => check_lists(known, number, frame, limits.radius)),
+    near_count: plain_near_count(path, known.layout.tolerance, frames, limits.radius),
     squared_distance: offsets.map(offset => square(offset.x) + square(offset.y)).max()
       else panic("there's a sighting"),
   }
@@ -100,7 +102,7 @@ test "a crowd of wandering objects matches the plain version" (seed: u32) {
   known = index_of(rows, any_scale(edit rng), rng.between(1, last_night))
   frames = any_times(last_night, edit rng).map(unix_ms => {
     error = any_scale(edit rng)
-    Frame { unix_ms, place: nudged(position_on(rows[0].positions, unix_ms), error, edit rng) }
+    Frame { unix_ms, place: nudged(plain.position(rows[0].positions, unix_ms), error, edit rng) }
   })
 
   limits = Limits {
@@ -115,6 +117,11 @@ test "a crowd of wandering objects matches the plain version" (seed: u32) {
     name: rows[number].name,
     comparison: plain_comparison(known, number, frames, limits),
   })
+
+  for listing in expected {
+    expect frames.count(frame => check_lists(known, listing.number, frame, limits.radius))
+      == listing.comparison.near_count
+  }
 
   // Sorts are stable, so the last one counts the most.
   expected.retain(listing => listing.comparison.near_count > 0)
@@ -134,7 +141,7 @@ test "each object of a made-up sky matches sightings that are off by the whole p
     (start, gap) = (rng.below(20 * ms_per_day), (10 * ms_per_day) >> rng.below(30))
     frames = [(0, 1), (1, -1), (2, -1)].map(((i, side)) => {
       unix_ms = start + i * gap
-      position = position_on(row.positions, unix_ms)
+      position = plain.position(row.positions, unix_ms)
       Frame { unix_ms, place: Point { x: position.x + 1200 * side, y: position.y + 1600 * side } }
     })
 

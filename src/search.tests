@@ -4,6 +4,7 @@ import system { FakeDisk }
 import ./catalog { Row }
 import ./chart { arcsecond, degree }
 import ./fixtures { index_of, origin, points_along_x }
+import ./plain
 import ./sky
 
 with Fs, Disk, FileInfo, FileControl = FakeDisk.new()
@@ -19,28 +20,6 @@ fn was_within(row: Row, unix_ms: Int, place: Point, radius: Int) -> Bool {
   x * x + y * y <= limit * limit
 }
 
-// The turn of a time's day, as README.md defines it, and without rounding.
-fn plain_turn(path: [Point], unix_ms: Int) -> F64 {
-  day = plain_day(path, unix_ms)
-  max(turn_at_midnight(path, day), turn_at_midnight(path, day + 1))
-}
-
-fn plain_widening(path: [Point], unix_ms: Int) -> F64 {
-  if unix_ms % 86_400_000 == 0 { 0.0 } else { plain_turn(path, unix_ms) / 4.0 }
-}
-
-fn plain_day(path: [Point], unix_ms: Int) -> Int { min(unix_ms / 86_400_000, path.size - 2) }
-
-fn turn_at_midnight(path: [Point], night: Int) -> F64 {
-  if night == 0 or night == path.size - 1 { return 0.0 }
-  (before, after) = (motion(path, night - 1), motion(path, night))
-  F64(after.x - before.x).hypot(F64(after.y - before.y))
-}
-
-fn motion(path: [Point], day: Int) -> Step {
-  Step { x: path[day + 1].x - path[day].x, y: path[day + 1].y - path[day].y }
-}
-
 fn stored_path(known: Index, number: Size) -> List<Point> {
   known.object(number).track.path(0, known.layout.nights.last_night())
 }
@@ -54,7 +33,7 @@ fn findings(known: Index, sighting: Sighting) -> Findings {
 fn expect_plain_answer(known: Index, rows: [Row], sighting: Sighting) {
   names = findings(known, sighting).candidates.map(candidate => candidate.name)
   for number, row in rows {
-    widening = rounded_up(plain_widening(stored_path(known, number), sighting.unix_ms))
+    widening = rounded_up(plain.unrounded_widening(stored_path(known, number), sighting.unix_ms))
     furthest = sighting.radius + 2 * known.layout.tolerance + 4 + widening
     listed = names.count(name => name == row.name)
     if was_within(row, sighting.unix_ms, sighting.place, sighting.radius) { expect listed == 1 }
@@ -83,13 +62,13 @@ test "each object of a made-up sky is found where it was, with its own drift" {
   var rng = random.new(1)
   for row in rows {
     night = rng.below(40)
-    leg = Leg { start: row.positions[night], end: row.positions[night + 1] }
     ms = if rng.chance(0.3) { 0 } else { rng.below(ms_per_day) }
+    unix_ms = night * ms_per_day + ms
     sighting = Sighting {
-      unix_ms: night * ms_per_day + ms,
-      place: leg.position(Instant { night, ms }),
+      unix_ms,
+      place: plain.position(row.positions, unix_ms),
       radius: if ms == 0 { 0 } else { 2 },
-      drift: Drift { step: leg.step(), error: 0 },
+      drift: Drift { step: plain.motion(row.positions, night), error: 0 },
     }
 
     found = findings(known, sighting)
@@ -149,15 +128,16 @@ fn any_way(length: F64, edit rng: Rng) -> Step {
 // should do. Then it takes off as much as rounding may have added, and one more.
 fn expect_exact_allowances(known: Index, number: Size, unix_ms: Int, edit rng: Rng) {
   path = stored_path(known, number)
-  day = plain_day(path, unix_ms)
+  day = plain.day_of(path, unix_ms)
   point = path[day].toward(path[day + 1], unix_ms - day * ms_per_day, ms_per_day)
-  stray = F64(known.layout.tolerance + 2) + plain_widening(path, unix_ms)
-  veer = F64(2 * known.layout.tolerance) + plain_turn(path, unix_ms)
+  stray = F64(known.layout.tolerance + 2) + plain.unrounded_widening(path, unix_ms)
+  veer = F64(2 * known.layout.tolerance) + plain.unrounded_turn(path, day)
   (aside, askew) = (any_way(stray + 10.0, edit rng), any_way(veer + 10.0, edit rng))
 
   place = Point { x: point.x + aside.x, y: point.y + aside.y }
   radius = rounded_up(F64(aside.x).hypot(F64(aside.y)) - stray)
-  step = Step { x: motion(path, day).x + askew.x, y: motion(path, day).y + askew.y }
+  motion = plain.motion(path, day)
+  step = Step { x: motion.x + askew.x, y: motion.y + askew.y }
   error = rounded_up(F64(askew.x).hypot(F64(askew.y)) - veer)
   sighting = Sighting { unix_ms, place, radius, drift: Drift { step, error } }
   expect listing(known, number, sighting)?.drift_agrees == true

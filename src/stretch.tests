@@ -1,4 +1,5 @@
 import ./fixtures { track_along_x }
+import ./plain
 
 type DayOfSix = Int where 0 <= it < 6
 
@@ -13,7 +14,7 @@ test "any stretch of any track has the track's own positions and turns" (
     (start, end) = (Instant { night, ms: 0 }, Instant { night, ms: ms_per_day })
     expect stretch.position(start) == positions[night]
     expect stretch.position(end) == positions[night + 1]
-    expect stretch.turns_between(start, end) == stored.measure_turn(night) * ms_per_day
+    expect stretch.turns_between(start, end) == plain.turn(positions, night) * ms_per_day
   }
 }
 
