@@ -8,6 +8,7 @@ import ./proofs/lengths
 import ./search { Leg, reach_for, rounding_margin }
 import ./stretch { Stretch }
 import ./track { Track }
+import ./turning
 
 // A sighting whose time is inside the catalog.
 pub data Observation { instant: Instant, place: Point }
@@ -121,7 +122,7 @@ fn allowance(days: Stretch, tolerance: Length, from: Instant, to: Instant, limit
   claim result >= 0
   claim result == allowance_of(days.track, tolerance, from, to, limits)
 
-  proof track.turns_only_add_up(days.track, from, to)
+  proof turning.turns_only_add_up(days.track, from, to)
   steady = i128(limits.drift_error + 2 * tolerance) * (to.elapsed_ms() - from.elapsed_ms())
   margin = (steady + days.turns_between(from, to) + ms_per_day - 1) / ms_per_day
   2 * limits.place_error + margin + rounding_margin
@@ -150,7 +151,7 @@ pub spec fn Comparison.is_true_to(
 pub spec fn Observation.is_near(self, stored: Track, tolerance: Int, radius: Int) -> Bool {
   opaque
 
-  stored.reaches(@instant, @place, radius + tolerance + 2)
+  turning.reaches(stored, @instant, @place, radius + tolerance + 2)
 }
 
 spec fn Observation.is_close(self, stored: Track, tolerance: Int, radius: Int) -> Bool {
@@ -215,7 +216,7 @@ spec fn allowance_of(
   limits: Limits,
 ) -> Int {
   ms = (to.night - from.night) * ms_per_day + to.ms - from.ms
-  turns = stored.turns_until(to) - stored.turns_until(from)
+  turns = turning.turns_until(stored, to) - turning.turns_until(stored, from)
   margin = ((limits.drift_error + 2 * tolerance) * ms + turns).ceil_div(ms_per_day)
   2 * limits.place_error + margin + 2
 }

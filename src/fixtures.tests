@@ -9,13 +9,14 @@ import ./index { Index }
 import ./index_builder { Builder, prepare }
 import ./index_layout { Interval, Layout }
 import ./track { Track }
+import ./fitting
 
 pub const origin = Point { x: 0, y: 0 }
 pub const exact = Limits { radius: 0, match_radius: 0, place_error: 0, drift_error: 0 }
 
 pub fn points_along_x(xs: [Coordinate]) -> List<Point> { xs.map(x => Point { x, y: 0 }) }
 
-pub fn track_along_x(xs: [Coordinate]) -> Track { track.simplify(points_along_x(xs), 0) }
+pub fn track_along_x(xs: [Coordinate]) -> Track { fitting.simplify(points_along_x(xs), 0) }
 
 // The first night is 1970-01-01, so a time is also the time since that night. The test has to
 // provide the disk.

@@ -16,6 +16,7 @@ import ./records { RecordFile }
 import ./snapshot { ObjectCount, Probe }
 import ./track { Track }
 import ./track_codec
+import ./turning
 
 // An open index. Only its header is in memory.
 pub type Index {
@@ -123,7 +124,7 @@ pub fn Index.near(self, night: Night, place: Point, reach: Size) -> List<Size> {
         and @reads(built)
         and object < @object_count
         and instant.night == night
-        and built.objects[object].track.reaches(instant, place, reach) {
+        and turning.reaches(built.objects[object].track, instant, place, reach) {
       result.has(object)
     }
   } by {
@@ -146,7 +147,7 @@ proof fn is_filed_near(built: Built, object: Size, instant: Instant, place: Poin
   spec number = instant.night / layout.interval
 
   require object < built.objects.size, instant.night < layout.nights.last_night()
-  require built.objects[object].track.reaches(instant, place, reach)
+  require turning.reaches(built.objects[object].track, instant, place, reach)
 
   claim has_in_range(
     built,

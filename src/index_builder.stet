@@ -8,6 +8,7 @@ import ./records
 import ./snapshot { Encoded, Filing }
 import ./track { Track }
 import ./track_codec
+import ./fitting
 
 // All that a build needs of one object: its record, its filing in each snapshot and its first jump.
 pub type Prepared {
@@ -31,7 +32,7 @@ pub fn prepare(row: Row, layout: Layout) -> Prepared {
   require catalog.parse_name(row.name) is not none
   claim result.row == row and result.layout == layout
 
-  stored = track.simplify(row.positions, layout.tolerance)
+  stored = fitting.simplify(row.positions, layout.tolerance)
   var record = List<u8>()
   track_codec.encode(edit record, stored, layout.tolerance)
   record.extend(row.name)

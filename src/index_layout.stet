@@ -6,6 +6,7 @@ import ./chart { Length, Point }
 import ./proofs/lengths
 import ./snapshot { Filing, Probe }
 import ./track { Track }
+import ./turning
 
 // How many days each snapshot serves.
 pub type Interval = Night where it >= 1
@@ -32,18 +33,18 @@ fn Period.snapshot_night(self) -> Night { (@first + @last) / 2 }
 pub fn Period.filing(self, path: [Point]) -> Filing {
   require @last < path.size
 
-  sharpest = track.sharpest_turn(path[max(@first - 1, 0)..min(@last + 2, path.size)])
+  sharpest = turning.sharpest_turn(path[max(@first - 1, 0)..min(@last + 2, path.size)])
   Filing {
     point: path[@snapshot_night()],
     speed: snapshot.top_speed(path[@first..@last + 1]),
-    widening: track.widening_for(sharpest),
+    widening: turning.widening_for(sharpest),
   }
 }
 
 // Whether the track never gets further from where it's filed than its filed speed allows, and is
 // never widened by more than it's filed with.
 pub spec fn Period.is_tethered(self, stored: Track, filing: Filing) -> Bool {
-  (every night in @first..@last { stored.turn_of_day(night) <= 4 * filing.widening })
+  (every night in @first..@last { turning.turn_of_day(stored, night) <= 4 * filing.widening })
     and every night in @first..@last + 1 {
       days = (night - @snapshot_night()).abs()
       snapshot.is_in_square(stored.at(night), filing.point, filing.speed * days)

@@ -10,6 +10,7 @@ import ./search { Candidate, Sighting, reach_for }
 import ./smudge { Frame, Smudge }
 import ./track
 import ./track_codec
+import ./turning
 
 // `number` is the object's place in the catalog.
 pub data Listing { number: Size, name: Text, comparison: Comparison }
@@ -242,7 +243,7 @@ proof fn is_within_reach(built: Built, number: Size, seen: Observation, radius: 
 
   spec reach = reach_for(radius, built.header.layout.tolerance)
   claim number < built.objects.size
-    and built.objects[number].track.reaches(seen.instant, seen.place, reach)
+    and turning.reaches(built.objects[number].track, seen.instant, seen.place, reach)
 }
 
 spec fn Listing.is_true_to(self, built: Built, trail: Trail, limits: Limits) -> Bool {

@@ -12,8 +12,9 @@ import ./chart { Length, Point, Step, is_no_longer, square }
 import ./index { Index }
 import ./index_builder { Built, Prepared }
 import ./proofs/lengths
-import ./track { Turn, is_near }
+import ./track { is_near }
 import ./track_codec
+import ./turning { Turn }
 
 // A position between two nights is rounded down on each axis, which moves it by less than this.
 pub const rounding_margin = 2
@@ -125,8 +126,8 @@ fn consider(known: Index, number: Size, instant: Instant, sighting: Sighting) ->
   object = known.object(number)
   ends = object.track.path(instant.night, instant.night + 1)
   leg = Leg { start: ends[0], end: ends[1] }
-  turn = object.track.measure_turn(instant.night)
-  widening = track.widening_at(instant, turn)
+  turn = turning.measure_turn(object.track, instant.night)
+  widening = turning.widening_at(instant, turn)
   if not leg.is_in_field(instant, sighting, tolerance, widening) { return none }
   Candidate {
     number,
@@ -165,7 +166,7 @@ spec fn Candidate.is_true_to(self, built: Built, instant: Instant, sighting: Sig
         and @drift_agrees == is_no_longer(
           @step.x - drift.step.x,
           @step.y - drift.step.y,
-          drift.error + 2 * tolerance + object.track.turn_of_day(instant.night),
+          drift.error + 2 * tolerance + turning.turn_of_day(object.track, instant.night),
         )
     } else {
       @drift_agrees
@@ -187,13 +188,18 @@ spec fn strayed_into_radius(
   instant: Instant,
   sighting: Sighting,
 ) -> Bool {
-  allowance = object.layout.tolerance + object.track.widening(instant)
+  allowance = object.layout.tolerance + turning.widening_of(object.track, instant)
   is_truly_within(stored_leg(object, instant), instant.ms, point, allowance)
     and is_near(point, sighting.place, sighting.radius)
 }
 
 spec fn is_in_widened_field(object: Prepared, instant: Instant, sighting: Sighting) -> Bool {
-  object.track.reaches(instant, sighting.place, sighting.radius + object.layout.tolerance + 2)
+  turning.reaches(
+    object.track,
+    instant,
+    sighting.place,
+    sighting.radius + object.layout.tolerance + 2,
+  )
 }
 
 spec fn was_in_radius(row: Row, instant: Instant, sighting: Sighting) -> Bool {

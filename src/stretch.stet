@@ -1,7 +1,8 @@
 // Some days of a stored track, laid out so that any time in them takes only a few steps to look up.
 import ./calendar { Instant, Night, ms_per_day }
 import ./chart { Point }
-import ./track { Track, Turn }
+import ./track { Track }
+import ./turning { Turn }
 
 // `earlier_turns` is the sum of the turns of the stretch's days before this one.
 data Day { start: Point, end: Point, turn: Turn, earlier_turns: Size }
@@ -11,8 +12,8 @@ spec fn Day.is_of(self, stored: Track, first: Int, night: Int) -> Bool {
 
   @start == stored.at(night)
     and @end == stored.at(night + 1)
-    and @turn == stored.turn_of_day(night)
-    and @earlier_turns == stored.turns_before(night) - stored.turns_before(first)
+    and @turn == turning.turn_of_day(stored, night)
+    and @earlier_turns == turning.turns_before(stored, night) - turning.turns_before(stored, first)
 }
 
 pub type Stretch { first: Night, days: List<Day>, pub readonly track: ProofOnly<Track> }
@@ -29,14 +30,15 @@ pub fn Stretch.new(stored: Track, first: Night, last: Night) -> Stretch {
   days.reserve(last - first + 1)
   for night in first..last + 1 {
     invariant days.size == night - first
-    invariant earlier_turns == stored.turns_before(night) - stored.turns_before(first)
+    invariant earlier_turns
+      == turning.turns_before(stored, night) - turning.turns_before(stored, first)
     invariant every i, day in days { day.is_of(stored, first, first + i) }
 
     at = night - origin
     around = path[max(at - 1, 0)..min(at + 3, path.size)]
-    proof track.has_turn_of_day(stored, night, around)
-    turn = track.sharpest_turn(around)
-    prove turn == stored.turn_of_day(night)
+    proof turning.has_turn_of_day(stored, night, around)
+    turn = turning.sharpest_turn(around)
+    prove turn == turning.turn_of_day(stored, night)
     days.push(Day { start: path[at], end: path[at + 1], turn, earlier_turns })
     earlier_turns += turn
   }
@@ -55,14 +57,14 @@ pub fn Stretch.position(self, instant: Instant) -> Point {
 
 // Whether the track is within `reach` of the place, plus its own widening.
 pub fn Stretch.reaches(self, instant: Instant, place: Point, reach: Size) -> Bool {
-  claim result == @track.reaches(instant, place, reach)
+  claim result == turning.reaches(@track, instant, place, reach)
 
-  @position(instant).is_within(reach + track.widening_at(instant, @day(instant).turn), place)
+  @position(instant).is_within(reach + turning.widening_at(instant, @day(instant).turn), place)
 }
 
 // Adds up the day's turn for each millisecond from one time to another.
 pub fn Stretch.turns_between(self, from: Instant, to: Instant) -> i128 {
-  claim result == @track.turns_until(to) - @track.turns_until(from)
+  claim result == turning.turns_until(@track, to) - turning.turns_until(@track, from)
 
   @turns_until(to) - @turns_until(from)
 }

@@ -1,5 +1,6 @@
 import ./fixtures { track_along_x }
 import ./plain
+import ./fitting
 
 type DayOfSix = Int where 0 <= it < 6
 
@@ -7,7 +8,7 @@ test "any stretch of any track has the track's own positions and turns" (
   positions: [Point; 7],
   ends: (DayOfSix, DayOfSix),
 ) {
-  stored = track.simplify(positions, 0)
+  stored = fitting.simplify(positions, 0)
   (first, last) = (min(ends.0, ends.1), max(ends.0, ends.1))
   stretch = Stretch(stored, first, last)
   for night in first..=last {

@@ -9,7 +9,8 @@
 import ./calendar { Night }
 import ./chart { Coordinate, Length, Offset, Point, edge }
 import ./fields { Damaged, Reader }
-import ./track { Knot, Track, grid_spacing, is_on_grid }
+import ./fitting { grid_spacing, is_on_grid }
+import ./track { Knot, Track }
 
 type Spacing = Length where it >= 1
 type PieceNights = Night where it >= 1

@@ -23,13 +23,13 @@ test "the format, worked by hand" {
 }
 
 test "decoding undoes encoding" (first: Point, rest: List<Point>, last: Point, tolerance: Length) {
-  stored = track.simplify([first] + rest + [last], tolerance)
+  stored = fitting.simplify([first] + rest + [last], tolerance)
   expect decoded(encoded(stored, tolerance), stored.last_night(), tolerance) == stored
 }
 
 test "a made-up object reads back, and takes about three bytes a piece" {
   for number in 1..=100 {
-    stored = track.simplify(sky.object(1, number, 364).positions, 30_000)
+    stored = fitting.simplify(sky.object(1, number, 364).positions, 30_000)
     bytes = encoded(stored, 30_000)
     expect decoded(bytes, 364, 30_000) == stored
     expect bytes.size < 4 * stored.knots.size

@@ -177,7 +177,7 @@ proof fn allowance_covers_errors(
   claim (2 * limits.place_error + 2) * ms_per_day + error_growth(tolerance, from, to)
     <= allowance_of(stored, tolerance, from, to, limits) * ms_per_day
 
-  track.turns_only_add_up(stored, from, to)
+  turning.turns_only_add_up(stored, from, to)
 }
 
 proof fn track_error_changes_slowly(

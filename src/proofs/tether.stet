@@ -32,7 +32,7 @@ pub proof fn is_filed_in_range(
   reach: Size,
 ) {
   require period.first <= instant.night < period.last, period.is_tethered(stored, filing)
-  require stored.reaches(instant, place, reach)
+  require turning.reaches(stored, instant, place, reach)
   claim snapshot.is_in_range(filing, period.probe(instant.night, place, reach))
 
   position = stored.position(instant)
@@ -49,6 +49,6 @@ pub proof fn is_filed_in_range(
   lengths.bounds_each_axis(
     position.x - place.x,
     position.y - place.y,
-    reach + stored.widening(instant),
+    reach + turning.widening_of(stored, instant),
   )
 }

@@ -141,7 +141,7 @@ proof fn comes_within_reach(built: Built, number: Size, instant: Instant, sighti
   }
 
   stored = stored_leg(object, instant)
-  widening = object.track.widening(instant)
+  widening = turning.widening_of(object.track, instant)
   prove every point: Point {
     if strayed_into_radius(object, point, instant, sighting) {
       is_in_widened_field(object, instant, sighting)
@@ -161,7 +161,7 @@ proof fn keeps_its_drift(built: Built, number: Size, instant: Instant, sighting:
 
   spec row = built.objects[number].row
   spec tolerance = built.header.layout.tolerance
-  spec turn = built.objects[number].track.turn_of_day(instant.night)
+  spec turn = turning.turn_of_day(built.objects[number].track, instant.night)
   claim if sighting.drift is some(drift) and moved_as_seen(row, instant, drift) {
     stored_leg(built.objects[number], instant).agrees_with(drift, tolerance, turn)
   }
