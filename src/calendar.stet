@@ -12,6 +12,9 @@ pub type Night = Int where 0 <= it < max_nights
 
 pub data Calendar { first: Date, last: Date } where first.day_number() < last.day_number()
 
+// A time in milliseconds since 1970.
+pub type UnixMs = Int
+
 // A time that's `ms` of the way from one night to the next.
 pub data Instant { night: Night, ms: Int } where 0 <= ms <= ms_per_day
 
@@ -29,8 +32,8 @@ pub fn Calendar.date(self, night: Night) -> Date {
   Date.from_day_number(@first.day_number() + night)
 }
 
-// Places a time, in milliseconds since 1970, among the nights. Returns none if it's outside them.
-pub fn Calendar.instant(self, unix_ms: Int) -> Instant? {
+// Places a time among the nights. Returns none if it's outside them.
+pub fn Calendar.instant(self, unix_ms: UnixMs) -> Instant? {
   claim (result is not none)
     == (@first.day_number() * ms_per_day <= unix_ms <= @last.day_number() * ms_per_day)
   claim if result is some(instant) {

@@ -6,19 +6,15 @@ import ./catalog { Row }
 import ./chart { Length, Point, Step, is_no_longer, square }
 import ./proofs/lengths
 import ./search { Leg, reach_for, rounding_margin }
+import ./smudge { Sighting }
 import ./stretch { Stretch }
 import ./track { Track }
 import ./turning
 
-// A sighting whose time is inside the catalog.
-pub data Observation { instant: Instant, place: Point }
-
 // A smudge's sightings, from the earliest to the latest.
-pub data Trail { observations: List<Observation> }
-  where observations.size >= 1,
-    every seen in observations {
-      observations[0].instant.elapsed_ms() <= seen.instant.elapsed_ms()
-    }
+pub data Trail { sightings: List<Sighting<Instant>> }
+  where sightings.size >= 1,
+    every sighting in sightings { sightings[0].time.elapsed_ms() <= sighting.time.elapsed_ms() }
 
 // `drift_error` is for a whole day.
 pub data Limits { radius: Length, match_radius: Length, place_error: Length, drift_error: Size }
@@ -30,18 +26,23 @@ pub type Standing = matches | agrees | differs | seen_once
 pub data Comparison { standing: Standing, near_count: Size, squared_distance: i128 }
 
 // Whether `check` would list the track for this sighting.
-pub fn is_in_field(stored: Track, tolerance: Length, seen: Observation, radius: Length) -> Bool {
-  claim result == seen.is_near(stored, tolerance, radius)
+pub fn is_in_field(
+  stored: Track,
+  tolerance: Length,
+  sighting: Sighting<Instant>,
+  radius: Length,
+) -> Bool {
+  claim result == is_near(sighting, stored, tolerance, radius)
 
-  day = Stretch(stored, seen.instant.night, seen.instant.night)
-  day.reaches(seen.instant, seen.place, reach_for(radius, tolerance))
+  day = Stretch(stored, sighting.time.night, sighting.time.night)
+  day.reaches(sighting.time, sighting.place, reach_for(radius, tolerance))
 }
 
 pub fn compare(stored: Track, tolerance: Length, trail: Trail, limits: Limits) -> Comparison {
   claim result.is_true_to(stored, tolerance, trail, limits)
 
-  seen = trail.observations
-  days = Stretch(stored, seen[0].instant.night, seen[seen.size - 1].instant.night)
+  sighting = trail.sightings
+  days = Stretch(stored, sighting[0].time.night, sighting[sighting.size - 1].time.night)
   Comparison {
     standing: judge(days, tolerance, trail, limits),
     near_count: count_near(days, tolerance, trail, limits.radius),
@@ -52,7 +53,7 @@ pub fn compare(stored: Track, tolerance: Length, trail: Trail, limits: Limits) -
 fn judge(days: Stretch, tolerance: Length, trail: Trail, limits: Limits) -> Standing {
   claim result == standing_of(days.track, tolerance, trail, limits)
 
-  if trail.observations.size == 1 { return :seen_once }
+  if trail.sightings.size == 1 { return :seen_once }
   if not drift_agrees(days, tolerance, trail, limits) { return :differs }
   radius = min(limits.radius, limits.match_radius)
   if stays_close(days, tolerance, trail, radius) { :matches } else { :agrees }
@@ -60,21 +61,22 @@ fn judge(days: Stretch, tolerance: Length, trail: Trail, limits: Limits) -> Stan
 
 // A match gets no widening. That can be degrees, and a wrong match loses a discovery.
 fn stays_close(days: Stretch, tolerance: Length, trail: Trail, radius: Length) -> Bool {
-  claim result == every seen in trail.observations { seen.is_close(days.track, tolerance, radius) }
+  claim result
+    == every sighting in trail.sightings { is_close(sighting, days.track, tolerance, radius) }
 
   reach = reach_for(radius, tolerance)
-  trail.observations.all(seen => days.position(seen.instant).is_within(reach, seen.place))
+  trail.sightings.all(sighting => days.position(sighting.time).is_within(reach, sighting.place))
 }
 
 fn count_near(days: Stretch, tolerance: Length, trail: Trail, radius: Length) -> Size {
-  claim result == near_count_of(days.track, tolerance, trail, radius, trail.observations.size)
+  claim result == near_count_of(days.track, tolerance, trail, radius, trail.sightings.size)
 
   reach = reach_for(radius, tolerance)
   var count: Size = 0
-  for done, seen in trail.observations {
+  for done, sighting in trail.sightings {
     invariant count == near_count_of(days.track, tolerance, trail, radius, done)
 
-    if days.reaches(seen.instant, seen.place, reach) { count += 1 }
+    if days.reaches(sighting.time, sighting.place, reach) { count += 1 }
   }
 
   count
@@ -84,12 +86,12 @@ fn longest_offset_squared(days: Stretch, trail: Trail) -> i128 {
   claim is_longest(result, days.track, trail)
 
   var longest: i128 = 0
-  for done, seen in trail.observations {
-    invariant every i in 0..done { trail.observations[i].squared_offset(days.track) <= longest }
+  for done, sighting in trail.sightings {
+    invariant every i in 0..done { squared_offset(trail.sightings[i], days.track) <= longest }
     invariant (done == 0 and longest == 0)
-      or any i in 0..done { trail.observations[i].squared_offset(days.track) == longest }
+      or any i in 0..done { squared_offset(trail.sightings[i], days.track) == longest }
 
-    offset = seen.offset_from(days.position(seen.instant))
+    offset = offset_from(days, sighting)
     longest = max(longest, square(offset.x) + square(offset.y))
   }
 
@@ -99,16 +101,16 @@ fn longest_offset_squared(days: Stretch, trail: Trail) -> i128 {
 fn drift_agrees(days: Stretch, tolerance: Length, trail: Trail, limits: Limits) -> Bool {
   claim result == keeps_pace(days.track, tolerance, trail, limits)
 
-  earliest = trail.observations[0]
-  start = earliest.offset_from(days.position(earliest.instant))
-  for done in 1..trail.observations.size {
+  earliest = trail.sightings[0]
+  start = offset_from(days, earliest)
+  for done in 1..trail.sightings.size {
     invariant every i in 1..done {
-      is_within_allowance(days.track, tolerance, earliest, trail.observations[i], limits)
+      is_within_allowance(days.track, tolerance, earliest, trail.sightings[i], limits)
     }
 
-    later = trail.observations[done]
-    end = later.offset_from(days.position(later.instant))
-    allowed = allowance(days, tolerance, earliest.instant, later.instant, limits)
+    later = trail.sightings[done]
+    end = offset_from(days, later)
+    allowed = allowance(days, tolerance, earliest.time, later.time, limits)
     if square(end.x - start.x) + square(end.y - start.y) > allowed * allowed { return false }
   }
 
@@ -128,8 +130,9 @@ fn allowance(days: Stretch, tolerance: Length, from: Instant, to: Instant, limit
   2 * limits.place_error + margin + rounding_margin
 }
 
-fn Observation.offset_from(self, position: Point) -> Step {
-  Step { x: @place.x - position.x, y: @place.y - position.y }
+fn offset_from(days: Stretch, sighting: Sighting<Instant>) -> Step {
+  position = days.position(sighting.time)
+  Step { x: sighting.place.x - position.x, y: sighting.place.y - position.y }
 }
 
 // The rules are written out as README.md gives them, so that a slip in the code can't move them.
@@ -143,37 +146,44 @@ pub spec fn Comparison.is_true_to(
   opaque
 
   @standing == standing_of(stored, tolerance, trail, limits)
-    and @near_count
-      == near_count_of(stored, tolerance, trail, limits.radius, trail.observations.size)
+    and @near_count == near_count_of(stored, tolerance, trail, limits.radius, trail.sightings.size)
     and is_longest(@squared_distance, stored, trail)
 }
 
-pub spec fn Observation.is_near(self, stored: Track, tolerance: Int, radius: Int) -> Bool {
+pub spec fn is_near(
+  sighting: Sighting<Instant>,
+  stored: Track,
+  tolerance: Int,
+  radius: Int,
+) -> Bool {
   opaque
 
-  turning.reaches(stored, @instant, @place, radius + tolerance + 2)
+  turning.reaches(stored, sighting.time, sighting.place, radius + tolerance + 2)
 }
 
-spec fn Observation.is_close(self, stored: Track, tolerance: Int, radius: Int) -> Bool {
+spec fn is_close(sighting: Sighting<Instant>, stored: Track, tolerance: Int, radius: Int) -> Bool {
   opaque
 
-  track.is_near(stored.position(@instant), @place, radius + tolerance + 2)
+  track.is_near(stored.position(sighting.time), sighting.place, radius + tolerance + 2)
 }
 
 // How many of the sightings before `end` the track is near.
 spec fn near_count_of(stored: Track, tolerance: Int, trail: Trail, radius: Int, end: Int) -> Int {
-  latest = trail.observations.get(end - 1) else return 0
+  latest = trail.sightings.get(end - 1) else return 0
   near_count_of(stored, tolerance, trail, radius, end - 1)
-    + Int(latest.is_near(stored, tolerance, radius))
+    + Int(is_near(latest, stored, tolerance, radius))
 }
 
 pub spec fn standing_of(stored: Track, tolerance: Int, trail: Trail, limits: Limits) -> Standing {
   opaque
 
-  if trail.observations.size == 1 { return :seen_once }
+  if trail.sightings.size == 1 { return :seen_once }
   if not keeps_pace(stored, tolerance, trail, limits) { return :differs }
   radius = min(limits.radius, limits.match_radius)
-  is_always_close = every seen in trail.observations { seen.is_close(stored, tolerance, radius) }
+  is_always_close = every sighting in trail.sightings {
+    is_close(sighting, stored, tolerance, radius)
+  }
+
   if is_always_close { :matches } else { :agrees }
 }
 
@@ -185,26 +195,30 @@ pub proof fn match_is_close(
   limits: Limits,
 ) {
   require fit.is_true_to(stored, tolerance, trail, limits), fit.standing is :matches
-  claim every seen in trail.observations {
-    track.is_near(stored.position(seen.instant), seen.place, limits.match_radius + tolerance + 2)
+  claim every sighting in trail.sightings {
+    track.is_near(
+      stored.position(sighting.time),
+      sighting.place,
+      limits.match_radius + tolerance + 2,
+    )
   }
 }
 
 spec fn keeps_pace(stored: Track, tolerance: Int, trail: Trail, limits: Limits) -> Bool {
-  every i in 1..trail.observations.size {
-    is_within_allowance(stored, tolerance, trail.observations[0], trail.observations[i], limits)
+  every i in 1..trail.sightings.size {
+    is_within_allowance(stored, tolerance, trail.sightings[0], trail.sightings[i], limits)
   }
 }
 
 spec fn is_within_allowance(
   stored: Track,
   tolerance: Int,
-  earliest: Observation,
-  later: Observation,
+  earliest: Sighting<Instant>,
+  later: Sighting<Instant>,
   limits: Limits,
 ) -> Bool {
-  (start, end) = (earliest.offset(stored), later.offset(stored))
-  allowed = allowance_of(stored, tolerance, earliest.instant, later.instant, limits)
+  (start, end) = (offset_of(earliest, stored), offset_of(later, stored))
+  allowed = allowance_of(stored, tolerance, earliest.time, later.time, limits)
   is_no_longer(end.x - start.x, end.y - start.y, allowed)
 }
 
@@ -224,29 +238,29 @@ spec fn allowance_of(
 spec fn is_longest(squared: Int, stored: Track, trail: Trail) -> Bool {
   opaque
 
-  (every seen in trail.observations { seen.squared_offset(stored) <= squared })
-    and any seen in trail.observations { seen.squared_offset(stored) == squared }
+  (every sighting in trail.sightings { squared_offset(sighting, stored) <= squared })
+    and any sighting in trail.sightings { squared_offset(sighting, stored) == squared }
 }
 
-spec fn Observation.offset(self, stored: Track) -> Step {
-  position = stored.position(@instant)
-  Step { x: @place.x - position.x, y: @place.y - position.y }
+spec fn offset_of(sighting: Sighting<Instant>, stored: Track) -> Step {
+  position = stored.position(sighting.time)
+  Step { x: sighting.place.x - position.x, y: sighting.place.y - position.y }
 }
 
-spec fn Observation.squared_offset(self, stored: Track) -> Int {
-  offset = @offset(stored)
+spec fn squared_offset(sighting: Sighting<Instant>, stored: Track) -> Int {
+  offset = offset_of(sighting, stored)
   offset.x * offset.x + offset.y * offset.y
 }
 
 // Whether it's within the place error and both radii of where the object was, if that moved
 // straight between its supplied positions.
-pub spec fn Observation.is_of(self, row: Row, limits: Limits) -> Bool {
-  @is_within(row, limits.place_error)
-    and @is_within(row, limits.radius)
-    and @is_within(row, limits.match_radius)
+pub spec fn is_sighting_of(sighting: Sighting<Instant>, row: Row, limits: Limits) -> Bool {
+  is_within(sighting, row, limits.place_error)
+    and is_within(sighting, row, limits.radius)
+    and is_within(sighting, row, limits.match_radius)
 }
 
-spec fn Observation.is_within(self, row: Row, limit: Int) -> Bool {
-  search.supplied_leg(row, @instant) is some(leg)
-    and search.is_truly_within(leg, @instant.ms, @place, limit)
+spec fn is_within(sighting: Sighting<Instant>, row: Row, limit: Int) -> Bool {
+  search.supplied_leg(row, sighting.time) is some(leg)
+    and search.is_truly_within(leg, sighting.time.ms, sighting.place, limit)
 }

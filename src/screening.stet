@@ -1,13 +1,13 @@
 // Decides which known objects a smudge could be, from all of its sightings together.
 import io
-import ./calendar { Calendar, ms_per_day }
+import ./calendar { Calendar, Instant, UnixMs, ms_per_day }
 import ./chart { Length }
-import ./comparison { Comparison, Limits, Observation, Trail, compare, is_in_field }
+import ./comparison { Comparison, Limits, Trail, compare, is_in_field }
 import ./index { Index, Object }
 import ./index_builder { Built }
 import ./records
-import ./search { Candidate, Sighting, reach_for }
-import ./smudge { Frame, Smudge }
+import ./search { Candidate, Query, reach_for }
+import ./smudge { Sighting, Smudge, in_catalog }
 import ./track
 import ./track_codec
 import ./turning
@@ -19,10 +19,10 @@ pub data Listing { number: Size, name: Text, comparison: Comparison }
 pub data Screening { listings: List<Listing>, tracks_decoded: Size }
 
 // Returns none, which is no verdict, if any sighting is outside the catalog.
-pub fn screen(known: Index, seen: Smudge, limits: Limits) -> Screening? {
+pub fn screen(known: Index, smudge: Smudge, limits: Limits) -> Screening? {
   claim if succeeds { not records.has_met_damage() }
   claim if succeeds {
-    (result is none) == leaves_catalog(seen, known.layout.nights)
+    (result is none) == leaves_catalog(smudge, known.layout.nights)
   }
 
   claim every built: Built {
@@ -31,7 +31,7 @@ pub fn screen(known: Index, seen: Smudge, limits: Limits) -> Screening? {
 
   claim every built: Built {
     if succeeds and known.reads(built) and result is some(found) {
-      is_right_answer(found.listings, built, seen, limits)
+      is_right_answer(found.listings, built, smudge, limits)
     }
   }
 
@@ -39,23 +39,20 @@ pub fn screen(known: Index, seen: Smudge, limits: Limits) -> Screening? {
     track_codec.decode.calls.size == found.tracks_decoded
   }
 
-  trail = try trail_of(seen, known.layout.nights)
+  trail = try trail_of(smudge, known.layout.nights)
   field = search_field(known, trail, limits.radius)
   listings = field.list(known.layout.tolerance, trail, limits)
   Screening { listings, tracks_decoded: field.decoded.size }
 }
 
-fn trail_of(seen: Smudge, nights: Calendar) -> Trail? {
-  claim (result is none) == leaves_catalog(seen, nights)
-  claim if result is some(trail) { is_trail_of(trail, seen, nights) }
+fn trail_of(smudge: Smudge, nights: Calendar) -> Trail? {
+  claim (result is none) == leaves_catalog(smudge, nights)
+  claim if result is some(trail) { is_trail_of(trail, smudge, nights) }
 
-  var observations = List<Observation>()
-  for frame in seen.frames {
-    instant = try nights.instant(frame.unix_ms)
-    observations.push(Observation { instant, place: frame.place })
-  }
+  var sightings = List<Sighting<Instant>>()
+  for sighting in smudge.sightings { sightings.push(try in_catalog(sighting, nights)) }
 
-  Trail { observations }
+  Trail { sightings }
 }
 
 // The objects that have been decoded for a smudge, and the numbers of those that were near it.
@@ -71,25 +68,25 @@ fn search_field(known: Index, trail: Trail, radius: Length) -> Field {
   claim every built: Built, number: Size {
     if succeeds and known.reads(built) {
       result.near.has(number)
-        == any seen in trail.observations { is_near(built, number, seen, radius) }
+        == any sighting in trail.sightings { is_near(built, number, sighting, radius) }
     }
   }
 
   claim if succeeds { track_codec.decode.calls.size == result.decoded.size }
 
   var field = Field {}
-  for seen in trail.observations {
+  for sighting in trail.sightings {
     invariant every built: Built {
       if known.reads(built) { field.is_from(built) }
     }
 
-    field.search(known, seen, radius)
+    field.search(known, sighting, radius)
   }
 
   field
 }
 
-fn Field.search(edit self, known: Index, seen: Observation, radius: Length) {
+fn Field.search(edit self, known: Index, sighting: Sighting<Instant>, radius: Length) {
   claim if succeeds { not records.has_met_damage() }
   claim every built: Built {
     if known.reads(built) and (old self).is_from(built) {
@@ -99,7 +96,7 @@ fn Field.search(edit self, known: Index, seen: Observation, radius: Length) {
 
   claim every built: Built, number: Size {
     if succeeds and known.reads(built) and (old self).is_from(built) {
-      @near.has(number) == ((old @near).has(number) or is_near(built, number, seen, radius))
+      @near.has(number) == ((old @near).has(number) or is_near(built, number, sighting, radius))
     }
   }
 
@@ -107,11 +104,12 @@ fn Field.search(edit self, known: Index, seen: Observation, radius: Length) {
     track_codec.decode.calls.size == @decoded.size - old @decoded.size
   }
 
-  offered = known.near(seen.instant.night, seen.place, reach_for(radius, known.layout.tolerance))
+  offered =
+    known.near(sighting.time.night, sighting.place, reach_for(radius, known.layout.tolerance))
   prove every built: Built, number: Size {
-    if known.reads(built) and is_near(built, number, seen, radius) { offered.has(number) }
+    if known.reads(built) and is_near(built, number, sighting, radius) { offered.has(number) }
   } by {
-    is_within_reach(built, number, seen, radius)
+    is_within_reach(built, number, sighting, radius)
   }
 
   for done, number in offered {
@@ -124,15 +122,21 @@ fn Field.search(edit self, known: Index, seen: Observation, radius: Length) {
       if known.reads(built) and (old self).is_from(built) {
         @near.has(other)
           == ((old @near).has(other)
-            or (offered[..done].has(other) and is_near(built, other, seen, radius)))
+            or (offered[..done].has(other) and is_near(built, other, sighting, radius)))
       }
     }
 
-    @consider(known, number, seen, radius)
+    @consider(known, number, sighting, radius)
   }
 }
 
-fn Field.consider(edit self, known: Index, number: Size, seen: Observation, radius: Length) {
+fn Field.consider(
+  edit self,
+  known: Index,
+  number: Size,
+  sighting: Sighting<Instant>,
+  radius: Length,
+) {
   require number < known.object_count
   claim every built: Built {
     if known.reads(built) and (old self).is_from(built) {
@@ -143,7 +147,8 @@ fn Field.consider(edit self, known: Index, number: Size, seen: Observation, radi
   claim every built: Built, other: Size {
     if succeeds and known.reads(built) and (old self).is_from(built) {
       @near.has(other)
-        == ((old @near).has(other) or (other == number and is_near(built, number, seen, radius)))
+        == ((old @near).has(other)
+          or (other == number and is_near(built, number, sighting, radius)))
     }
   }
 
@@ -152,7 +157,9 @@ fn Field.consider(edit self, known: Index, number: Size, seen: Observation, radi
   }
 
   if not @decoded.has(number) { @decoded[number] = known.object(number) }
-  if is_in_field(@decoded[number].track, known.layout.tolerance, seen, radius) { @near.add(number) }
+  if is_in_field(@decoded[number].track, known.layout.tolerance, sighting, radius) {
+    @near.add(number)
+  }
 }
 
 fn Field.list(self, tolerance: Length, trail: Trail, limits: Limits) -> List<Listing> {
@@ -191,10 +198,10 @@ fn Listing.rank(self) -> (Int, i128, Str, Size) {
   (Int(@comparison.standing), @comparison.squared_distance, @name[..], @number)
 }
 
-pub spec fn leaves_catalog(seen: Smudge, nights: Calendar) -> Bool {
-  any frame in seen.frames {
-    frame.unix_ms < nights.first.day_number() * ms_per_day
-      or frame.unix_ms > nights.last.day_number() * ms_per_day
+pub spec fn leaves_catalog(smudge: Smudge, nights: Calendar) -> Bool {
+  any sighting in smudge.sightings {
+    sighting.time < nights.first.day_number() * ms_per_day
+      or sighting.time > nights.last.day_number() * ms_per_day
   }
 }
 
@@ -202,13 +209,13 @@ pub spec fn leaves_catalog(seen: Smudge, nights: Calendar) -> Bool {
 pub spec fn is_right_answer(
   listings: [Listing],
   built: Built,
-  seen: Smudge,
+  smudge: Smudge,
   limits: Limits,
 ) -> Bool {
   opaque
 
   any trail: Trail {
-    is_trail_of(trail, seen, built.header.layout.nights)
+    is_trail_of(trail, smudge, built.header.layout.nights)
       and is_right_for(listings, built, trail, limits)
   }
 }
@@ -216,34 +223,32 @@ pub spec fn is_right_answer(
 spec fn is_right_for(listings: [Listing], built: Built, trail: Trail, limits: Limits) -> Bool {
   (every listing in listings { listing.is_true_to(built, trail, limits) }) and every number: Size {
     is_listed(listings, number)
-      == any seen in trail.observations { is_near(built, number, seen, limits.radius) }
+      == any sighting in trail.sightings { is_near(built, number, sighting, limits.radius) }
   }
 }
 
-spec fn is_trail_of(trail: Trail, seen: Smudge, nights: Calendar) -> Bool {
-  trail.observations.size == seen.frames.size and every i, frame in seen.frames {
-    nights.instant(frame.unix_ms) == trail.observations[i].instant
-      and frame.place == trail.observations[i].place
-  }
+spec fn is_trail_of(trail: Trail, smudge: Smudge, nights: Calendar) -> Bool {
+  trail.sightings.size == smudge.sightings.size
+    and every i, sighting in smudge.sightings { in_catalog(sighting, nights) == trail.sightings[i] }
 }
 
 spec fn is_listed(listings: [Listing], number: Int) -> Bool {
   any listing in listings { listing.number == number }
 }
 
-spec fn is_near(built: Built, number: Int, seen: Observation, radius: Int) -> Bool {
+spec fn is_near(built: Built, number: Int, sighting: Sighting<Instant>, radius: Int) -> Bool {
   opaque
 
   built.objects.get(number) is some(object)
-    and seen.is_near(object.track, built.header.layout.tolerance, radius)
+    and comparison.is_near(sighting, object.track, built.header.layout.tolerance, radius)
 }
 
-proof fn is_within_reach(built: Built, number: Size, seen: Observation, radius: Length) {
-  require is_near(built, number, seen, radius)
+proof fn is_within_reach(built: Built, number: Size, sighting: Sighting<Instant>, radius: Length) {
+  require is_near(built, number, sighting, radius)
 
   spec reach = reach_for(radius, built.header.layout.tolerance)
   claim number < built.objects.size
-    and turning.reaches(built.objects[number].track, seen.instant, seen.place, reach)
+    and turning.reaches(built.objects[number].track, sighting.time, sighting.place, reach)
 }
 
 spec fn Listing.is_true_to(self, built: Built, trail: Trail, limits: Limits) -> Bool {
@@ -267,13 +272,13 @@ pub proof fn lists_all_that_check_does(
   listings: [Listing],
   candidates: [Candidate],
   built: Built,
-  seen: Smudge,
-  sighting: Sighting,
+  smudge: Smudge,
+  query: Query,
   limits: Limits,
 ) {
-  require is_right_answer(listings, built, seen, limits)
-  require search.is_right_answer(candidates, built, sighting), sighting.radius == limits.radius
-  require seen.frames.has(Frame { unix_ms: sighting.unix_ms, place: sighting.place })
+  require is_right_answer(listings, built, smudge, limits)
+  require search.is_right_answer(candidates, built, query), query.radius == limits.radius
+  require smudge.sightings.has(query.sighting)
   claim every candidate in candidates { is_listed(listings, candidate.number) }
 }
 
@@ -282,21 +287,21 @@ pub proof fn matches_its_own_sightings(
   listings: [Listing],
   built: Built,
   number: Size,
-  seen: Smudge,
+  smudge: Smudge,
   limits: Limits,
 ) {
-  require is_right_answer(listings, built, seen, limits)
-  require number < built.objects.size, seen.frames.size >= 2
-  require every frame in seen.frames {
-    built.header.layout.nights.instant(frame.unix_ms) is some(instant)
-      and Observation { instant, place: frame.place }.is_of(built.objects[number].row, limits)
+  require is_right_answer(listings, built, smudge, limits)
+  require number < built.objects.size, smudge.sightings.size >= 2
+  require every sighting in smudge.sightings {
+    in_catalog(sighting, built.header.layout.nights) is some(placed)
+      and comparison.is_sighting_of(placed, built.objects[number].row, limits)
   }
 
   claim has_match(listings, number)
 
   (object, layout) = (built.objects[number], built.header.layout)
   prove every trail: Trail {
-    if is_trail_of(trail, seen, layout.nights) and is_right_for(listings, built, trail, limits) {
+    if is_trail_of(trail, smudge, layout.nights) and is_right_for(listings, built, trail, limits) {
       has_match(listings, number)
     }
   } by {
@@ -312,22 +317,22 @@ spec fn has_match(listings: [Listing], number: Int) -> Bool {
 }
 
 // Rule 14: however its track turns, a match is never far from any of the sightings.
-pub proof fn no_match_is_far(listings: [Listing], built: Built, seen: Smudge, limits: Limits) {
-  require is_right_answer(listings, built, seen, limits)
+pub proof fn no_match_is_far(listings: [Listing], built: Built, smudge: Smudge, limits: Limits) {
+  require is_right_answer(listings, built, smudge, limits)
 
   spec farthest = limits.match_radius + built.header.layout.tolerance + 2
   claim every listing in listings {
     if listing.comparison.standing is :matches {
-      every frame in seen.frames { was_within(built, listing.number, frame, farthest) }
+      every sighting in smudge.sightings { was_within(built, listing.number, sighting, farthest) }
     }
   }
 
   layout = built.header.layout
   prove every trail: Trail, listing: Listing {
-    if is_trail_of(trail, seen, layout.nights)
+    if is_trail_of(trail, smudge, layout.nights)
         and listing.is_true_to(built, trail, limits)
         and listing.comparison.standing is :matches {
-      every frame in seen.frames { was_within(built, listing.number, frame, farthest) }
+      every sighting in smudge.sightings { was_within(built, listing.number, sighting, farthest) }
     }
   } by {
     stored = built.objects[listing.number].track
@@ -335,8 +340,8 @@ pub proof fn no_match_is_far(listings: [Listing], built: Built, seen: Smudge, li
   }
 }
 
-spec fn was_within(built: Built, number: Int, frame: Frame, limit: Int) -> Bool {
+spec fn was_within(built: Built, number: Int, sighting: Sighting<UnixMs>, limit: Int) -> Bool {
   built.objects.get(number) is some(object)
-    and built.header.layout.nights.instant(frame.unix_ms) is some(instant)
-    and track.is_near(object.track.position(instant), frame.place, limit)
+    and in_catalog(sighting, built.header.layout.nights) is some(placed)
+    and track.is_near(object.track.position(placed.time), placed.place, limit)
 }

@@ -6,19 +6,17 @@ import ./chart { Point, arcsecond, degree, square }
 import ./comparison { Standing }
 import ./fixtures { exact, index_of, origin }
 import ./plain
-import ./search { Sighting }
 import ./sky
-import ./smudge { Frame }
 
 with Fs, Disk, FileInfo, FileControl = FakeDisk.new()
 
-fn screened(known: Index, frames: [Frame], limits: Limits) -> Screening {
-  screen(known, Smudge { label: "A", frames }, limits) else panic("the times are in the catalog")
+fn screened(known: Index, sightings: [Sighting<UnixMs>], limits: Limits) -> Screening {
+  screen(known, Smudge { label: "A", sightings }, limits) else panic("the times are in the catalog")
 }
 
-fn check_lists(known: Index, number: Size, frame: Frame, radius: Int) -> Bool {
-  sighting = Sighting { unix_ms: frame.unix_ms, place: frame.place, radius, drift: none }
-  found = search.identify(known, sighting) else panic("the time is in the catalog")
+fn check_lists(known: Index, number: Size, sighting: Sighting<UnixMs>, radius: Int) -> Bool {
+  query = Query { sighting, radius, drift: none }
+  found = search.identify(known, query) else panic("the time is in the catalog")
   found.candidates.any(candidate => candidate.number == number)
 }
 
@@ -32,29 +30,39 @@ fn plain_allowance(path: [Point], tolerance: Int, from: Int, to: Int, limits: Li
   2 * limits.place_error + margin.ceil_div(ms_per_day) + 2
 }
 
-fn plain_near_count(path: [Point], tolerance: Int, frames: [Frame], radius: Int) -> Size {
-  frames.count(frame => {
-    turn = plain.turn(path, plain.day_of(path, frame.unix_ms))
-    widening = if frame.unix_ms % ms_per_day == 0 { 0 } else { turn.ceil_div(4) }
-    plain.position(path, frame.unix_ms).is_within(radius + tolerance + 2 + widening, frame.place)
+fn plain_near_count(
+  path: [Point],
+  tolerance: Int,
+  sightings: [Sighting<UnixMs>],
+  radius: Int,
+) -> Size {
+  sightings.count(sighting => {
+    turn = plain.turn(path, plain.day_of(path, sighting.time))
+    widening = if sighting.time % ms_per_day == 0 { 0 } else { turn.ceil_div(4) }
+    plain.position(path, sighting.time).is_within(radius + tolerance + 2 + widening, sighting.place)
   })
 }
 
-fn plain_comparison(known: Index, number: Size, frames: [Frame], limits: Limits) -> Comparison {
+fn plain_comparison(
+  known: Index,
+  number: Size,
+  sightings: [Sighting<UnixMs>],
+  limits: Limits,
+) -> Comparison {
   path = known.object(number).track.path(0, known.layout.nights.last_night())
-  offsets = frames.map(frame => {
-    position = plain.position(path, frame.unix_ms)
-    Point { x: frame.place.x - position.x, y: frame.place.y - position.y }
+  offsets = sightings.map(sighting => {
+    position = plain.position(path, sighting.time)
+    Point { x: sighting.place.x - position.x, y: sighting.place.y - position.y }
   })
 
-  allowances = frames.map(frame => {
-    plain_allowance(path, known.layout.tolerance, frames[0].unix_ms, frame.unix_ms, limits)
+  allowances = sightings.map(sighting => {
+    plain_allowance(path, known.layout.tolerance, sightings[0].time, sighting.time, limits)
   })
 
   match_limit = min(limits.radius, limits.match_radius) + known.layout.tolerance + 2
-  standing: Standing = if frames.size == 1 {
+  standing: Standing = if sightings.size == 1 {
     :seen_once
-  } else if any i in 1..frames.size { not offsets[i].is_within(allowances[i], offsets[0]) } {
+  } else if any i in 1..sightings.size { not offsets[i].is_within(allowances[i], offsets[0]) } {
     :differs
   } else if offsets.all(offset => offset.is_within(match_limit, origin)) {
     :matches
@@ -64,7 +72,7 @@ fn plain_comparison(known: Index, number: Size, frames: [Frame], limits: Limits)
 
   Comparison {
     standing,
-    near_count: plain_near_count(path, known.layout.tolerance, frames, limits.radius),
+    near_count: plain_near_count(path, known.layout.tolerance, sightings, limits.radius),
     squared_distance: offsets.map(offset => square(offset.x) + square(offset.y)).max()
       else panic("there's a sighting"),
   }
@@ -100,9 +108,9 @@ test "a crowd of wandering objects matches the plain version" (seed: u32) {
   })
 
   known = index_of(rows, any_scale(edit rng), rng.between(1, last_night))
-  frames = any_times(last_night, edit rng).map(unix_ms => {
+  sightings = any_times(last_night, edit rng).map(time => {
     error = any_scale(edit rng)
-    Frame { unix_ms, place: nudged(plain.position(rows[0].positions, unix_ms), error, edit rng) }
+    Sighting { time, place: nudged(plain.position(rows[0].positions, time), error, edit rng) }
   })
 
   limits = Limits {
@@ -115,11 +123,11 @@ test "a crowd of wandering objects matches the plain version" (seed: u32) {
   var expected = List.filled_by(rows.size, number => Listing {
     number,
     name: rows[number].name,
-    comparison: plain_comparison(known, number, frames, limits),
+    comparison: plain_comparison(known, number, sightings, limits),
   })
 
   for listing in expected {
-    expect frames.count(frame => check_lists(known, listing.number, frame, limits.radius))
+    expect sightings.count(sighting => check_lists(known, listing.number, sighting, limits.radius))
       == listing.comparison.near_count
   }
 
@@ -129,7 +137,7 @@ test "a crowd of wandering objects matches the plain version" (seed: u32) {
   expected.sort_by(listing => listing.comparison.squared_distance)
   expected.sort_by(listing => listing.comparison.standing is not :agrees)
   expected.sort_by(listing => listing.comparison.standing is not :matches)
-  expect screened(known, frames, limits).listings == expected
+  expect screened(known, sightings, limits).listings == expected
 }
 
 test "each object of a made-up sky matches sightings that are off by the whole place error" {
@@ -139,26 +147,26 @@ test "each object of a made-up sky matches sightings that are off by the whole p
   var rng = random.new(1)
   for number, row in rows {
     (start, gap) = (rng.below(20 * ms_per_day), (10 * ms_per_day) >> rng.below(30))
-    frames = [(0, 1), (1, -1), (2, -1)].map(((i, side)) => {
-      unix_ms = start + i * gap
-      position = plain.position(row.positions, unix_ms)
-      Frame { unix_ms, place: Point { x: position.x + 1200 * side, y: position.y + 1600 * side } }
+    sightings = [(0, 1), (1, -1), (2, -1)].map(((i, side)) => {
+      time = start + i * gap
+      position = plain.position(row.positions, time)
+      Sighting { time, place: Point { x: position.x + 1200 * side, y: position.y + 1600 * side } }
     })
 
-    own = screened(known, frames, limits).listings.filter(listing => listing.number == number)
+    own = screened(known, sightings, limits).listings.filter(listing => listing.number == number)
     expect own.map(listing => listing.comparison.standing) == [:matches]
   }
 }
 
 test "one sighting outside the catalog leaves a smudge without a verdict" {
   known = index_of([Row { name: "Still", positions: [origin, origin] }], 0, 16)
-  frames = each([-1, 0, 1], [0, 1, ms_per_day + 1]).map(unix_ms => Frame { unix_ms, place: origin })
-  expect screen(known, Smudge { label: "A", frames }, exact) is none
+  sightings = each([-1, 0, 1], [0, 1, ms_per_day + 1]).map(time => Sighting { time, place: origin })
+  expect screen(known, Smudge { label: "A", sightings }, exact) is none
 }
 
 test "a track is decoded once for all of a smudge's sightings, and a far one not at all" {
   far = Point { x: 100 * degree, y: 0 }
   rows = [origin, far].map(point => Row { name: "Still", positions: [point, point, point] })
-  frames = [0, 1, 2 * ms_per_day].map(unix_ms => Frame { unix_ms, place: origin })
-  expect screened(index_of(rows, 0, 1), frames, exact).tracks_decoded == 1
+  sightings = [0, 1, 2 * ms_per_day].map(time => Sighting { time, place: origin })
+  expect screened(index_of(rows, 0, 1), sightings, exact).tracks_decoded == 1
 }

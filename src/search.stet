@@ -6,12 +6,13 @@
 part proofs/widening
 
 import io
-import ./calendar { Instant, ms_per_day }
+import ./calendar { Instant, UnixMs, ms_per_day }
 import ./catalog { Row }
 import ./chart { Length, Point, Step, is_no_longer, square }
 import ./index { Index }
 import ./index_builder { Built, Prepared }
 import ./proofs/lengths
+import ./smudge { Sighting, in_catalog }
 import ./track { is_near }
 import ./track_codec
 import ./turning { Turn }
@@ -22,7 +23,8 @@ pub const rounding_margin = 2
 // The motion that the observer saw, and how far off that may be. Both are for a whole day.
 pub data Drift { step: Step, error: Size }
 
-pub data Sighting { unix_ms: Int, place: Point, radius: Length, drift: Drift? }
+// What `check` asks.
+pub data Query { sighting: Sighting<UnixMs>, radius: Length, drift: Drift? }
 
 // `number` is the object's place in the catalog. `point` and `step` are the stored track's
 // position, and its motion that day.
@@ -32,11 +34,11 @@ pub data Candidate { number: Size, name: Text, point: Point, step: Step, drift_a
 pub data Findings { candidates: List<Candidate>, tracks_decoded: Size }
 
 // Returns none, which is no verdict, for a time outside the catalog.
-pub fn identify(known: Index, sighting: Sighting) -> Findings? {
+pub fn identify(known: Index, query: Query) -> Findings? {
   claim if succeeds {
     (result is none)
-      == (sighting.unix_ms < known.layout.nights.first.day_number() * ms_per_day
-        or sighting.unix_ms > known.layout.nights.last.day_number() * ms_per_day)
+      == (query.sighting.time < known.layout.nights.first.day_number() * ms_per_day
+        or query.sighting.time > known.layout.nights.last.day_number() * ms_per_day)
   }
 
   claim every built: Built {
@@ -45,13 +47,13 @@ pub fn identify(known: Index, sighting: Sighting) -> Findings? {
 
   claim every built: Built {
     if succeeds and known.reads(built) and result is some(findings) {
-      is_right_answer(findings.candidates, built, sighting)
+      is_right_answer(findings.candidates, built, query)
     }
   }
 
   // Rule 6: it decodes only the tracks that a snapshot offers for the field, and counts them truly.
   claim before Index.near(_, _, place, reach) {
-    place == sighting.place and reach == sighting.radius + known.layout.tolerance + 2
+    place == query.sighting.place and reach == query.radius + known.layout.tolerance + 2
   }
 
   claim before Index.object(_, number) { last Index.near returned offered and offered.has(number) }
@@ -59,17 +61,18 @@ pub fn identify(known: Index, sighting: Sighting) -> Findings? {
     track_codec.decode.calls.size == findings.tracks_decoded
   }
 
-  instant = try known.layout.nights.instant(sighting.unix_ms)
+  sighting = try in_catalog(query.sighting, known.layout.nights)
+  (radius, drift) = (query.radius, query.drift)
   nearby =
-    known.near(instant.night, sighting.place, reach_for(sighting.radius, known.layout.tolerance))
+    known.near(sighting.time.night, sighting.place, reach_for(radius, known.layout.tolerance))
   prove every built: Built, number: Size {
     if known.reads(built)
         and number < built.objects.size
-        and has_to_be_listed(built.objects[number], instant, sighting) {
+        and has_to_be_listed(built.objects[number], sighting, radius) {
       nearby.has(number)
     }
   } by {
-    comes_within_reach(built, number, instant, sighting)
+    comes_within_reach(built, number, sighting, radius)
   }
 
   var candidates = List<Candidate>()
@@ -78,18 +81,20 @@ pub fn identify(known: Index, sighting: Sighting) -> Findings? {
       if known.reads(built)
           and i < done
           and nearby[i] < built.objects.size
-          and has_to_be_listed(built.objects[nearby[i]], instant, sighting) {
+          and has_to_be_listed(built.objects[nearby[i]], sighting, radius) {
         any candidate in candidates { candidate.number == nearby[i] }
       }
     }
 
     invariant every built: Built {
       if known.reads(built) {
-        every candidate in candidates { candidate.is_true_to(built, instant, sighting) }
+        every candidate in candidates { candidate.is_true_to(built, sighting, radius, drift) }
       }
     }
 
-    if consider(known, number, instant, sighting) is some(candidate) { candidates.push(candidate) }
+    if consider(known, number, sighting, radius, drift) is some(candidate) {
+      candidates.push(candidate)
+    }
   }
 
   candidates.sort_by(candidate => {
@@ -100,73 +105,87 @@ pub fn identify(known: Index, sighting: Sighting) -> Findings? {
 }
 
 // Decodes one track, and returns none if it's outside the field.
-fn consider(known: Index, number: Size, instant: Instant, sighting: Sighting) -> Candidate? {
-  require number < known.object_count, instant.night < known.layout.nights.last_night()
+fn consider(
+  known: Index,
+  number: Size,
+  sighting: Sighting<Instant>,
+  radius: Length,
+  drift: Drift?,
+) -> Candidate? {
+  require number < known.object_count, sighting.time.night < known.layout.nights.last_night()
   claim every built: Built {
     if known.reads(built) { succeeds or fails io.Error }
   }
 
   claim every built: Built {
     if succeeds and known.reads(built) and result is none {
-      not has_to_be_listed(built.objects[number], instant, sighting)
+      not has_to_be_listed(built.objects[number], sighting, radius)
     }
   } by {
-    comes_within_reach(built, number, instant, sighting)
+    comes_within_reach(built, number, sighting, radius)
   }
 
   claim every built: Built {
     if succeeds and known.reads(built) and result is some(candidate) {
-      candidate.number == number and candidate.is_true_to(built, instant, sighting)
+      candidate.number == number and candidate.is_true_to(built, sighting, radius, drift)
     }
   } by {
-    keeps_its_drift(built, number, instant, sighting)
+    keeps_its_drift(built, number, sighting.time, drift)
   }
 
   tolerance = known.layout.tolerance
   object = known.object(number)
-  ends = object.track.path(instant.night, instant.night + 1)
+  ends = object.track.path(sighting.time.night, sighting.time.night + 1)
   leg = Leg { start: ends[0], end: ends[1] }
-  turn = turning.measure_turn(object.track, instant.night)
-  widening = turning.widening_at(instant, turn)
-  if not leg.is_in_field(instant, sighting, tolerance, widening) { return none }
+  turn = turning.measure_turn(object.track, sighting.time.night)
+  widening = turning.widening_at(sighting.time, turn)
+  if not leg.is_in_field(sighting, radius, tolerance, widening) { return none }
   Candidate {
     number,
     name: object.name,
-    point: leg.position(instant),
+    point: leg.position(sighting.time),
     step: leg.step(),
-    drift_agrees: sighting.drift.map(drift => leg.agrees_with(drift, tolerance, turn)) else true,
+    drift_agrees: drift.map(observed => leg.agrees_with(observed, tolerance, turn)) else true,
   }
 }
 
 // Rules 2 and 4, in terms of the objects that the index was built from.
-pub spec fn is_right_answer(candidates: [Candidate], built: Built, sighting: Sighting) -> Bool {
-  built.header.layout.nights.instant(sighting.unix_ms) is some(instant)
+pub spec fn is_right_answer(candidates: [Candidate], built: Built, query: Query) -> Bool {
+  (radius, drift) = (query.radius, query.drift)
+  in_catalog(query.sighting, built.header.layout.nights) is some(sighting)
     and (every number, object in built.objects {
-      if has_to_be_listed(object, instant, sighting) {
+      if has_to_be_listed(object, sighting, radius) {
         any candidate in candidates { candidate.number == number }
       }
     })
-    and every candidate in candidates { candidate.is_true_to(built, instant, sighting) }
+    and every candidate in candidates { candidate.is_true_to(built, sighting, radius, drift) }
 }
 
 // The margins are written out as README.md gives them, so that a slip in the code can't move them.
-spec fn Candidate.is_true_to(self, built: Built, instant: Instant, sighting: Sighting) -> Bool {
+spec fn Candidate.is_true_to(
+  self,
+  built: Built,
+  sighting: Sighting<Instant>,
+  radius: Length,
+  drift: Drift?,
+) -> Bool {
   opaque
 
   object = built.objects.get(@number) else return false
   tolerance = built.header.layout.tolerance
-  (today, tomorrow) = (object.track.at(instant.night), object.track.at(instant.night + 1))
+  (today, tomorrow) =
+    (object.track.at(sighting.time.night), object.track.at(sighting.time.night + 1))
   @name == object.row.name
-    and @point == object.track.position(instant)
+    and @point == object.track.position(sighting.time)
     and @step.x == tomorrow.x - today.x
     and @step.y == tomorrow.y - today.y
-    and is_in_widened_field(object, instant, sighting)
-    and if sighting.drift is some(drift) {
-      (@drift_agrees or not moved_as_seen(object.row, instant, drift))
+    and is_in_widened_field(object, sighting, radius)
+    and if drift is some(observed) {
+      (@drift_agrees or not moved_as_seen(object.row, sighting.time, observed))
         and @drift_agrees == is_no_longer(
-          @step.x - drift.step.x,
-          @step.y - drift.step.y,
-          drift.error + 2 * tolerance + turning.turn_of_day(object.track, instant.night),
+          @step.x - observed.step.x,
+          @step.y - observed.step.y,
+          observed.error + 2 * tolerance + turning.turn_of_day(object.track, sighting.time.night),
         )
     } else {
       @drift_agrees
@@ -174,37 +193,32 @@ spec fn Candidate.is_true_to(self, built: Built, instant: Instant, sighting: Sig
 }
 
 // The first two are what an observer relies on, and the last is the rule that covers them both.
-spec fn has_to_be_listed(object: Prepared, instant: Instant, sighting: Sighting) -> Bool {
+spec fn has_to_be_listed(object: Prepared, sighting: Sighting<Instant>, radius: Length) -> Bool {
   opaque
 
-  was_in_radius(object.row, instant, sighting)
-    or (any point: Point { strayed_into_radius(object, point, instant, sighting) })
-    or is_in_widened_field(object, instant, sighting)
+  was_in_radius(object.row, sighting, radius)
+    or (any point: Point { strayed_into_radius(object, point, sighting, radius) })
+    or is_in_widened_field(object, sighting, radius)
 }
 
 spec fn strayed_into_radius(
   object: Prepared,
   point: Point,
-  instant: Instant,
-  sighting: Sighting,
+  sighting: Sighting<Instant>,
+  radius: Length,
 ) -> Bool {
-  allowance = object.layout.tolerance + turning.widening_of(object.track, instant)
-  is_truly_within(stored_leg(object, instant), instant.ms, point, allowance)
-    and is_near(point, sighting.place, sighting.radius)
+  allowance = object.layout.tolerance + turning.widening_of(object.track, sighting.time)
+  is_truly_within(stored_leg(object, sighting.time), sighting.time.ms, point, allowance)
+    and is_near(point, sighting.place, radius)
 }
 
-spec fn is_in_widened_field(object: Prepared, instant: Instant, sighting: Sighting) -> Bool {
-  turning.reaches(
-    object.track,
-    instant,
-    sighting.place,
-    sighting.radius + object.layout.tolerance + 2,
-  )
+spec fn is_in_widened_field(object: Prepared, sighting: Sighting<Instant>, radius: Length) -> Bool {
+  turning.reaches(object.track, sighting.time, sighting.place, radius + object.layout.tolerance + 2)
 }
 
-spec fn was_in_radius(row: Row, instant: Instant, sighting: Sighting) -> Bool {
-  supplied_leg(row, instant) is some(leg)
-    and is_truly_within(leg, instant.ms, sighting.place, sighting.radius)
+spec fn was_in_radius(row: Row, sighting: Sighting<Instant>, radius: Length) -> Bool {
+  supplied_leg(row, sighting.time) is some(leg)
+    and is_truly_within(leg, sighting.time.ms, sighting.place, radius)
 }
 
 spec fn moved_as_seen(row: Row, instant: Instant, drift: Drift) -> Bool {
@@ -235,12 +249,12 @@ fn Leg.step(self) -> Step { Step { x: @end.x - @start.x, y: @end.y - @start.y } 
 
 fn Leg.is_in_field(
   self,
-  instant: Instant,
-  sighting: Sighting,
+  sighting: Sighting<Instant>,
+  radius: Length,
   tolerance: Length,
   widening: Length,
 ) -> Bool {
-  @position(instant).is_within(reach_for(sighting.radius, tolerance) + widening, sighting.place)
+  @position(sighting.time).is_within(reach_for(radius, tolerance) + widening, sighting.place)
 }
 
 // The two ends can be off in opposite directions, so the tolerance counts twice.

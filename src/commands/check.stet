@@ -5,7 +5,8 @@ import /src/chart { Point, Step }
 import /src/index { Index }
 import /src/index_builder { Built }
 import /src/records
-import /src/search { Candidate, Drift, Sighting }
+import /src/search { Candidate, Drift, Query }
+import /src/smudge { Sighting }
 import ./arguments { Distance, Position, Rate, Time, hours_per_day }
 import ./outcome { Outcome }
 import ./output { in_arcseconds }
@@ -33,7 +34,7 @@ pub fn run(options: Options) -> Outcome {
   claim never uses files except [files.read]
   claim if succeeds { not records.has_met_damage() }
 
-  // What's reported is the right answer for the file and the sighting that were asked about.
+  // What's reported is the right answer for the file and the query that were given.
   claim every built: Built {
     if io.holds(options.index.path().display(), built.bytes) {
       fails io.Error
@@ -41,9 +42,9 @@ pub fn run(options: Options) -> Outcome {
           and if built.header.layout.nights.instant(options.time.moment.ms()) is none {
             result is :no_verdict and report never called
           } else {
-            any report(candidates, sighting) returned ending {
-              sighting == options.sighting()
-                and search.is_right_answer(candidates, built, sighting)
+            any report(candidates, query) returned ending {
+              query == options.query()
+                and search.is_right_answer(candidates, built, query)
                 and result == ending
             }
           })
@@ -51,8 +52,8 @@ pub fn run(options: Options) -> Outcome {
   }
 
   known = Index.open(options.index.path())
-  sighting = options.sighting()
-  some(findings) = search.identify(known, sighting) else {
+  query = options.query()
+  some(findings) = search.identify(known, query) else {
     nights = known.layout.nights
     Console.print(
       "No verdict: {options.time} is outside the catalog, which runs from "
@@ -61,7 +62,7 @@ pub fn run(options: Options) -> Outcome {
     return :no_verdict
   }
 
-  ending = report(findings.candidates, sighting)
+  ending = report(findings.candidates, query)
   Console.print(
     "Decoded {findings.tracks_decoded.with_commas()} of "
       + "{known.object_count.with_noun("track", "tracks")}."
@@ -69,23 +70,23 @@ pub fn run(options: Options) -> Outcome {
   ending
 }
 
-fn report(candidates: [Candidate], sighting: Sighting) -> Outcome {
+fn report(candidates: [Candidate], query: Query) -> Outcome {
   claim result == if candidates.is_empty() { :nothing_known } else { :success }
-  claim candidates.is_empty() or any candidate_table(listed, seen) returned text {
-    listed == candidates and seen == sighting and Console.print(text) called
+  claim candidates.is_empty() or any candidate_table(listed, asked) returned text {
+    listed == candidates and asked == query and Console.print(text) called
   }
 
   claim any verdict(listed, _) returned text { listed == candidates and Console.print(text) called }
 
-  Console.print(verdict(candidates, sighting))
+  Console.print(verdict(candidates, query))
   if candidates.is_empty() { return :nothing_known }
-  Console.print(candidate_table(candidates, sighting))
+  Console.print(candidate_table(candidates, query))
   :success
 }
 
-fn Options.sighting(self) -> Sighting {
-  claim result.unix_ms == @time.moment.ms() and result.radius == @radius.units
-  claim result.place.x == @place.0.units and result.place.y == @place.1.units
+fn Options.query(self) -> Query {
+  claim result.sighting.time == @time.moment.ms() and result.radius == @radius.units
+  claim result.sighting.place.x == @place.0.units and result.sighting.place.y == @place.1.units
   claim if @drift is some((x, y)) {
     result.drift is some(daily)
       and daily.step.x == 24 * x.units
@@ -95,9 +96,11 @@ fn Options.sighting(self) -> Sighting {
     result.drift is none
   }
 
-  Sighting {
-    unix_ms: @time.moment.ms(),
-    place: Point { x: @place.0.units, y: @place.1.units },
+  Query {
+    sighting: Sighting {
+      time: @time.moment.ms(),
+      place: Point { x: @place.0.units, y: @place.1.units },
+    },
     radius: @radius.units,
     drift: @drift.map(((x, y)) => Drift {
       step: Step { x: x.units * hours_per_day, y: y.units * hours_per_day },
@@ -106,38 +109,38 @@ fn Options.sighting(self) -> Sighting {
   }
 }
 
-fn verdict(candidates: [Candidate], sighting: Sighting) -> Text {
+fn verdict(candidates: [Candidate], query: Query) -> Text {
   claim (result == "No known object was within the radius.") == candidates.is_empty()
 
   if candidates.is_empty() { return "No known object was within the radius." }
   nearby = "{candidates.size.with_noun("known object", "known objects")} nearby"
-  if sighting.drift is none { return "{nearby}." }
+  if query.drift is none { return "{nearby}." }
   "{nearby}, {candidates.count(candidate => candidate.drift_agrees).with_commas()} with that drift."
 }
 
-fn candidate_table(candidates: [Candidate], sighting: Sighting) -> Text {
+fn candidate_table(candidates: [Candidate], query: Query) -> Text {
   claim any unicode.format_table(rows, _) returned text {
     result == text.trim_end()
       and rows.size == 1 + candidates.size
-      and every i, candidate in candidates { shows(rows[1 + i], candidate, sighting) }
+      and every i, candidate in candidates { shows(rows[1 + i], candidate, query) }
   }
 
   var rows: List<List<Text>> = [["object", "distance", "x", "y", "dx/h", "dy/h"]]
-  if sighting.drift is not none { rows[0].push("drift") }
+  if query.drift is not none { rows[0].push("drift") }
   for done, candidate in candidates {
     invariant rows.size == 1 + done
-      and every i in 0..done { shows(rows[1 + i], candidates[i], sighting) }
+      and every i in 0..done { shows(rows[1 + i], candidates[i], query) }
 
     var row: List<Text> = [
       candidate.name,
-      in_arcseconds(candidate.point.distance(sighting.place)),
+      in_arcseconds(candidate.point.distance(query.sighting.place)),
       in_arcseconds(F64(candidate.point.x)),
       in_arcseconds(F64(candidate.point.y)),
       in_arcseconds(F64(candidate.step.x) / F64(hours_per_day)),
       in_arcseconds(F64(candidate.step.y) / F64(hours_per_day)),
     ]
 
-    if sighting.drift is not none {
+    if query.drift is not none {
       row.push(if candidate.drift_agrees { "agrees" } else { "differs" })
     }
 
@@ -147,8 +150,8 @@ fn candidate_table(candidates: [Candidate], sighting: Sighting) -> Text {
   unicode.format_table(rows, [:left, :right, :right, :right, :right, :right]).trim_end()
 }
 
-spec fn shows(row: [Text], candidate: Candidate, sighting: Sighting) -> Bool {
+spec fn shows(row: [Text], candidate: Candidate, query: Query) -> Bool {
   row.first() == candidate.name
-    and (sighting.drift is none
+    and (query.drift is none
       or row.last() == if candidate.drift_agrees { "agrees" } else { "differs" })
 }

@@ -80,8 +80,8 @@ fn screen_all(known: Index, smudges: [Smudge], limits: Limits) -> List<Answer> {
   }
 
   var answers = List<Answer>()
-  for seen in smudges {
-    answers.push(Answer { label: seen.label, found: screening.screen(known, seen, limits) })
+  for smudge in smudges {
+    answers.push(Answer { label: smudge.label, found: screening.screen(known, smudge, limits) })
   }
 
   answers
@@ -89,16 +89,16 @@ fn screen_all(known: Index, smudges: [Smudge], limits: Limits) -> List<Answer> {
 
 spec fn are_right(answers: [Answer], built: Built, smudges: [Smudge], limits: Limits) -> Bool {
   answers.size == smudges.size
-    and every i, seen in smudges { answers[i].is_right(built, seen, limits) }
+    and every i, smudge in smudges { answers[i].is_right(built, smudge, limits) }
 }
 
-spec fn Answer.is_right(self, built: Built, seen: Smudge, limits: Limits) -> Bool {
+spec fn Answer.is_right(self, built: Built, smudge: Smudge, limits: Limits) -> Bool {
   opaque
 
-  @label == seen.label
-    and (@found is none) == screening.leaves_catalog(seen, built.header.layout.nights)
+  @label == smudge.label
+    and (@found is none) == screening.leaves_catalog(smudge, built.header.layout.nights)
     and if @found is some(found) {
-      screening.is_right_answer(found.listings, built, seen, limits)
+      screening.is_right_answer(found.listings, built, smudge, limits)
     } else {
       true
     }

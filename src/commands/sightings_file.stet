@@ -4,10 +4,11 @@
 //   A,2027-01-01T21:00:00Z,843,4
 //
 // Times and places are read as the command line's are.
+import /src/calendar { UnixMs }
 import /src/catalog
 import /src/chart { Arcseconds, Coordinate, Point, arcsecond, edge }
 import /src/lines { Line, LineReader }
-import /src/smudge { Frame, Smudge }
+import /src/smudge { Sighting, Smudge }
 import ./arguments { Time }
 
 const header = "smudge,time,x,y"
@@ -54,19 +55,19 @@ pub fn read_smudges(path: Path?) -> List<Smudge> {
     fail BadSighting { line: 1, problem: :bad_header }
   }
 
-  var by_label = Map<Text, Map<Int, Frame>>()
+  var by_label = Map<Text, Map<Int, Sighting<UnixMs>>>()
   while read_line(edit input) is some(line) {
     if line.bytes.is_empty() { continue }
-    (label, frame) = parse_sighting(line.bytes) catch problem {
+    (label, sighting) = parse_sighting(line.bytes) catch problem {
       fail BadSighting { line: line.number, problem }
     }
 
     edit by_time = by_label.get_or_insert(label, Map())
-    if by_time.has(frame.unix_ms) {
+    if by_time.has(sighting.time) {
       fail BadSighting { line: line.number, problem: :same_moment }
     }
 
-    by_time[frame.unix_ms] = frame
+    by_time[sighting.time] = sighting
   }
 
   if by_label.is_empty() {
@@ -74,7 +75,7 @@ pub fn read_smudges(path: Path?) -> List<Smudge> {
   }
 
   by_label.map((label, by_time) => {
-    Smudge { label, frames: by_time.values().sorted_by(frame => frame.unix_ms) }
+    Smudge { label, sightings: by_time.values().sorted_by(sighting => sighting.time) }
   })
 }
 
@@ -87,12 +88,12 @@ fn read_line(edit input: LineReader) -> Line? {
   line
 }
 
-fn parse_sighting(line: [u8]) -> (Str, Frame) fails Problem {
+fn parse_sighting(line: [u8]) -> (Str, Sighting<UnixMs>) fails Problem {
   [label_cell, time_cell, x, y] = line.split(',').list() else fail :wrong_cell_count
   label = catalog.parse_name(label_cell) else fail :bad_label
   time = Time.read(time_cell.utf8_lossy()) else fail :bad_time
   place = Point { x: parse_coordinate(x), y: parse_coordinate(y) }
-  (label, Frame { unix_ms: time.moment.ms(), place })
+  (label, Sighting { time: time.moment.ms(), place })
 }
 
 fn parse_coordinate(cell: [u8]) -> Coordinate fails Problem {

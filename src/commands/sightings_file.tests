@@ -22,13 +22,13 @@ test "a file, worked by hand" {
 
     """
 
-  early = Frame { unix_ms: -1, place: Point { x: 1001, y: -edge } }
-  late = Frame { unix_ms: 2000, place: Point { x: edge, y: -500 } }
-  centered = Frame { unix_ms: 2000, place: Point { x: 0, y: 0 } }
+  early = Sighting { time: -1, place: Point { x: 1001, y: -edge } }
+  late = Sighting { time: 2000, place: Point { x: edge, y: -500 } }
+  centered = Sighting { time: 2000, place: Point { x: 0, y: 0 } }
   expect smudges_in(each("", "\u{feff}") + text.replace("\n", each("\n", "\r\n"))) == [
-    Smudge { label: `"b" é`, frames: [early, late] },
-    Smudge { label: "A", frames: [centered] },
-    Smudge { label: "A ", frames: [centered] },
+    Smudge { label: `"b" é`, sightings: [early, late] },
+    Smudge { label: "A", sightings: [centered] },
+    Smudge { label: "A ", sightings: [centered] },
   ]
 }
 
@@ -92,11 +92,11 @@ test "each smudge has just its own sightings, whatever the order of the lines" (
   var written = Map<Text, Smudge>(), rows = List<(Text, Text)>()
   for number, (first, rest) in tracks {
     (label, places) = ("{number}", [first] + rest)
-    frames = List.filled_by(places.size, i => Frame { unix_ms: i, place: places[i] })
-    written[label] = Smudge { label, frames }
-    for frame in frames {
-      (x, y) = (Arcseconds.units(frame.place.x), Arcseconds.units(frame.place.y))
-      rows.push((label, "{label},{Moment.from_ms(frame.unix_ms)},{x},{y}\n"))
+    sightings = List.filled_by(places.size, i => Sighting { time: i, place: places[i] })
+    written[label] = Smudge { label, sightings }
+    for sighting in sightings {
+      (x, y) = (Arcseconds.units(sighting.place.x), Arcseconds.units(sighting.place.y))
+      rows.push((label, "{label},{Moment.from_ms(sighting.time)},{x},{y}\n"))
     }
   }
 

@@ -11,23 +11,23 @@ pub proof fn straight_object_matches(
   trail: Trail,
   limits: Limits,
 ) {
-  require stored.stands_for(row.positions, tolerance), trail.observations.size >= 2
-  require every seen in trail.observations { seen.is_of(row, limits) }
+  require stored.stands_for(row.positions, tolerance), trail.sightings.size >= 2
+  require every sighting in trail.sightings { is_sighting_of(sighting, row, limits) }
   claim standing_of(stored, tolerance, trail, limits) is :matches
-  claim trail.observations[0].is_near(stored, tolerance, limits.radius)
+  claim is_near(trail.sightings[0], stored, tolerance, limits.radius)
 
-  is_near_where_it_was(stored, row, tolerance, trail.observations[0], limits.radius)
+  is_near_where_it_was(stored, row, tolerance, trail.sightings[0], limits.radius)
 
   // A match has to be close to every sighting by the smaller radius, and its drift has to agree.
   radius = min(limits.radius, limits.match_radius)
-  prove every seen in trail.observations { seen.is_close(stored, tolerance, radius) } by {
-    is_near_where_it_was(stored, row, tolerance, seen, radius)
+  prove every sighting in trail.sightings { is_close(sighting, stored, tolerance, radius) } by {
+    is_near_where_it_was(stored, row, tolerance, sighting, radius)
   }
 
-  prove every i in 1..trail.observations.size {
-    is_within_allowance(stored, tolerance, trail.observations[0], trail.observations[i], limits)
+  prove every i in 1..trail.sightings.size {
+    is_within_allowance(stored, tolerance, trail.sightings[0], trail.sightings[i], limits)
   } by {
-    keeps_its_offset(stored, row, tolerance, trail.observations[0], trail.observations[i], limits)
+    keeps_its_offset(stored, row, tolerance, trail.sightings[0], trail.sightings[i], limits)
   }
 }
 
@@ -35,18 +35,19 @@ proof fn is_near_where_it_was(
   stored: Track,
   row: Row,
   tolerance: Length,
-  seen: Observation,
+  sighting: Sighting<Instant>,
   radius: Length,
 ) {
-  require stored.stands_for(row.positions, tolerance), seen.is_within(row, radius)
-  claim seen.is_close(stored, tolerance, radius) and seen.is_near(stored, tolerance, radius)
+  require stored.stands_for(row.positions, tolerance), is_within(sighting, row, radius)
+  claim is_close(sighting, stored, tolerance, radius)
+    and is_near(sighting, stored, tolerance, radius)
 
-  night = seen.instant.night
+  night = sighting.time.night
   search.is_never_dropped(
     Leg { start: stored.at(night), end: stored.at(night + 1) },
     Leg { start: row.positions[night], end: row.positions[night + 1] },
-    seen.instant,
-    search.Sighting { unix_ms: 0, place: seen.place, radius, drift: none },
+    sighting,
+    radius,
     tolerance,
     widening: 0,
   )
@@ -87,10 +88,10 @@ spec fn track_error(stored: Track, row: Row, instant: Instant) -> Vector {
   true_position(row, instant).minus(exact_position(stored, instant))
 }
 
-spec fn observer_error(row: Row, seen: Observation) -> Vector {
+spec fn observer_error(row: Row, sighting: Sighting<Instant>) -> Vector {
   opaque
 
-  scaled(seen.place).minus(true_position(row, seen.instant))
+  scaled(sighting.place).minus(true_position(row, sighting.time))
 }
 
 spec fn rounding(stored: Track, instant: Instant) -> Vector {
@@ -99,14 +100,19 @@ spec fn rounding(stored: Track, instant: Instant) -> Vector {
   exact_position(stored, instant).minus(scaled(stored.position(instant)))
 }
 
-proof fn offset_has_three_parts(stored: Track, row: Row, seen: Observation, place_error: Length) {
-  require seen.is_within(row, place_error), row.positions.size == stored.last_night() + 1
+proof fn offset_has_three_parts(
+  stored: Track,
+  row: Row,
+  sighting: Sighting<Instant>,
+  place_error: Length,
+) {
+  require is_within(sighting, row, place_error), row.positions.size == stored.last_night() + 1
 
-  spec own = observer_error(row, seen)
-  spec tracks = track_error(stored, row, seen.instant)
-  spec rounded = rounding(stored, seen.instant)
-  claim seen.offset(stored).x * ms_per_day == own.x + tracks.x + rounded.x
-  claim seen.offset(stored).y * ms_per_day == own.y + tracks.y + rounded.y
+  spec own = observer_error(row, sighting)
+  spec tracks = track_error(stored, row, sighting.time)
+  spec rounded = rounding(stored, sighting.time)
+  claim offset_of(sighting, stored).x * ms_per_day == own.x + tracks.x + rounded.x
+  claim offset_of(sighting, stored).y * ms_per_day == own.y + tracks.y + rounded.y
   claim is_no_longer(own.x, own.y, place_error * ms_per_day)
   claim 0 <= rounded.x < ms_per_day and 0 <= rounded.y < ms_per_day
 }
@@ -115,16 +121,16 @@ proof fn keeps_its_offset(
   stored: Track,
   row: Row,
   tolerance: Length,
-  earliest: Observation,
-  later: Observation,
+  earliest: Sighting<Instant>,
+  later: Sighting<Instant>,
   limits: Limits,
 ) {
   require stored.stands_for(row.positions, tolerance)
-  require earliest.is_within(row, limits.place_error), later.is_within(row, limits.place_error)
-  require earliest.instant.elapsed_ms() <= later.instant.elapsed_ms()
+  require is_within(earliest, row, limits.place_error), is_within(later, row, limits.place_error)
+  require earliest.time.elapsed_ms() <= later.time.elapsed_ms()
   claim is_within_allowance(stored, tolerance, earliest, later, limits)
 
-  (from, to) = (earliest.instant, later.instant)
+  (from, to) = (earliest.time, later.time)
   offset_has_three_parts(stored, row, earliest, limits.place_error)
   offset_has_three_parts(stored, row, later, limits.place_error)
   track_error_changes_slowly(stored, row, tolerance, from, to)
@@ -135,8 +141,8 @@ proof fn keeps_its_offset(
   lengths.triangle(second.x, second.y, place_error, -first.x, -first.y, place_error)
   rounded = rounding(stored, to).minus(rounding(stored, from))
   parts_add_up(
-    later.offset(stored).x - earliest.offset(stored).x,
-    later.offset(stored).y - earliest.offset(stored).y,
+    offset_of(later, stored).x - offset_of(earliest, stored).x,
+    offset_of(later, stored).y - offset_of(earliest, stored).y,
     allowance_of(stored, tolerance, from, to, limits),
     Bounded { vector: second.minus(first), limit: 2 * place_error },
     Bounded {

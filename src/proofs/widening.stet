@@ -10,44 +10,51 @@ pub spec fn stands_for(stored: Leg, supplied: Leg, tolerance: Int) -> Bool {
 pub proof fn is_never_dropped(
   stored: Leg,
   supplied: Leg,
-  instant: Instant,
-  sighting: Sighting,
+  sighting: Sighting<Instant>,
+  radius: Length,
   tolerance: Length,
   widening: Length,
 ) {
   require stands_for(stored, supplied, tolerance)
-  require is_truly_within(supplied, instant.ms, sighting.place, sighting.radius)
-  claim stored.is_in_field(instant, sighting, tolerance, widening)
+  require is_truly_within(supplied, sighting.time.ms, sighting.place, radius)
+  claim stored.is_in_field(sighting, radius, tolerance, widening)
 
-  position = stored.position(instant)
+  position = stored.position(sighting.time)
   margin = tolerance + rounding_margin
-  stays_near_all_day(stored, supplied, instant, tolerance)
-  are_near_each_other(supplied, instant.ms, position, margin, sighting.place, sighting.radius)
+  stays_near_all_day(stored, supplied, sighting.time, tolerance)
+  are_near_each_other(supplied, sighting.time.ms, position, margin, sighting.place, radius)
 }
 
 // The same, for an object that strayed from its stored track to `point`.
 proof fn stray_is_never_dropped(
   stored: Leg,
   point: Point,
-  instant: Instant,
-  sighting: Sighting,
+  sighting: Sighting<Instant>,
+  radius: Length,
   tolerance: Length,
   widening: Length,
 ) {
-  require is_truly_within(stored, instant.ms, point, tolerance + widening)
-  require is_near(point, sighting.place, sighting.radius)
-  claim stored.is_in_field(instant, sighting, tolerance, widening)
+  require is_truly_within(stored, sighting.time.ms, point, tolerance + widening)
+  require is_near(point, sighting.place, radius)
+  claim stored.is_in_field(sighting, radius, tolerance, widening)
 
-  position = stored.position(instant)
-  stays_near_all_day(stored, stored, instant, 0)
-  are_near_each_other(stored, instant.ms, position, rounding_margin, point, tolerance + widening)
+  position = stored.position(sighting.time)
+  stays_near_all_day(stored, stored, sighting.time, 0)
+  are_near_each_other(
+    stored,
+    sighting.time.ms,
+    position,
+    rounding_margin,
+    point,
+    tolerance + widening,
+  )
   lengths.triangle(
     position.x - point.x,
     position.y - point.y,
     rounding_margin + tolerance + widening,
     point.x - sighting.place.x,
     point.y - sighting.place.y,
-    sighting.radius,
+    radius,
   )
 }
 
@@ -131,44 +138,55 @@ pub proof fn true_drift_agrees(
   )
 }
 
-proof fn comes_within_reach(built: Built, number: Size, instant: Instant, sighting: Sighting) {
+proof fn comes_within_reach(
+  built: Built,
+  number: Size,
+  sighting: Sighting<Instant>,
+  radius: Length,
+) {
   require number < built.objects.size
 
   spec object = built.objects[number]
   spec tolerance = built.header.layout.tolerance
-  claim if has_to_be_listed(object, instant, sighting) {
-    is_in_widened_field(object, instant, sighting)
+  claim if has_to_be_listed(object, sighting, radius) {
+    is_in_widened_field(object, sighting, radius)
   }
 
-  stored = stored_leg(object, instant)
-  widening = turning.widening_of(object.track, instant)
+  stored = stored_leg(object, sighting.time)
+  widening = turning.widening_of(object.track, sighting.time)
   prove every point: Point {
-    if strayed_into_radius(object, point, instant, sighting) {
-      is_in_widened_field(object, instant, sighting)
+    if strayed_into_radius(object, point, sighting, radius) {
+      is_in_widened_field(object, sighting, radius)
     }
   } by {
-    stray_is_never_dropped(stored, point, instant, sighting, tolerance, widening)
+    stray_is_never_dropped(stored, point, sighting, radius, tolerance, widening)
   }
 
-  if supplied_leg(object.row, instant) is some(supplied)
-      and was_in_radius(object.row, instant, sighting) {
-    is_never_dropped(stored, supplied, instant, sighting, tolerance, widening)
+  if supplied_leg(object.row, sighting.time) is some(supplied)
+      and was_in_radius(object.row, sighting, radius) {
+    is_never_dropped(stored, supplied, sighting, radius, tolerance, widening)
   }
 }
 
-proof fn keeps_its_drift(built: Built, number: Size, instant: Instant, sighting: Sighting) {
+proof fn keeps_its_drift(built: Built, number: Size, instant: Instant, drift: Drift?) {
   require number < built.objects.size
 
   spec row = built.objects[number].row
   spec tolerance = built.header.layout.tolerance
   spec turn = turning.turn_of_day(built.objects[number].track, instant.night)
-  claim if sighting.drift is some(drift) and moved_as_seen(row, instant, drift) {
-    stored_leg(built.objects[number], instant).agrees_with(drift, tolerance, turn)
+  claim if drift is some(observed) and moved_as_seen(row, instant, observed) {
+    stored_leg(built.objects[number], instant).agrees_with(observed, tolerance, turn)
   }
 
   if supplied_leg(row, instant) is some(supplied)
-      and sighting.drift is some(drift)
-      and moved_as_seen(row, instant, drift) {
-    true_drift_agrees(stored_leg(built.objects[number], instant), supplied, drift, tolerance, turn)
+      and drift is some(observed)
+      and moved_as_seen(row, instant, observed) {
+    true_drift_agrees(
+      stored_leg(built.objects[number], instant),
+      supplied,
+      observed,
+      tolerance,
+      turn,
+    )
   }
 }
