@@ -34,7 +34,7 @@ pub fn is_in_field(
 ) -> Bool {
   claim result == is_near(sighting, stored, tolerance, radius)
 
-  day = Stretch(stored, sighting.time.night, sighting.time.night)
+  day = Stretch.of_day(stored, sighting.time)
   day.reaches(sighting.time, sighting.place, reach_for(radius, tolerance))
 }
 

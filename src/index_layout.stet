@@ -33,11 +33,10 @@ fn Period.snapshot_night(self) -> Night { (@first + @last) / 2 }
 pub fn Period.filing(self, path: [Point]) -> Filing {
   require @last < path.size
 
-  sharpest = turning.sharpest_turn(path[max(@first - 1, 0)..min(@last + 2, path.size)])
   Filing {
     point: path[@snapshot_night()],
     speed: snapshot.top_speed(path[@first..@last + 1]),
-    widening: turning.widening_for(sharpest),
+    widening: turning.widening_for(turning.sharpest_turn(path, @first, @last)),
   }
 }
 

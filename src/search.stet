@@ -13,6 +13,7 @@ import ./index { Index }
 import ./index_builder { Built, Prepared }
 import ./proofs/lengths
 import ./smudge { Sighting, in_catalog }
+import ./stretch { Stretch }
 import ./track { is_near }
 import ./track_codec
 import ./turning { Turn }
@@ -135,18 +136,23 @@ fn consider(
 
   tolerance = known.layout.tolerance
   object = known.object(number)
-  ends = object.track.path(sighting.time.night, sighting.time.night + 1)
-  leg = Leg { start: ends[0], end: ends[1] }
-  turn = turning.measure_turn(object.track, sighting.time.night)
-  widening = turning.widening_at(sighting.time, turn)
-  if not leg.is_in_field(sighting, radius, tolerance, widening) { return none }
+  day = Stretch.of_day(object.track, sighting.time)
+  if not day.reaches(sighting.time, sighting.place, reach_for(radius, tolerance)) { return none }
+  (step, turn) = (day.step(sighting.time), day.turn(sighting.time))
   Candidate {
     number,
     name: object.name,
-    point: leg.position(sighting.time),
-    step: leg.step(),
-    drift_agrees: drift.map(observed => leg.agrees_with(observed, tolerance, turn)) else true,
+    point: day.position(sighting.time),
+    step,
+    drift_agrees: drift.map(observed => observed.agrees_with(step, tolerance, turn)) else true,
   }
+}
+
+pub fn reach_for(radius: Length, tolerance: Length) -> Size { radius + tolerance + rounding_margin }
+
+// The two ends can be off in opposite directions, so the tolerance counts twice.
+fn Drift.agrees_with(self, stored: Step, tolerance: Length, turn: Turn) -> Bool {
+  square(stored.x - @step.x) + square(stored.y - @step.y) <= square(@error + 2 * tolerance + turn)
 }
 
 // Rules 2 and 4, in terms of the objects that the index was built from.
@@ -238,16 +244,16 @@ spec fn stored_leg(object: Prepared, instant: Instant) -> Leg {
   Leg { start: object.track.at(instant.night), end: object.track.at(instant.night + 1) }
 }
 
-pub fn reach_for(radius: Length, tolerance: Length) -> Size { radius + tolerance + rounding_margin }
-
 // An object's positions on one night and the next.
 pub data Leg { start: Point, end: Point }
 
-fn Leg.position(self, instant: Instant) -> Point { @start.toward(@end, instant.ms, ms_per_day) }
+spec fn Leg.position(self, instant: Instant) -> Point {
+  @start.toward(@end, instant.ms, ms_per_day)
+}
 
-fn Leg.step(self) -> Step { Step { x: @end.x - @start.x, y: @end.y - @start.y } }
+spec fn Leg.step(self) -> Step { Step { x: @end.x - @start.x, y: @end.y - @start.y } }
 
-fn Leg.is_in_field(
+spec fn Leg.is_in_field(
   self,
   sighting: Sighting<Instant>,
   radius: Length,
@@ -255,13 +261,6 @@ fn Leg.is_in_field(
   widening: Length,
 ) -> Bool {
   @position(sighting.time).is_within(reach_for(radius, tolerance) + widening, sighting.place)
-}
-
-// The two ends can be off in opposite directions, so the tolerance counts twice.
-fn Leg.agrees_with(self, drift: Drift, tolerance: Length, turn: Turn) -> Bool {
-  step = @step()
-  square(step.x - drift.step.x) + square(step.y - drift.step.y)
-    <= square(drift.error + 2 * tolerance + turn)
 }
 
 // Whether an object that moves steadily along the leg is within the radius. Lengths are multiplied

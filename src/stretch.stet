@@ -1,6 +1,7 @@
 // Some days of a stored track, laid out so that any time in them takes only a few steps to look up.
+// Both `check` and `screen` get a track's positions, turns and widenings from here.
 import ./calendar { Instant, Night, ms_per_day }
-import ./chart { Point }
+import ./chart { Point, Step }
 import ./track { Track }
 import ./turning { Turn }
 
@@ -24,8 +25,8 @@ pub fn Stretch.new(stored: Track, first: Night, last: Night) -> Stretch {
   require first <= last < stored.last_night()
   claim identical(result.track, stored)
 
-  origin = max(first - 1, 0)
-  path = stored.path(origin, min(last + 2, stored.last_night()))
+  (from, to) = turning.nights_around(first, last + 1, stored.last_night())
+  path = stored.path(from, to)
   var days = List<Day>(), earlier_turns: Size = 0
   days.reserve(last - first + 1)
   for night in first..last + 1 {
@@ -34,16 +35,21 @@ pub fn Stretch.new(stored: Track, first: Night, last: Night) -> Stretch {
       == turning.turns_before(stored, night) - turning.turns_before(stored, first)
     invariant every i, day in days { day.is_of(stored, first, first + i) }
 
-    at = night - origin
-    around = path[max(at - 1, 0)..min(at + 3, path.size)]
-    proof turning.has_turn_of_day(stored, night, around)
-    turn = turning.sharpest_turn(around)
+    at = night - from
+    proof turning.has_turn_of_day(stored, night, path, from)
+    turn = turning.sharpest_turn(path, at, at + 1)
     prove turn == turning.turn_of_day(stored, night)
     days.push(Day { start: path[at], end: path[at + 1], turn, earlier_turns })
     earlier_turns += turn
   }
 
   Stretch { first, days, track: proof_only(stored) }
+}
+
+pub fn Stretch.of_day(stored: Track, instant: Instant) -> Stretch {
+  require instant.night < stored.last_night()
+
+  Stretch(stored, instant.night, instant.night)
 }
 
 fn Stretch.day(self, instant: Instant) -> Day { @days[instant.night - @first] }
@@ -55,11 +61,26 @@ pub fn Stretch.position(self, instant: Instant) -> Point {
   day.start.toward(day.end, instant.ms, ms_per_day)
 }
 
+// The track's motion over the whole of the instant's day.
+pub fn Stretch.step(self, instant: Instant) -> Step {
+  claim result.x == @track.at(instant.night + 1).x - @track.at(instant.night).x
+  claim result.y == @track.at(instant.night + 1).y - @track.at(instant.night).y
+
+  day = @day(instant)
+  Step { x: day.end.x - day.start.x, y: day.end.y - day.start.y }
+}
+
+pub fn Stretch.turn(self, instant: Instant) -> Turn {
+  claim result == turning.turn_of_day(@track, instant.night)
+
+  @day(instant).turn
+}
+
 // Whether the track is within `reach` of the place, plus its own widening.
 pub fn Stretch.reaches(self, instant: Instant, place: Point, reach: Size) -> Bool {
   claim result == turning.reaches(@track, instant, place, reach)
 
-  @position(instant).is_within(reach + turning.widening_at(instant, @day(instant).turn), place)
+  @position(instant).is_within(reach + turning.widening_at(instant, @turn(instant)), place)
 }
 
 // Adds up the day's turn for each millisecond from one time to another.

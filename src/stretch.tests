@@ -19,6 +19,18 @@ test "any stretch of any track has the track's own positions and turns" (
   }
 }
 
+fn day_turns(stored: Track) -> List<Turn> {
+  List.filled_by(stored.last_night(), night => {
+    midnight = Instant { night, ms: 0 }
+    Stretch.of_day(stored, midnight).turn(midnight)
+  })
+}
+
+test "a day has the larger of the turns at its ends, and the track's own ends have none" {
+  expect day_turns(track_along_x([0, 100, 300, 450, 600, 750, 0])) == [100, 100, 50, 0, 900, 900]
+  expect day_turns(track_along_x([0, 100])) == [0]
+}
+
 test "each day's share of a span has that day's own turn" {
   // The days' turns are 100, 100, 50, 0, 900 and 900.
   stored = track_along_x([0, 100, 300, 450, 600, 750, 0])

@@ -67,26 +67,30 @@ pub fn widening_at(instant: Instant, day_turn: Turn) -> Length {
   if instant.is_midnight() { 0 } else { widening_for(day_turn) }
 }
 
-// Returns the larger of the turns on this night and the next.
-pub fn measure_turn(stored: Track, night: Night) -> Turn {
-  require night < stored.last_night()
-  claim result == turn_of_day(stored, night)
-
-  sharpest_turn(stored.path(max(night - 1, 0), min(night + 2, stored.last_night())))
+// Returns the first and last nights whose positions decide the turns of the days that run from
+// night `first` to night `last`. That's one more on each side, where the track has it.
+pub fn nights_around(first: Night, last: Night, last_night: Size) -> (Night, Size) {
+  (max(first - 1, 0), min(last + 1, last_night))
 }
 
-pub proof fn has_turn_of_day(stored: Track, night: Night, around: [Point]) {
-  spec first = max(night - 1, 0)
+// `path` is the part of the track that begins on night `from`.
+pub proof fn has_turn_of_day(stored: Track, night: Night, path: [Point], from: Night) {
+  require night < stored.last_night(), from <= max(night - 1, 0)
+  require min(night + 2, stored.last_night()) < from + path.size <= stored.last_night() + 1
+  require every i in 0..path.size { path[i] == stored.at(from + i) }
 
-  require night < stored.last_night()
-  require around.size == min(night + 2, stored.last_night()) - first + 1
-  require every i in 0..around.size { around[i] == stored.at(first + i) }
-
-  claim sharpest_turn(around) == turn_of_day(stored, night)
+  claim sharpest_turn(path, night - from, night + 1 - from) == turn_of_day(stored, night)
 }
 
-// The path's two ends have no turn, so it needs a night on each side of those that matter.
-pub fn sharpest_turn(path: [Point]) -> Turn {
+// Returns the sharpest of the turns at `path[first..=last]`. The path's own ends have none.
+pub fn sharpest_turn(path: [Point], first: Night, last: Night) -> Turn {
+  require first <= last < path.size
+
+  (from, to) = nights_around(first, last, path.size - 1)
+  sharpest_inner_turn(path[from..to + 1])
+}
+
+fn sharpest_inner_turn(path: [Point]) -> Turn {
   claim every i in 1..path.size - 1 { turn(path[i - 1], path[i], path[i + 1]) <= result }
   claim result == 0
     or any i in 1..path.size - 1 { turn(path[i - 1], path[i], path[i + 1]) == result }

@@ -122,7 +122,7 @@ pub proof fn true_drift_agrees(
     supplied.end.y - supplied.start.y - drift.step.y,
     drift.error,
   )
-  claim stored.agrees_with(drift, tolerance, turn)
+  claim drift.agrees_with(stored.step(), tolerance, turn)
 
   (start_x, start_y) = (supplied.start.x - stored.start.x, supplied.start.y - stored.start.y)
   (end_x, end_y) = (stored.end.x - supplied.end.x, stored.end.y - supplied.end.y)
@@ -172,21 +172,16 @@ proof fn keeps_its_drift(built: Built, number: Size, instant: Instant, drift: Dr
   require number < built.objects.size
 
   spec row = built.objects[number].row
+  spec stored = stored_leg(built.objects[number], instant)
   spec tolerance = built.header.layout.tolerance
   spec turn = turning.turn_of_day(built.objects[number].track, instant.night)
   claim if drift is some(observed) and moved_as_seen(row, instant, observed) {
-    stored_leg(built.objects[number], instant).agrees_with(observed, tolerance, turn)
+    observed.agrees_with(stored.step(), tolerance, turn)
   }
 
   if supplied_leg(row, instant) is some(supplied)
       and drift is some(observed)
       and moved_as_seen(row, instant, observed) {
-    true_drift_agrees(
-      stored_leg(built.objects[number], instant),
-      supplied,
-      observed,
-      tolerance,
-      turn,
-    )
+    true_drift_agrees(stored, supplied, observed, tolerance, turn)
   }
 }
