@@ -29,6 +29,10 @@ pub spec fn is_no_longer(x: Int, y: Int, limit: Int) -> Bool {
   limit >= 0 and x * x + y * y <= limit * limit
 }
 
+pub spec fn are_within(a: Point, b: Point, limit: Int) -> Bool {
+  is_no_longer(a.x - b.x, a.y - b.y, limit)
+}
+
 pub fn Point.is_within(self, limit: Size, other: Point) -> Bool {
   claim result == is_no_longer(@x - other.x, @y - other.y, limit)
 

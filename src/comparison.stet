@@ -4,8 +4,11 @@ part proofs/straight
 import ./calendar { Instant, ms_per_day }
 import ./catalog { Row }
 import ./chart { Length, Point, Step, is_no_longer, square }
+import ./nearness {
+  Leg, blend, stored_is_within_unwidened, stored_is_within_widened, stored_leg, supplied_is_within,
+}
 import ./proofs/lengths
-import ./search { Leg, reach_for, rounding_margin }
+import ./search { reach_for, rounding_margin }
 import ./smudge { Sighting }
 import ./stretch { Stretch }
 import ./track { Track }
@@ -22,27 +25,15 @@ pub data Limits { radius: Length, match_radius: Length, place_error: Length, dri
 // How well an object fits, from the best down. A match's drift agrees too.
 pub type Standing = matches | agrees | differs | seen_once
 
+// `near_count` is how many sightings have the stored track within the radius, widened.
 // The distance is the length of the longest offset. Its square is exact, so ties are true ties.
 pub data Comparison { standing: Standing, near_count: Size, squared_distance: i128 }
-
-// Whether `check` would list the track for this sighting.
-pub fn is_in_field(
-  stored: Track,
-  tolerance: Length,
-  sighting: Sighting<Instant>,
-  radius: Length,
-) -> Bool {
-  claim result == is_near(sighting, stored, tolerance, radius)
-
-  day = Stretch.of_day(stored, sighting.time)
-  day.reaches(sighting.time, sighting.place, reach_for(radius, tolerance))
-}
 
 pub fn compare(stored: Track, tolerance: Length, trail: Trail, limits: Limits) -> Comparison {
   claim result.is_true_to(stored, tolerance, trail, limits)
 
-  sighting = trail.sightings
-  days = Stretch(stored, sighting[0].time.night, sighting[sighting.size - 1].time.night)
+  sightings = trail.sightings
+  days = Stretch(stored, sightings[0].time.night, sightings[sightings.size - 1].time.night)
   Comparison {
     standing: judge(days, tolerance, trail, limits),
     near_count: count_near(days, tolerance, trail, limits.radius),
@@ -55,17 +46,11 @@ fn judge(days: Stretch, tolerance: Length, trail: Trail, limits: Limits) -> Stan
 
   if trail.sightings.size == 1 { return :seen_once }
   if not drift_agrees(days, tolerance, trail, limits) { return :differs }
-  radius = min(limits.radius, limits.match_radius)
-  if stays_close(days, tolerance, trail, radius) { :matches } else { :agrees }
-}
 
-// A match gets no widening. That can be degrees, and a wrong match loses a discovery.
-fn stays_close(days: Stretch, tolerance: Length, trail: Trail, radius: Length) -> Bool {
-  claim result
-    == every sighting in trail.sightings { is_close(sighting, days.track, tolerance, radius) }
-
-  reach = reach_for(radius, tolerance)
-  trail.sightings.all(sighting => days.position(sighting.time).is_within(reach, sighting.place))
+  // A match gets no widening. That can be degrees, and a wrong match loses a discovery.
+  reach = reach_for(min(limits.radius, limits.match_radius), tolerance)
+  is_match = trail.sightings.all(sighting => days.stored_is_within_unwidened(sighting, reach))
+  if is_match { :matches } else { :agrees }
 }
 
 fn count_near(days: Stretch, tolerance: Length, trail: Trail, radius: Length) -> Size {
@@ -76,7 +61,7 @@ fn count_near(days: Stretch, tolerance: Length, trail: Trail, radius: Length) ->
   for done, sighting in trail.sightings {
     invariant count == near_count_of(days.track, tolerance, trail, radius, done)
 
-    if days.reaches(sighting.time, sighting.place, reach) { count += 1 }
+    if days.stored_is_within_widened(sighting, reach) { count += 1 }
   }
 
   count
@@ -150,28 +135,11 @@ pub spec fn Comparison.is_true_to(
     and is_longest(@squared_distance, stored, trail)
 }
 
-pub spec fn is_near(
-  sighting: Sighting<Instant>,
-  stored: Track,
-  tolerance: Int,
-  radius: Int,
-) -> Bool {
-  opaque
-
-  turning.reaches(stored, sighting.time, sighting.place, radius + tolerance + 2)
-}
-
-spec fn is_close(sighting: Sighting<Instant>, stored: Track, tolerance: Int, radius: Int) -> Bool {
-  opaque
-
-  track.is_near(stored.position(sighting.time), sighting.place, radius + tolerance + 2)
-}
-
-// How many of the sightings before `end` the track is near.
+// How many of the sightings before `end` have the stored track within the radius, widened.
 spec fn near_count_of(stored: Track, tolerance: Int, trail: Trail, radius: Int, end: Int) -> Int {
   latest = trail.sightings.get(end - 1) else return 0
   near_count_of(stored, tolerance, trail, radius, end - 1)
-    + Int(is_near(latest, stored, tolerance, radius))
+    + Int(stored_is_within_widened(stored, latest, radius + tolerance + 2))
 }
 
 pub spec fn standing_of(stored: Track, tolerance: Int, trail: Trail, limits: Limits) -> Standing {
@@ -180,14 +148,14 @@ pub spec fn standing_of(stored: Track, tolerance: Int, trail: Trail, limits: Lim
   if trail.sightings.size == 1 { return :seen_once }
   if not keeps_pace(stored, tolerance, trail, limits) { return :differs }
   radius = min(limits.radius, limits.match_radius)
-  is_always_close = every sighting in trail.sightings {
-    is_close(sighting, stored, tolerance, radius)
+  is_match = every sighting in trail.sightings {
+    stored_is_within_unwidened(stored, sighting, radius + tolerance + 2)
   }
 
-  if is_always_close { :matches } else { :agrees }
+  if is_match { :matches } else { :agrees }
 }
 
-pub proof fn match_is_close(
+pub proof fn match_needs_no_widening(
   fit: Comparison,
   stored: Track,
   tolerance: Length,
@@ -196,11 +164,7 @@ pub proof fn match_is_close(
 ) {
   require fit.is_true_to(stored, tolerance, trail, limits), fit.standing is :matches
   claim every sighting in trail.sightings {
-    track.is_near(
-      stored.position(sighting.time),
-      sighting.place,
-      limits.match_radius + tolerance + 2,
-    )
+    stored_is_within_unwidened(stored, sighting, limits.match_radius + tolerance + 2)
   }
 }
 
@@ -255,12 +219,7 @@ spec fn squared_offset(sighting: Sighting<Instant>, stored: Track) -> Int {
 // Whether it's within the place error and both radii of where the object was, if that moved
 // straight between its supplied positions.
 pub spec fn is_sighting_of(sighting: Sighting<Instant>, row: Row, limits: Limits) -> Bool {
-  is_within(sighting, row, limits.place_error)
-    and is_within(sighting, row, limits.radius)
-    and is_within(sighting, row, limits.match_radius)
-}
-
-spec fn is_within(sighting: Sighting<Instant>, row: Row, limit: Int) -> Bool {
-  search.supplied_leg(row, sighting.time) is some(leg)
-    and search.is_truly_within(leg, sighting.time.ms, sighting.place, limit)
+  supplied_is_within(row, sighting, limits.place_error)
+    and supplied_is_within(row, sighting, limits.radius)
+    and supplied_is_within(row, sighting, limits.match_radius)
 }

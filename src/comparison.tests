@@ -31,7 +31,7 @@ test "an allowance, worked by hand" {
   }
 }
 
-test "a match is near every sighting by the smaller radius" {
+test "a match's stored track is within the smaller radius of every sighting, unwidened" {
   (radius, match_radius) = each((100, 900), (900, 100))
   limits = Limits { ..exact, radius, match_radius, place_error: 100 }
   for (y, standing) in [(112, Standing.matches), (113, Standing.agrees)] {

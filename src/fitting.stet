@@ -1,7 +1,7 @@
 // Fits straight pieces to an object's nightly positions.
 import ./calendar { Night, max_nights }
-import ./chart { Coordinate, Length, Point, edge }
-import ./track { Knot, Track, is_near, on_piece }
+import ./chart { Coordinate, Length, Point, are_within, edge }
+import ./track { Knot, Track, on_piece }
 
 // Knots lie on a grid with this spacing. That uses up a little of the tolerance, and lets most
 // coordinates be stored in one byte.
@@ -22,7 +22,7 @@ pub fn simplify(positions: [Point], tolerance: Length) -> Track {
 
   claim result.stands_for(positions, tolerance)
 
-  var start = knot_near(positions, 0, tolerance)
+  var start = knot_on_grid(positions, 0, tolerance)
   var knots: List<Knot> = [start]
   while start.night < positions.size - 1 {
     invariant knots.size >= 1 and knots[0].night == 0 and knots[knots.size - 1] == start
@@ -37,7 +37,7 @@ pub fn simplify(positions: [Point], tolerance: Length) -> Track {
 // Whether a piece is within the tolerance of the position for each of its nights.
 pub spec fn follows(start: Knot, end: Knot, positions: [Point], tolerance: Int) -> Bool {
   start.night < end.night < positions.size and every night in start.night..end.night + 1 {
-    is_near(on_piece(start, end, night), positions[night], tolerance)
+    are_within(on_piece(start, end, night), positions[night], tolerance)
   }
 }
 
@@ -45,17 +45,17 @@ pub spec fn follows(start: Knot, end: Knot, positions: [Point], tolerance: Int) 
 // a time would take quadratic time on a straight track.
 fn end_of_piece(start: Knot, positions: [Point], tolerance: Length) -> Knot {
   require start.night + 1 < positions.size <= max_nights
-  proved require is_near(start.point, positions[start.night], tolerance)
+  proved require are_within(start.point, positions[start.night], tolerance)
   claim follows(start, result, positions, tolerance) and is_on_grid(result, tolerance)
-  claim is_near(result.point, positions[result.night], tolerance)
+  claim are_within(result.point, positions[result.night], tolerance)
 
-  var best = knot_near(positions, start.night + 1, tolerance), too_far = positions.size
+  var best = knot_on_grid(positions, start.night + 1, tolerance), too_far = positions.size
   while best.night + 1 < too_far {
     // The search only ever keeps a piece that it has found to fit.
     invariant too_far <= positions.size and follows(start, best, positions, tolerance)
 
     night = min(2 * best.night - start.night, (best.night + too_far) / 2)
-    end = knot_near(positions, night, tolerance)
+    end = knot_on_grid(positions, night, tolerance)
     if fits(start, end, positions, tolerance) { best = end } else { too_far = night }
   }
 
@@ -73,9 +73,9 @@ fn fits(start: Knot, end: Knot, positions: [Point], tolerance: Length) -> Bool {
   true
 }
 
-fn knot_near(positions: [Point], night: Night, tolerance: Length) -> Knot {
+fn knot_on_grid(positions: [Point], night: Night, tolerance: Length) -> Knot {
   require night < positions.size
-  claim result.night == night and is_near(result.point, positions[night], tolerance)
+  claim result.night == night and are_within(result.point, positions[night], tolerance)
   claim is_on_grid(result, tolerance)
 
   spacing = grid_spacing(tolerance)

@@ -12,11 +12,12 @@ import ./fields { Damaged, Reader }
 import ./index_builder { Built }
 import ./index_header { Header }
 import ./index_layout { Layout }
+import ./nearness { stored_is_within_widened }
 import ./records { RecordFile }
+import ./smudge { Sighting }
 import ./snapshot { ObjectCount, Probe }
 import ./track { Track }
 import ./track_codec
-import ./turning
 
 // An open index. Only its header is in memory.
 pub type Index {
@@ -111,7 +112,7 @@ pub fn Index.object(self, number: Size) -> Object {
 
 // Returns the number of each object whose stored track could be within `reach` of the place, plus
 // its own widening, from this night to the next. It decodes no tracks.
-pub fn Index.near(self, night: Night, place: Point, reach: Size) -> List<Size> {
+pub fn Index.shortlist(self, night: Night, place: Point, reach: Size) -> List<Size> {
   require night < @layout.nights.last_night()
   claim never uses files except [files.read]
   claim every built: Built {
@@ -119,16 +120,17 @@ pub fn Index.near(self, night: Night, place: Point, reach: Size) -> List<Size> {
   }
 
   // Rule 2, for stored tracks: none that comes within reach is left out, however fast it is.
-  claim every built: Built, object: Size, instant: Instant {
+  claim every built: Built, object: Size, sighting: Sighting<Instant> {
     if succeeds
         and @reads(built)
         and object < @object_count
-        and instant.night == night
-        and turning.reaches(built.objects[object].track, instant, place, reach) {
+        and sighting.time.night == night
+        and sighting.place == place
+        and stored_is_within_widened(built.objects[object].track, sighting, reach) {
       result.has(object)
     }
   } by {
-    is_filed_near(built, object, instant, place, reach)
+    is_filed_where_probed(built, object, sighting, reach)
   }
 
   number = night / @layout.interval
@@ -142,18 +144,23 @@ spec fn has_in_range(built: Built, number: Int, object: Int, probe: Probe) -> Bo
     and snapshot.is_in_range(filing, probe)
 }
 
-proof fn is_filed_near(built: Built, object: Size, instant: Instant, place: Point, reach: Size) {
+proof fn is_filed_where_probed(
+  built: Built,
+  object: Size,
+  sighting: Sighting<Instant>,
+  reach: Size,
+) {
   spec layout = built.header.layout
-  spec number = instant.night / layout.interval
+  spec number = sighting.time.night / layout.interval
 
-  require object < built.objects.size, instant.night < layout.nights.last_night()
-  require turning.reaches(built.objects[object].track, instant, place, reach)
+  require object < built.objects.size, sighting.time.night < layout.nights.last_night()
+  require stored_is_within_widened(built.objects[object].track, sighting, reach)
 
   claim has_in_range(
     built,
     number,
     object,
-    layout.period(number).probe(instant.night, place, reach),
+    layout.period(number).probe(sighting.time.night, sighting.place, reach),
   )
 
   prepared = built.objects[object]
@@ -161,8 +168,7 @@ proof fn is_filed_near(built: Built, object: Size, instant: Instant, place: Poin
     layout.period(number),
     prepared.track,
     prepared.filings[number],
-    instant,
-    place,
+    sighting,
     reach,
   )
 }

@@ -28,15 +28,15 @@ test "every supplied position is within the tolerance of the track in the file" 
   }
 }
 
-test "an object that sits still and then bolts is near wherever it gets to" {
+test "an object that sits still and then bolts is shortlisted wherever it gets to" {
   bolt_night = each(0..12)
   positions =
     List.filled_by(13, night => Point { x: 25 * degree * max(night - bolt_night, 0), y: 0 })
   built = index_of([catalog.Row { name: "Bolt", positions }], 0, each(1, 5, 12, 100))
   for night in 0..12 {
-    expect built.near(night, positions[night], 0) == [0]
-    expect built.near(night, positions[night + 1], 0) == [0]
-    expect built.near(night, Point { x: 0, y: 300 * degree }, 0).is_empty()
+    expect built.shortlist(night, positions[night], 0) == [0]
+    expect built.shortlist(night, positions[night + 1], 0) == [0]
+    expect built.shortlist(night, Point { x: 0, y: 300 * degree }, 0).is_empty()
   }
 }
 
@@ -45,8 +45,8 @@ test "a search is widened only by the days between it and its snapshot" {
   positions = List.filled_by(17, night => Point { x: (night - 8) * degree, y: 0 })
   built = index_of([catalog.Row { name: "Steady", positions }], 0, 16)
   for (night, days) in [(0, 8), (7, 1), (8, 1), (15, 8)] {
-    expect built.near(night, Point { x: 0, y: -days * degree - 5 }, 5) == [0]
-    expect built.near(night, Point { x: 0, y: -days * degree - 6 }, 5).is_empty()
+    expect built.shortlist(night, Point { x: 0, y: -days * degree - 5 }, 5) == [0]
+    expect built.shortlist(night, Point { x: 0, y: -days * degree - 6 }, 5).is_empty()
   }
 }
 
@@ -56,8 +56,8 @@ test "a turn at the end of a period widens the search on both sides, and on no o
   built = index_of([catalog.Row { name: "Bolt", positions }], 0, 1)
   expect built.layout.filings(built.object(0).track).map(filing => filing.widening)
     == [0, 0, degree, degree, 0, 0]
-  expect built.near(2, Point { x: 0, y: -degree }, 0) == [0]
-  expect built.near(2, Point { x: 0, y: -degree - 1 }, 0).is_empty()
+  expect built.shortlist(2, Point { x: 0, y: -degree }, 0) == [0]
+  expect built.shortlist(2, Point { x: 0, y: -degree - 1 }, 0).is_empty()
 }
 
 const saved_index = """

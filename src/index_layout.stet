@@ -3,7 +3,9 @@ part proofs/tether
 
 import ./calendar { Calendar, Instant, Night }
 import ./chart { Length, Point }
+import ./nearness { stored_is_within_widened }
 import ./proofs/lengths
+import ./smudge { Sighting }
 import ./snapshot { Filing, Probe }
 import ./track { Track }
 import ./turning

@@ -2,15 +2,15 @@
 import io
 import ./calendar { Calendar, Instant, UnixMs, ms_per_day }
 import ./chart { Length }
-import ./comparison { Comparison, Limits, Trail, compare, is_in_field }
+import ./comparison { Comparison, Limits, Trail, compare }
 import ./index { Index, Object }
 import ./index_builder { Built }
+import ./nearness { stored_is_within_unwidened, stored_is_within_widened }
 import ./records
 import ./search { Candidate, Query, reach_for }
 import ./smudge { Sighting, Smudge, in_catalog }
-import ./track
+import ./stretch { Stretch }
 import ./track_codec
-import ./turning
 
 // `number` is the object's place in the catalog.
 pub data Listing { number: Size, name: Text, comparison: Comparison }
@@ -51,12 +51,12 @@ fn trail_of(smudge: Smudge, nights: Calendar) -> Trail? {
 
   var sightings = List<Sighting<Instant>>()
   for sighting in smudge.sightings { sightings.push(try in_catalog(sighting, nights)) }
-
   Trail { sightings }
 }
 
-// The objects that have been decoded for a smudge, and the numbers of those that were near it.
-// Its sightings are usually close together, so the snapshots offer much the same ones for each.
+// The objects that have been decoded for a smudge. Its sightings are usually close together, so
+// the snapshots offer much the same ones for each. `near` has the numbers of those whose stored
+// track is within a sighting's radius, widened.
 data Field { decoded: Map<Size, Object> = Map(), near: Set<Size> = Set() }
 
 fn search_field(known: Index, trail: Trail, radius: Length) -> Field {
@@ -67,8 +67,9 @@ fn search_field(known: Index, trail: Trail, radius: Length) -> Field {
 
   claim every built: Built, number: Size {
     if succeeds and known.reads(built) {
-      result.near.has(number)
-        == any sighting in trail.sightings { is_near(built, number, sighting, radius) }
+      result.near.has(number) == any sighting in trail.sightings {
+        has_stored_within_widened(built, number, sighting, radius)
+      }
     }
   }
 
@@ -96,7 +97,8 @@ fn Field.search(edit self, known: Index, sighting: Sighting<Instant>, radius: Le
 
   claim every built: Built, number: Size {
     if succeeds and known.reads(built) and (old self).is_from(built) {
-      @near.has(number) == ((old @near).has(number) or is_near(built, number, sighting, radius))
+      @near.has(number)
+        == ((old @near).has(number) or has_stored_within_widened(built, number, sighting, radius))
     }
   }
 
@@ -105,11 +107,13 @@ fn Field.search(edit self, known: Index, sighting: Sighting<Instant>, radius: Le
   }
 
   offered =
-    known.near(sighting.time.night, sighting.place, reach_for(radius, known.layout.tolerance))
+    known.shortlist(sighting.time.night, sighting.place, reach_for(radius, known.layout.tolerance))
   prove every built: Built, number: Size {
-    if known.reads(built) and is_near(built, number, sighting, radius) { offered.has(number) }
+    if known.reads(built) and has_stored_within_widened(built, number, sighting, radius) {
+      offered.has(number)
+    }
   } by {
-    is_within_reach(built, number, sighting, radius)
+    reach_covers_radius(built, number, sighting, radius)
   }
 
   for done, number in offered {
@@ -122,7 +126,8 @@ fn Field.search(edit self, known: Index, sighting: Sighting<Instant>, radius: Le
       if known.reads(built) and (old self).is_from(built) {
         @near.has(other)
           == ((old @near).has(other)
-            or (offered[..done].has(other) and is_near(built, other, sighting, radius)))
+            or (offered[..done].has(other)
+              and has_stored_within_widened(built, other, sighting, radius)))
       }
     }
 
@@ -148,7 +153,7 @@ fn Field.consider(
     if succeeds and known.reads(built) and (old self).is_from(built) {
       @near.has(other)
         == ((old @near).has(other)
-          or (other == number and is_near(built, number, sighting, radius)))
+          or (other == number and has_stored_within_widened(built, number, sighting, radius)))
     }
   }
 
@@ -157,7 +162,8 @@ fn Field.consider(
   }
 
   if not @decoded.has(number) { @decoded[number] = known.object(number) }
-  if is_in_field(@decoded[number].track, known.layout.tolerance, sighting, radius) {
+  day = Stretch.of_day(@decoded[number].track, sighting.time)
+  if day.stored_is_within_widened(sighting, reach_for(radius, known.layout.tolerance)) {
     @near.add(number)
   }
 }
@@ -222,8 +228,9 @@ pub spec fn is_right_answer(
 
 spec fn is_right_for(listings: [Listing], built: Built, trail: Trail, limits: Limits) -> Bool {
   (every listing in listings { listing.is_true_to(built, trail, limits) }) and every number: Size {
-    is_listed(listings, number)
-      == any sighting in trail.sightings { is_near(built, number, sighting, limits.radius) }
+    is_listed(listings, number) == any sighting in trail.sightings {
+      has_stored_within_widened(built, number, sighting, limits.radius)
+    }
   }
 }
 
@@ -236,19 +243,29 @@ spec fn is_listed(listings: [Listing], number: Int) -> Bool {
   any listing in listings { listing.number == number }
 }
 
-spec fn is_near(built: Built, number: Int, sighting: Sighting<Instant>, radius: Int) -> Bool {
+spec fn has_stored_within_widened(
+  built: Built,
+  number: Int,
+  sighting: Sighting<Instant>,
+  radius: Int,
+) -> Bool {
   opaque
 
   built.objects.get(number) is some(object)
-    and comparison.is_near(sighting, object.track, built.header.layout.tolerance, radius)
+    and stored_is_within_widened(object.track, sighting, radius + built.header.layout.tolerance + 2)
 }
 
-proof fn is_within_reach(built: Built, number: Size, sighting: Sighting<Instant>, radius: Length) {
-  require is_near(built, number, sighting, radius)
+proof fn reach_covers_radius(
+  built: Built,
+  number: Size,
+  sighting: Sighting<Instant>,
+  radius: Length,
+) {
+  require has_stored_within_widened(built, number, sighting, radius)
 
   spec reach = reach_for(radius, built.header.layout.tolerance)
   claim number < built.objects.size
-    and turning.reaches(built.objects[number].track, sighting.time, sighting.place, reach)
+    and stored_is_within_widened(built.objects[number].track, sighting, reach)
 }
 
 spec fn Listing.is_true_to(self, built: Built, trail: Trail, limits: Limits) -> Bool {
@@ -323,7 +340,9 @@ pub proof fn no_match_is_far(listings: [Listing], built: Built, smudge: Smudge, 
   spec farthest = limits.match_radius + built.header.layout.tolerance + 2
   claim every listing in listings {
     if listing.comparison.standing is :matches {
-      every sighting in smudge.sightings { was_within(built, listing.number, sighting, farthest) }
+      every sighting in smudge.sightings {
+        has_stored_within_unwidened(built, listing.number, sighting, farthest)
+      }
     }
   }
 
@@ -332,16 +351,23 @@ pub proof fn no_match_is_far(listings: [Listing], built: Built, smudge: Smudge, 
     if is_trail_of(trail, smudge, layout.nights)
         and listing.is_true_to(built, trail, limits)
         and listing.comparison.standing is :matches {
-      every sighting in smudge.sightings { was_within(built, listing.number, sighting, farthest) }
+      every sighting in smudge.sightings {
+        has_stored_within_unwidened(built, listing.number, sighting, farthest)
+      }
     }
   } by {
     stored = built.objects[listing.number].track
-    comparison.match_is_close(listing.comparison, stored, layout.tolerance, trail, limits)
+    comparison.match_needs_no_widening(listing.comparison, stored, layout.tolerance, trail, limits)
   }
 }
 
-spec fn was_within(built: Built, number: Int, sighting: Sighting<UnixMs>, limit: Int) -> Bool {
+spec fn has_stored_within_unwidened(
+  built: Built,
+  number: Int,
+  sighting: Sighting<UnixMs>,
+  limit: Int,
+) -> Bool {
   built.objects.get(number) is some(object)
     and in_catalog(sighting, built.header.layout.nights) is some(placed)
-    and track.is_near(object.track.position(placed.time), placed.place, limit)
+    and stored_is_within_unwidened(object.track, placed, limit)
 }

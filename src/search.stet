@@ -8,13 +8,15 @@ part proofs/widening
 import io
 import ./calendar { Instant, UnixMs, ms_per_day }
 import ./catalog { Row }
-import ./chart { Length, Point, Step, is_no_longer, square }
+import ./chart { Length, Point, Step, are_within, is_no_longer, square }
 import ./index { Index }
 import ./index_builder { Built, Prepared }
+import ./nearness {
+  Leg, blend, stored_is_within_widened, stored_leg, supplied_is_within, supplied_leg,
+}
 import ./proofs/lengths
 import ./smudge { Sighting, in_catalog }
 import ./stretch { Stretch }
-import ./track { is_near }
 import ./track_codec
 import ./turning { Turn }
 
@@ -53,37 +55,40 @@ pub fn identify(known: Index, query: Query) -> Findings? {
   }
 
   // Rule 6: it decodes only the tracks that a snapshot offers for the field, and counts them truly.
-  claim before Index.near(_, _, place, reach) {
+  claim before Index.shortlist(_, _, place, reach) {
     place == query.sighting.place and reach == query.radius + known.layout.tolerance + 2
   }
 
-  claim before Index.object(_, number) { last Index.near returned offered and offered.has(number) }
+  claim before Index.object(_, number) {
+    last Index.shortlist returned numbers and numbers.has(number)
+  }
+
   claim if succeeds and result is some(findings) {
     track_codec.decode.calls.size == findings.tracks_decoded
   }
 
   sighting = try in_catalog(query.sighting, known.layout.nights)
   (radius, drift) = (query.radius, query.drift)
-  nearby =
-    known.near(sighting.time.night, sighting.place, reach_for(radius, known.layout.tolerance))
+  offered =
+    known.shortlist(sighting.time.night, sighting.place, reach_for(radius, known.layout.tolerance))
   prove every built: Built, number: Size {
     if known.reads(built)
         and number < built.objects.size
         and has_to_be_listed(built.objects[number], sighting, radius) {
-      nearby.has(number)
+      offered.has(number)
     }
   } by {
     comes_within_reach(built, number, sighting, radius)
   }
 
   var candidates = List<Candidate>()
-  for done, number in nearby {
+  for done, number in offered {
     invariant every built: Built, i: Size {
       if known.reads(built)
           and i < done
-          and nearby[i] < built.objects.size
-          and has_to_be_listed(built.objects[nearby[i]], sighting, radius) {
-        any candidate in candidates { candidate.number == nearby[i] }
+          and offered[i] < built.objects.size
+          and has_to_be_listed(built.objects[offered[i]], sighting, radius) {
+        any candidate in candidates { candidate.number == offered[i] }
       }
     }
 
@@ -102,7 +107,7 @@ pub fn identify(known: Index, query: Query) -> Findings? {
     (not candidate.drift_agrees, candidate.point.distance(sighting.place), candidate.name[..])
   })
 
-  Findings { candidates, tracks_decoded: nearby.size }
+  Findings { candidates, tracks_decoded: offered.size }
 }
 
 // Decodes one track, and returns none if it's outside the field.
@@ -137,7 +142,7 @@ fn consider(
   tolerance = known.layout.tolerance
   object = known.object(number)
   day = Stretch.of_day(object.track, sighting.time)
-  if not day.reaches(sighting.time, sighting.place, reach_for(radius, tolerance)) { return none }
+  if not day.stored_is_within_widened(sighting, reach_for(radius, tolerance)) { return none }
   (step, turn) = (day.step(sighting.time), day.turn(sighting.time))
   Candidate {
     number,
@@ -179,13 +184,10 @@ spec fn Candidate.is_true_to(
 
   object = built.objects.get(@number) else return false
   tolerance = built.header.layout.tolerance
-  (today, tomorrow) =
-    (object.track.at(sighting.time.night), object.track.at(sighting.time.night + 1))
   @name == object.row.name
     and @point == object.track.position(sighting.time)
-    and @step.x == tomorrow.x - today.x
-    and @step.y == tomorrow.y - today.y
-    and is_in_widened_field(object, sighting, radius)
+    and @step == stored_leg(object.track, sighting.time).step()
+    and stored_is_within_widened(object.track, sighting, radius + tolerance + 2)
     and if drift is some(observed) {
       (@drift_agrees or not moved_as_seen(object.row, sighting.time, observed))
         and @drift_agrees == is_no_longer(
@@ -202,9 +204,9 @@ spec fn Candidate.is_true_to(
 spec fn has_to_be_listed(object: Prepared, sighting: Sighting<Instant>, radius: Length) -> Bool {
   opaque
 
-  was_in_radius(object.row, sighting, radius)
+  supplied_is_within(object.row, sighting, radius)
     or (any point: Point { strayed_into_radius(object, point, sighting, radius) })
-    or is_in_widened_field(object, sighting, radius)
+    or stored_is_within_widened(object.track, sighting, radius + object.layout.tolerance + 2)
 }
 
 spec fn strayed_into_radius(
@@ -214,17 +216,8 @@ spec fn strayed_into_radius(
   radius: Length,
 ) -> Bool {
   allowance = object.layout.tolerance + turning.widening_of(object.track, sighting.time)
-  is_truly_within(stored_leg(object, sighting.time), sighting.time.ms, point, allowance)
-    and is_near(point, sighting.place, radius)
-}
-
-spec fn is_in_widened_field(object: Prepared, sighting: Sighting<Instant>, radius: Length) -> Bool {
-  turning.reaches(object.track, sighting.time, sighting.place, radius + object.layout.tolerance + 2)
-}
-
-spec fn was_in_radius(row: Row, sighting: Sighting<Instant>, radius: Length) -> Bool {
-  supplied_leg(row, sighting.time) is some(leg)
-    and is_truly_within(leg, sighting.time.ms, sighting.place, radius)
+  stored_leg(object.track, sighting.time).is_exactly_within(sighting.time.ms, point, allowance)
+    and are_within(point, sighting.place, radius)
 }
 
 spec fn moved_as_seen(row: Row, instant: Instant, drift: Drift) -> Bool {
@@ -235,42 +228,3 @@ spec fn moved_as_seen(row: Row, instant: Instant, drift: Drift) -> Bool {
       drift.error,
     )
 }
-
-pub spec fn supplied_leg(row: Row, instant: Instant) -> Leg? {
-  Leg { start: try row.positions.get(instant.night), end: try row.positions.get(instant.night + 1) }
-}
-
-spec fn stored_leg(object: Prepared, instant: Instant) -> Leg {
-  Leg { start: object.track.at(instant.night), end: object.track.at(instant.night + 1) }
-}
-
-// An object's positions on one night and the next.
-pub data Leg { start: Point, end: Point }
-
-spec fn Leg.position(self, instant: Instant) -> Point {
-  @start.toward(@end, instant.ms, ms_per_day)
-}
-
-spec fn Leg.step(self) -> Step { Step { x: @end.x - @start.x, y: @end.y - @start.y } }
-
-spec fn Leg.is_in_field(
-  self,
-  sighting: Sighting<Instant>,
-  radius: Length,
-  tolerance: Length,
-  widening: Length,
-) -> Bool {
-  @position(sighting.time).is_within(reach_for(radius, tolerance) + widening, sighting.place)
-}
-
-// Whether an object that moves steadily along the leg is within the radius. Lengths are multiplied
-// by `ms_per_day`, so that nothing is rounded.
-pub spec fn is_truly_within(leg: Leg, ms: Int, place: Point, radius: Int) -> Bool {
-  is_no_longer(
-    blend(leg.start.x, leg.end.x, ms) - place.x * ms_per_day,
-    blend(leg.start.y, leg.end.y, ms) - place.y * ms_per_day,
-    radius * ms_per_day,
-  )
-}
-
-pub spec fn blend(start: Int, end: Int, ms: Int) -> Int { start * (ms_per_day - ms) + end * ms }

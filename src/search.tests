@@ -10,7 +10,7 @@ import ./sky
 with Fs, Disk, FileInfo, FileControl = FakeDisk.new()
 
 // The plain version, which looks only at the supplied positions.
-fn was_within(row: Row, time: Int, place: Point, radius: Int) -> Bool {
+fn supplied_was_within(row: Row, time: Int, place: Point, radius: Int) -> Bool {
   before = row.positions[time / 86_400_000]
   after = row.positions[time.ceil_div(86_400_000)]
   gone = i128(time % 86_400_000)
@@ -37,8 +37,8 @@ fn expect_plain_answer(known: Index, rows: [Row], query: Query) {
     widening = rounded_up(plain.unrounded_widening(stored_path(known, number), time))
     furthest = query.radius + 2 * known.layout.tolerance + 4 + widening
     listed = names.count(name => name == row.name)
-    if was_within(row, time, place, query.radius) { expect listed == 1 }
-    if not was_within(row, time, place, furthest) { expect listed == 0 }
+    if supplied_was_within(row, time, place, query.radius) { expect listed == 1 }
+    if not supplied_was_within(row, time, place, furthest) { expect listed == 0 }
   }
 }
 

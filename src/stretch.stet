@@ -2,6 +2,8 @@
 // Both `check` and `screen` get a track's positions, turns and widenings from here.
 import ./calendar { Instant, Night, ms_per_day }
 import ./chart { Point, Step }
+import ./nearness
+import ./smudge { Sighting }
 import ./track { Track }
 import ./turning { Turn }
 
@@ -76,11 +78,17 @@ pub fn Stretch.turn(self, instant: Instant) -> Turn {
   @day(instant).turn
 }
 
-// Whether the track is within `reach` of the place, plus its own widening.
-pub fn Stretch.reaches(self, instant: Instant, place: Point, reach: Size) -> Bool {
-  claim result == turning.reaches(@track, instant, place, reach)
+pub fn Stretch.stored_is_within_widened(self, sighting: Sighting<Instant>, limit: Size) -> Bool {
+  claim result == nearness.stored_is_within_widened(@track, sighting, limit)
 
-  @position(instant).is_within(reach + turning.widening_at(instant, @turn(instant)), place)
+  widening = turning.widening_at(sighting.time, @turn(sighting.time))
+  @stored_is_within_unwidened(sighting, limit + widening)
+}
+
+pub fn Stretch.stored_is_within_unwidened(self, sighting: Sighting<Instant>, limit: Size) -> Bool {
+  claim result == nearness.stored_is_within_unwidened(@track, sighting, limit)
+
+  @position(sighting.time).is_within(limit, sighting.place)
 }
 
 // Adds up the day's turn for each millisecond from one time to another.

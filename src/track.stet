@@ -1,7 +1,7 @@
 // An object's stored track: straight pieces that stay within a tolerance of its nightly positions.
 // This says where a track is. fitting.stet makes one, and turning.stet measures its bends.
 import ./calendar { Instant, Night, ms_per_day }
-import ./chart { Point, is_no_longer }
+import ./chart { Point, are_within }
 
 // Where one piece ends and the next begins.
 pub data Knot { night: Night, point: Point }
@@ -27,11 +27,7 @@ pub spec fn Track.position(self, instant: Instant) -> Point {
 // Rule 1, for one object: every supplied position lies within the tolerance of its stored track.
 pub spec fn Track.stands_for(self, positions: [Point], tolerance: Int) -> Bool {
   positions.size == @last_night() + 1
-    and every night, supplied in positions { is_near(@at(night), supplied, tolerance) }
-}
-
-pub spec fn is_near(stored: Point, supplied: Point, tolerance: Int) -> Bool {
-  is_no_longer(stored.x - supplied.x, stored.y - supplied.y, tolerance)
+    and every night, supplied in positions { are_within(@at(night), supplied, tolerance) }
 }
 
 // Returns the track's position on each night from `first` to `last`, inclusive.

@@ -1,7 +1,7 @@
 // How sharply a stored track turns, and how much that widens the search for its object.
 import ./calendar { Instant, Night, ms_per_day }
 import ./chart { Length, Point, ceil_sqrt, max_length, square }
-import ./track { Track, is_near }
+import ./track { Track }
 
 // How much a track's daily motion changes at a midnight, rounded up.
 pub type Turn = Int where 0 <= it <= 2 * max_length
@@ -55,10 +55,6 @@ pub spec fn widening_of(stored: Track, instant: Instant) -> Length {
   } else {
     (turn_of_day(stored, instant.night) + 3) / 4
   }
-}
-
-pub spec fn reaches(stored: Track, instant: Instant, place: Point, reach: Int) -> Bool {
-  is_near(stored.position(instant), place, reach + widening_of(stored, instant))
 }
 
 pub fn widening_for(day_turn: Turn) -> Length { day_turn.ceil_div(4) }

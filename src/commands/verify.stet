@@ -3,10 +3,9 @@ import io
 import time { Date }
 import /src/catalog { Row }
 import /src/catalog_file { CatalogFile }
-import /src/chart { Arcseconds }
+import /src/chart { Arcseconds, are_within }
 import /src/index { Index }
 import /src/records
-import /src/track { is_near }
 import ./outcome { Outcome }
 
 pub data Options {
@@ -98,7 +97,7 @@ fn compare_object(known: Index, number: Size, row: Row) {
   if object.name != row.name { fail Mismatch.missing(row.name) }
   for night, stored in object.track.path(0, object.track.last_night()) {
     invariant every i in 0..night {
-      is_near(object.track.at(i), row.positions[i], known.layout.tolerance)
+      are_within(object.track.at(i), row.positions[i], known.layout.tolerance)
     }
 
     if not stored.is_within(known.layout.tolerance, row.positions[night]) {

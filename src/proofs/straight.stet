@@ -14,14 +14,16 @@ pub proof fn straight_object_matches(
   require stored.stands_for(row.positions, tolerance), trail.sightings.size >= 2
   require every sighting in trail.sightings { is_sighting_of(sighting, row, limits) }
   claim standing_of(stored, tolerance, trail, limits) is :matches
-  claim is_near(trail.sightings[0], stored, tolerance, limits.radius)
+  claim stored_is_within_widened(stored, trail.sightings[0], limits.radius + tolerance + 2)
 
-  is_near_where_it_was(stored, row, tolerance, trail.sightings[0], limits.radius)
+  stored_follows_supplied(stored, row, tolerance, trail.sightings[0], limits.radius)
 
-  // A match has to be close to every sighting by the smaller radius, and its drift has to agree.
+  // A match has to be within the smaller radius, unwidened, and its drift has to agree.
   radius = min(limits.radius, limits.match_radius)
-  prove every sighting in trail.sightings { is_close(sighting, stored, tolerance, radius) } by {
-    is_near_where_it_was(stored, row, tolerance, sighting, radius)
+  prove every sighting in trail.sightings {
+    stored_is_within_unwidened(stored, sighting, radius + tolerance + 2)
+  } by {
+    stored_follows_supplied(stored, row, tolerance, sighting, radius)
   }
 
   prove every i in 1..trail.sightings.size {
@@ -31,25 +33,24 @@ pub proof fn straight_object_matches(
   }
 }
 
-proof fn is_near_where_it_was(
+proof fn stored_follows_supplied(
   stored: Track,
   row: Row,
   tolerance: Length,
   sighting: Sighting<Instant>,
   radius: Length,
 ) {
-  require stored.stands_for(row.positions, tolerance), is_within(sighting, row, radius)
-  claim is_close(sighting, stored, tolerance, radius)
-    and is_near(sighting, stored, tolerance, radius)
+  require stored.stands_for(row.positions, tolerance), supplied_is_within(row, sighting, radius)
+  claim stored_is_within_unwidened(stored, sighting, radius + tolerance + 2)
+    and stored_is_within_widened(stored, sighting, radius + tolerance + 2)
 
   night = sighting.time.night
   search.is_never_dropped(
-    Leg { start: stored.at(night), end: stored.at(night + 1) },
+    stored_leg(stored, sighting.time),
     Leg { start: row.positions[night], end: row.positions[night + 1] },
     sighting,
     radius,
     tolerance,
-    widening: 0,
   )
 }
 
@@ -58,7 +59,7 @@ spec data Vector { x: Int, y: Int }
 
 spec fn Vector.minus(self, other: Vector) -> Vector { Vector { x: @x - other.x, y: @y - other.y } }
 
-spec fn are_within(a: Vector, b: Vector, limit: Int) -> Bool {
+spec fn differ_by_at_most(a: Vector, b: Vector, limit: Int) -> Bool {
   is_no_longer(a.x - b.x, a.y - b.y, limit)
 }
 
@@ -67,7 +68,7 @@ spec fn scaled(point: Point) -> Vector {
 }
 
 spec fn between(start: Point, end: Point, ms: Int) -> Vector {
-  Vector { x: search.blend(start.x, end.x, ms), y: search.blend(start.y, end.y, ms) }
+  Vector { x: blend(start.x, end.x, ms), y: blend(start.y, end.y, ms) }
 }
 
 spec fn supplied(row: Row, night: Int) -> Point {
@@ -106,7 +107,8 @@ proof fn offset_has_three_parts(
   sighting: Sighting<Instant>,
   place_error: Length,
 ) {
-  require is_within(sighting, row, place_error), row.positions.size == stored.last_night() + 1
+  require supplied_is_within(row, sighting, place_error),
+    row.positions.size == stored.last_night() + 1
 
   spec own = observer_error(row, sighting)
   spec tracks = track_error(stored, row, sighting.time)
@@ -126,7 +128,8 @@ proof fn keeps_its_offset(
   limits: Limits,
 ) {
   require stored.stands_for(row.positions, tolerance)
-  require is_within(earliest, row, limits.place_error), is_within(later, row, limits.place_error)
+  require supplied_is_within(row, earliest, limits.place_error),
+    supplied_is_within(row, later, limits.place_error)
   require earliest.time.elapsed_ms() <= later.time.elapsed_ms()
   claim is_within_allowance(stored, tolerance, earliest, later, limits)
 
@@ -199,7 +202,7 @@ proof fn track_error_changes_slowly(
 
   spec start = track_error(stored, row, from)
   spec end = track_error(stored, row, to)
-  claim are_within(end, start, error_growth(tolerance, from, to))
+  claim differ_by_at_most(end, start, error_growth(tolerance, from, to))
 
   if from.night == to.night {
     changes_slowly_in_a_day(stored, row, tolerance, from, to)
@@ -237,7 +240,7 @@ proof fn changes_slowly_in_a_day(
 ) {
   require stored.stands_for(row.positions, tolerance)
   require from.night == to.night, to.night < stored.last_night(), from.ms <= to.ms
-  claim are_within(
+  claim differ_by_at_most(
     track_error(stored, row, to),
     track_error(stored, row, from),
     error_growth(tolerance, from, to),

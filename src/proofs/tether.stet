@@ -27,12 +27,15 @@ pub proof fn is_filed_in_range(
   period: Period,
   stored: Track,
   filing: Filing,
-  instant: Instant,
-  place: Point,
+  sighting: Sighting<Instant>,
   reach: Size,
 ) {
+  spec instant = sighting.time
+  spec place = sighting.place
+
   require period.first <= instant.night < period.last, period.is_tethered(stored, filing)
-  require turning.reaches(stored, instant, place, reach)
+  require stored_is_within_widened(stored, sighting, reach)
+
   claim snapshot.is_in_range(filing, period.probe(instant.night, place, reach))
 
   position = stored.position(instant)

@@ -3,26 +3,27 @@ part of search
 
 // What rule 1 says of one day.
 pub spec fn stands_for(stored: Leg, supplied: Leg, tolerance: Int) -> Bool {
-  is_near(stored.start, supplied.start, tolerance) and is_near(stored.end, supplied.end, tolerance)
+  are_within(stored.start, supplied.start, tolerance)
+    and are_within(stored.end, supplied.end, tolerance)
 }
 
-// Rule 2, once the track is decoded: an object that was within the radius is kept.
+// Rule 2, once the track is decoded: an object that was within the radius is kept, even with no
+// widening.
 pub proof fn is_never_dropped(
   stored: Leg,
   supplied: Leg,
   sighting: Sighting<Instant>,
   radius: Length,
   tolerance: Length,
-  widening: Length,
 ) {
   require stands_for(stored, supplied, tolerance)
-  require is_truly_within(supplied, sighting.time.ms, sighting.place, radius)
-  claim stored.is_in_field(sighting, radius, tolerance, widening)
+  require supplied.is_exactly_within(sighting.time.ms, sighting.place, radius)
+  claim are_within(stored.position(sighting.time), sighting.place, reach_for(radius, tolerance))
 
   position = stored.position(sighting.time)
   margin = tolerance + rounding_margin
-  stays_near_all_day(stored, supplied, sighting.time, tolerance)
-  are_near_each_other(supplied, sighting.time.ms, position, margin, sighting.place, radius)
+  error_is_bounded_all_day(stored, supplied, sighting.time, tolerance)
+  limits_add_up(supplied, sighting.time.ms, position, margin, sighting.place, radius)
 }
 
 // The same, for an object that strayed from its stored track to `point`.
@@ -34,20 +35,14 @@ proof fn stray_is_never_dropped(
   tolerance: Length,
   widening: Length,
 ) {
-  require is_truly_within(stored, sighting.time.ms, point, tolerance + widening)
-  require is_near(point, sighting.place, radius)
-  claim stored.is_in_field(sighting, radius, tolerance, widening)
+  require stored.is_exactly_within(sighting.time.ms, point, tolerance + widening)
+  require are_within(point, sighting.place, radius)
 
-  position = stored.position(sighting.time)
-  stays_near_all_day(stored, stored, sighting.time, 0)
-  are_near_each_other(
-    stored,
-    sighting.time.ms,
-    position,
-    rounding_margin,
-    point,
-    tolerance + widening,
-  )
+  spec position = stored.position(sighting.time)
+  claim are_within(position, sighting.place, reach_for(radius, tolerance) + widening)
+
+  error_is_bounded_all_day(stored, stored, sighting.time, 0)
+  limits_add_up(stored, sighting.time.ms, position, rounding_margin, point, tolerance + widening)
   lengths.triangle(
     position.x - point.x,
     position.y - point.y,
@@ -58,10 +53,10 @@ proof fn stray_is_never_dropped(
   )
 }
 
-// Two points that are near the same object are near each other.
-proof fn are_near_each_other(leg: Leg, ms: Int, a: Point, a_limit: Int, b: Point, b_limit: Int) {
-  require is_truly_within(leg, ms, a, a_limit), is_truly_within(leg, ms, b, b_limit)
-  claim is_near(a, b, a_limit + b_limit)
+// Two points are no further apart than their two distances from one object.
+proof fn limits_add_up(leg: Leg, ms: Int, a: Point, a_limit: Int, b: Point, b_limit: Int) {
+  require leg.is_exactly_within(ms, a, a_limit), leg.is_exactly_within(ms, b, b_limit)
+  claim are_within(a, b, a_limit + b_limit)
 
   true_x = blend(leg.start.x, leg.end.x, ms)
   true_y = blend(leg.start.y, leg.end.y, ms)
@@ -76,9 +71,13 @@ proof fn are_near_each_other(leg: Leg, ms: Int, a: Point, a_limit: Int, b: Point
 }
 
 // Between two nights, the error is a blend of those nights' errors, plus the rounding.
-proof fn stays_near_all_day(stored: Leg, supplied: Leg, instant: Instant, tolerance: Length) {
+proof fn error_is_bounded_all_day(stored: Leg, supplied: Leg, instant: Instant, tolerance: Length) {
   require stands_for(stored, supplied, tolerance)
-  claim is_truly_within(supplied, instant.ms, stored.position(instant), tolerance + rounding_margin)
+  claim supplied.is_exactly_within(
+    instant.ms,
+    stored.position(instant),
+    tolerance + rounding_margin,
+  )
 
   (gone, left) = (instant.ms, ms_per_day - instant.ms)
   (start_x, start_y) = (stored.start.x - supplied.start.x, stored.start.y - supplied.start.y)
@@ -149,22 +148,22 @@ proof fn comes_within_reach(
   spec object = built.objects[number]
   spec tolerance = built.header.layout.tolerance
   claim if has_to_be_listed(object, sighting, radius) {
-    is_in_widened_field(object, sighting, radius)
+    stored_is_within_widened(object.track, sighting, radius + tolerance + 2)
   }
 
-  stored = stored_leg(object, sighting.time)
+  stored = stored_leg(object.track, sighting.time)
   widening = turning.widening_of(object.track, sighting.time)
   prove every point: Point {
     if strayed_into_radius(object, point, sighting, radius) {
-      is_in_widened_field(object, sighting, radius)
+      stored_is_within_widened(object.track, sighting, radius + tolerance + 2)
     }
   } by {
     stray_is_never_dropped(stored, point, sighting, radius, tolerance, widening)
   }
 
   if supplied_leg(object.row, sighting.time) is some(supplied)
-      and was_in_radius(object.row, sighting, radius) {
-    is_never_dropped(stored, supplied, sighting, radius, tolerance, widening)
+      and supplied_is_within(object.row, sighting, radius) {
+    is_never_dropped(stored, supplied, sighting, radius, tolerance)
   }
 }
 
@@ -172,7 +171,7 @@ proof fn keeps_its_drift(built: Built, number: Size, instant: Instant, drift: Dr
   require number < built.objects.size
 
   spec row = built.objects[number].row
-  spec stored = stored_leg(built.objects[number], instant)
+  spec stored = stored_leg(built.objects[number].track, instant)
   spec tolerance = built.header.layout.tolerance
   spec turn = turning.turn_of_day(built.objects[number].track, instant.night)
   claim if drift is some(observed) and moved_as_seen(row, instant, observed) {
