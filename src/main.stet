@@ -26,7 +26,7 @@ Command is cli.Cli
 // Rule 8: nothing is replaced but an index or an empty file. `io.save_new` replaces nothing, and
 // `io.save` is for pipes and devices.
 claim never uses files except [files.read, io.save_new, Snapshot.replace_if_unchanged, io.save]
-claim before io.save(path, _, _) { last destination.check(path) returned _ }
+claim before io.save(path, _, _) { last destination.refuse_if_occupied(path) returned _ }
 
 claim before Snapshot.replace_if_unchanged(found, _, _, _) {
   if found.bytes is some(bytes) {

@@ -55,7 +55,8 @@ pub fn run(options: Options) {
   claim never uses Console
   claim never uses Stdout
 
-  destination.check(options.out.path())  // The save checks too, but only after all the work.
+  // The save would refuse it too, but only after all the work.
+  destination.refuse_if_occupied(options.out.path())
 
   var input = CatalogFile.open(options.catalog.path())
   layout = Layout {
