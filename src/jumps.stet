@@ -18,8 +18,18 @@ pub fn first_in(row: Row) -> Jump? {
   none
 }
 
-pub fn warning(first: Jump, objects: Size, nights: Calendar) -> Text {
-  "Warning: x has a jump of over half the sky for {objects.with_noun("object", "objects")}, "
+// How many objects jump, and the first jump of the first of them.
+pub data Tally { objects: Size = 0, first: Jump? = none }
+
+pub fn Tally.add(edit self, first_jump: Jump) {
+  @objects += 1
+  if @first is none { @first = first_jump }
+}
+
+// Returns none if no object jumps.
+pub fn Tally.warning(self, nights: Calendar) -> Text? {
+  first = try @first
+  "Warning: x has a jump of over half the sky for {@objects.with_noun("object", "objects")}, "
     + "which spoils answers. The first is {first.name}, "
     + "from {nights.date(first.night)} to {nights.date(first.night + 1)}. "
     + "Use negative x for a track that crosses zero."

@@ -5,7 +5,7 @@ import /src/catalog_file { CatalogFile }
 import /src/destination
 import /src/index_builder { Builder, Prepared, prepare }
 import /src/index_layout { Interval, Layout }
-import /src/jumps { Jump }
+import /src/jumps
 import /src/snapshot
 import ./arguments { Distance }
 
@@ -65,31 +65,44 @@ pub fn run(options: Options) {
     interval: options.snapshot_every,
   }
 
-  var builder = Builder(layout), first_jumps = List<Jump>()
+  var builder = Builder(layout)
+  jumped = add_objects(edit builder, edit input)
+  objects = builder.object_count()
+  if objects > snapshot.max_objects { fail error.other("the catalog has too many objects") }
+
+  built = builder.finish()
+  destination.save(options.out.path(), built.bytes)
+  io.print_error(summary(objects, layout, built.bytes.size))
+  if jumped.warning(layout.nights) is some(warning) { io.print_error(warning) }
+}
+
+// Adds every row of the catalog, and returns a tally of those that jump.
+fn add_objects(edit builder: Builder, edit input: CatalogFile) -> jumps.Tally {
+  claim builder.layout == old builder.layout
+  claim if succeeds {
+    builder.objects == old builder.objects + objects_read()
+      and last CatalogFile.next_rows<Prepared> returned none
+  }
+
+  layout = builder.layout
+  var jumped = jumps.Tally {}
   while input.next_rows(row => prepare(row, layout)) is some(batch) {
-    invariant builder.layout == layout and builder.objects == objects_read()
+    invariant builder.layout == layout and builder.objects == old builder.objects + objects_read()
 
     spec earlier = builder.objects
     for done, object in batch {
       invariant builder.layout == layout and builder.objects == earlier + batch[..done]
 
       builder.add(object)
-      if object.first_jump is some(jump) { first_jumps.push(jump) }
+      if object.first_jump is some(jump) { jumped.add(jump) }
     }
   }
 
-  objects = builder.object_count()
-  if objects > snapshot.max_objects { fail error.other("the catalog has too many objects") }
+  jumped
+}
 
-  built = builder.finish()
-  destination.save(options.out.path(), built.bytes)
-  io.print_error(
-    "Indexed {objects.with_noun("object", "objects")} from {layout.nights.first} to "
-      + "{layout.nights.last}: {layout.snapshot_count().with_noun("snapshot", "snapshots")}, "
-      + "{built.bytes.size.with_commas()} bytes."
-  )
-
-  if first_jumps.first() is some(first) {
-    io.print_error(jumps.warning(first, first_jumps.size, layout.nights))
-  }
+fn summary(objects: Size, layout: Layout, bytes: Size) -> Text {
+  "Indexed {objects.with_noun("object", "objects")} from {layout.nights.first} to "
+    + "{layout.nights.last}: {layout.snapshot_count().with_noun("snapshot", "snapshots")}, "
+    + "{bytes.with_commas()} bytes."
 }
