@@ -21,18 +21,17 @@ None.
 15. A CSV reader gets back every row of `screen`'s table, with each label and name as I wrote it.
 
 ## Other rules
-- A catalog covers 00:00 UTC on its first date to 00:00 UTC on its last, inclusive. Later on the last date there's no verdict.
-- A timestamp may have more than three decimals if the rest are zeros, and the two Julian forms may have leading zeros.
-- A leap second counts as its date's last millisecond, so two sightings in one leap second are at the same moment.
-- A catalog needs at least one object, two or more consecutive dates, and a position for every object on each. One bad line refuses it all.
-- The header of a catalog or a sightings file has to be its first line. Later empty lines are skipped, but count in the numbering.
-- A name or a label is any text that isn't blank and has no commas, control characters or marks that change its direction. It's never trimmed. Two rows with one name are two objects, and two labels are the same only if their bytes are.
+- A timestamp may have more than three decimals if the rest are zeros, and the Julian forms may have leading zeros. A leap second counts as its date's last millisecond.
+- Times are printed as timestamps, and a catalog's header and `generate --start` take only plain dates.
+- A catalog needs at least one object, two or more consecutive dates, and a position for every object on each.
+- A catalog or a sightings file needs its header on its first line, and one faulty line refuses it all. Later empty lines are skipped, but count in the numbering. A sightings file is refused at its first fault, which may be a second sighting of one smudge in the same millisecond.
+- A name or a label is any text that isn't blank and has no commas, control characters or marks that change its direction. Two rows with one name are two objects, and two labels are the same only if their bytes are.
+- Input is never trimmed or unquoted. `screen` quotes only a label or a name that contains `"`.
 - A number with too many decimals is refused, and never rounded.
-- A stored position is rounded down to 0.001″ on each axis. Turns and offsets are measured from those positions.
-- `check` lists the agreeing drifts first, then goes by distance, and then by name.
-- A smudge's rows that tie on distance and name are in the catalog's order.
+- A stored position is rounded down to 0.001″ on each axis, and turns and offsets are measured from it. Turns and widenings are rounded up to 0.001″. What `screen` allows between two offsets adds up each day's own rounded turn, is rounded up too, and has 0.002″ more.
+- `screen` prints smudges in order of first appearance. Within one, matches come first, then other agreeing drifts, then the rest, each by distance, then by the name as supplied, and then in the catalog's order.
 - `screen` decodes a track at most once for each smudge, and its summary adds those up. A smudge counts as matched if any of its rows is a match.
 - `verify` expects the same objects in the same order. If the index is damaged and the catalog differs too, it reports the damage.
-- `build` prints its summary on standard error, and then any warning of jumps. It finds those in the supplied x, whatever the tolerance.
-- `build` keeps an output file that it can't read. It judges a link, or a name such as /dev/stdout, by the file that it leads to, so `-o /dev/stdout >> night.csv` is refused too.
+- `build` prints its summary on standard error, and then any warning of jumps, with how many objects jump and the first one's name and first jump. It finds jumps in the supplied x, whatever the tolerance.
+- `build` takes a file for an index if it begins with `COMETIX2` or `COMETIX1`, and keeps one that it can't read. It judges a link, or a name such as /dev/stdout, by the file that it leads to, so `-o /dev/stdout >> night.csv` is refused too.
 - An index holds at most 2³² objects.
