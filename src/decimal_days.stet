@@ -16,9 +16,9 @@ const julian_epoch = -2_440_588 * ms_per_day + ms_per_day / 2
 const modified_julian_epoch = -40_587 * ms_per_day
 
 // A time in the years 0000 to 9999, in milliseconds since 1970.
-pub type UnixMs = Int where first_day * ms_per_day <= it < (last_day + 1) * ms_per_day
+pub type UnixMsInYears = Int where first_day * ms_per_day <= it < (last_day + 1) * ms_per_day
 
-pub fn parse(text: [u8]) -> UnixMs? {
+pub fn parse(text: [u8]) -> UnixMsInYears? {
   claim if exact_time(text) is some(exact) and is_in_years(nearest_ms(exact)) {
     result is some(ms) and ms == nearest_ms(exact)
   } else {
@@ -33,7 +33,7 @@ pub fn parse(text: [u8]) -> UnixMs? {
 
   // Rule 9: a day without decimals gives no time of day.
   (day, some(decimals)) = text.cut('.') else return none
-  UnixMs.of(try parse_day_start(day) + try parse_fraction_ms(decimals))
+  UnixMsInYears.of(try parse_day_start(day) + try parse_fraction_ms(decimals))
 }
 
 // This isn't limited to the years, since the year 0000 begins in the middle of a Julian day.
