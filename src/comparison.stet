@@ -72,6 +72,7 @@ fn longest_offset_squared(days: Stretch, trail: Trail) -> i128 {
 
   var longest: i128 = 0
   for done, sighting in trail.sightings {
+    // No offset so far is longer, and one is just as long.
     invariant every i in 0..done { squared_offset(trail.sightings[i], days.track) <= longest }
     invariant (done == 0 and longest == 0)
       or any i in 0..done { squared_offset(trail.sightings[i], days.track) == longest }

@@ -32,6 +32,7 @@ pub fn Stretch.new(stored: Track, first: Night, last: Night) -> Stretch {
   var days = List<Day>(), earlier_turns: Size = 0
   days.reserve(last - first + 1)
   for night in first..last + 1 {
+    // The days so far are the track's own.
     invariant days.size == night - first
     invariant earlier_turns
       == turning.turns_before(stored, night) - turning.turns_before(stored, first)
@@ -40,7 +41,6 @@ pub fn Stretch.new(stored: Track, first: Night, last: Night) -> Stretch {
     at = night - from
     proof turning.has_turn_of_day(stored, night, path, from)
     turn = turning.sharpest_turn(path, at, at + 1)
-    prove turn == turning.turn_of_day(stored, night)
     days.push(Day { start: path[at], end: path[at + 1], turn, earlier_turns })
     earlier_turns += turn
   }

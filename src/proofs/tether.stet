@@ -42,12 +42,7 @@ pub proof fn is_filed_in_range(
   days = period.probe(instant.night, place, reach).days
 
   // Both ends of the day are within so many days' travel, and so is any point between them.
-  prove snapshot.is_in_square(position, filing.point, filing.speed * days) by {
-    mul_monotonic((instant.night - period.snapshot_night()).abs(), days, filing.speed)
-    mul_monotonic((instant.night + 1 - period.snapshot_night()).abs(), days, filing.speed)
-    prove snapshot.is_in_square(stored.at(instant.night), filing.point, filing.speed * days)
-    prove snapshot.is_in_square(stored.at(instant.night + 1), filing.point, filing.speed * days)
-  }
+  prove snapshot.is_in_square(position, filing.point, filing.speed * days)
 
   lengths.bounds_each_axis(
     position.x - place.x,
