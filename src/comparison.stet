@@ -121,7 +121,8 @@ fn offset_from(days: Stretch, sighting: Sighting<Instant>) -> Step {
   Step { x: sighting.place.x - position.x, y: sighting.place.y - position.y }
 }
 
-// The rules are written out as README.md gives them, so that a slip in the code can't move them.
+// The rules are written out as README.md and NOTES.md give them, so that a slip in the code can't
+// move them.
 pub spec fn Comparison.is_true_to(
   self,
   stored: Track,

@@ -5,11 +5,11 @@ import ./calendar { Calendar }
 import ./catalog { Row }
 import ./chart { Coordinate, Length, Point }
 import ./comparison { Limits }
+import ./fitting
 import ./index { Index }
 import ./index_builder { Builder, prepare }
 import ./index_layout { Interval, Layout }
 import ./track { Track }
-import ./fitting
 
 pub const origin = Point { x: 0, y: 0 }
 pub const exact = Limits { radius: 0, match_radius: 0, place_error: 0, drift_error: 0 }

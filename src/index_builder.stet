@@ -1,6 +1,7 @@
 // Writes the file that index.stet reads.
 import parallel
 import ./catalog { Row }
+import ./fitting
 import ./index_header { Header }
 import ./index_layout { Layout }
 import ./jumps { Jump }
@@ -8,7 +9,6 @@ import ./records
 import ./snapshot { Encoded, Filing }
 import ./track { Track }
 import ./track_codec
-import ./fitting
 
 // All that a build needs of one object: its record, its filing in each snapshot and its first jump.
 pub type Prepared {

@@ -1,6 +1,6 @@
+import ./fitting
 import ./fixtures { track_along_x }
 import ./plain
-import ./fitting
 
 type DayOfSix = Int where 0 <= it < 6
 
